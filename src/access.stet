@@ -1,0 +1,48 @@
+// Who is calling, and which rows they may reach. A statement takes each table from one of these
+// functions, so a handler can't write to a table without the role that it needs.
+
+import json { Json }
+import keys
+import sql { Row }
+import server/auth
+import server/http { Staff }
+import server/tables
+
+// ## Callers
+
+// The library takes a role's position as a rank, but only admin, which has to be last, is used so.
+pub type Role = scientist | technician | supervisor | admin
+pub Role is Json
+pub Role is Row
+
+// The first migration adds this account.
+const admin_name: Str = "admin"
+
+data TokenOwner is Row { name: Text, role: Role }
+
+// The admin's token is a setting. Every other is stored, as its hash.
+pub fn sign_in(request: http.SignInRequest, admin_token: keys.Key) -> auth.SignIn<Text> {
+  proof = auth.verify_key("ADMIN_TOKEN", request.bearer(), admin_token) catch e {
+    return auth.key_unavailable(e)
+  }
+
+  if proof is not none {
+    return auth.by_proof_lookup(proof, _ => :found(copy admin_name, Int(Role.admin)))
+  }
+
+  auth.by_hash(request.bearer(), hash => {
+    owner = Accounts.whole().find_by_token<TokenOwner>("token_hash", hash) else return :unknown
+    :found(owner.name, Int(owner.role))
+  })
+}
+
+// ## Tables
+
+pub type Accounts {}
+
+Accounts is tables.Shared {
+  name = "account"
+  fixed = ["name", "role"]
+}
+
+pub fn accounts(_: Staff<Text>) -> sql.Writable<Accounts, sql.Everyone> { Accounts.rows() }

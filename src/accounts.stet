@@ -1,0 +1,40 @@
+// An admin adds accounts, and hands out their tokens.
+import json { Json }
+import sql { Row }
+import server/auth
+import server/db { Tx }
+import server/http { Created, Staff }
+import server/verbs { Verbs }
+import ./access { Role }
+import ./names { Name }
+
+pub fn add_routes(edit router: http.Router<Text>) {
+  router.change("POST /accounts", add_account)
+  router.change("POST /accounts/:name/token", replace_token)
+  router.change("DELETE /accounts/:name/token", revoke_token)
+}
+
+data Account is Json, Row { name: Name, role: Role }
+
+fn add_account(admin: Staff<Text>, edit tx: Tx, new: Account) -> Created<Account> {
+  Created(
+    tx.execute_one<Account>("""
+      insert into {access.accounts(admin)} (name, role) values ({new.name}, {new.role})
+      on conflict (name) do nothing returning name, role
+      """)
+      else fail names.taken()
+  )
+}
+
+// The account's last token stops working.
+fn replace_token(admin: Staff<Text>, edit tx: Tx, name: Name) -> http.Response {
+  token = auth.new_token()
+  tx.must_change(
+    "update {access.accounts(admin)} set token_hash = {token.hash} where name = {name}"
+  )
+  http.json_with_token(201, "token", token)
+}
+
+fn revoke_token(admin: Staff<Text>, edit tx: Tx, name: Name) {
+  tx.must_change("update {access.accounts(admin)} set token_hash = null where name = {name}")
+}
