@@ -1,0 +1,58 @@
+// What's left aboard once some releases have fired, and what that does to buoyancy and balance.
+import ./rig { Chain, Rig }
+
+pub data Outcome {
+  chains: List<Chain?>,  // For each item, what still holds it, or none if it has fallen.
+  kept_grams: Int,
+  dropped_grams: Int,
+  // The moments of what's kept about the reference point. They're positive if they press the bow or
+  // the starboard side down. A center of gravity would mean little, as the net weight nears zero.
+  pitch_gram_mm: Int,
+  roll_gram_mm: Int,
+}
+
+pub fn Outcome.keeps(self, item: Size) -> Bool { @chains[item] is not none }
+
+// The craft rises if this is positive.
+pub fn Outcome.lift_grams(self) -> Int { -@kept_grams }
+
+pub spec fn kept_weight(rig: Rig, fired: [Size], item: Int) -> Int {
+  if 0 <= item < rig.items.size and rig.is_joined(fired, item) { rig.items[item].grams } else { 0 }
+}
+
+// The lift of just those items that a chain still joins to the hull.
+pub spec fn lift_after(rig: Rig, fired: [Size]) -> Int {
+  -range_list(0, rig.items.size).sum(item => kept_weight(rig, fired, item))
+}
+
+pub spec fn Outcome.follows_from(self, rig: Rig, fired: [Size]) -> Bool {
+  @chains.size == rig.items.size
+    and every item in 0..rig.items.size {
+      (@chains[item] is not none) == rig.is_joined(fired, item)
+    }
+    and -@kept_grams == lift_after(rig, fired)
+    and @kept_grams + @dropped_grams == rig.items.sum(item => item.grams)
+}
+
+pub fn after(rig: Rig, fired: [Size]) -> Outcome {
+  require every release in fired { release < rig.releases.size }
+  claim result.follows_from(rig, fired)
+  claim result.pitch_gram_mm == range_list(0, rig.items.size)
+    .sum(at => kept_weight(rig, fired, at) * rig.items[at].forward_mm)
+  claim result.roll_gram_mm == range_list(0, rig.items.size)
+    .sum(at => kept_weight(rig, fired, at) * rig.items[at].starboard_mm)
+
+  chains = rig.chains(fired)
+  var kept_grams = 0, dropped_grams = 0, pitch_gram_mm = 0, roll_gram_mm = 0
+  for at, item in rig.items {
+    if chains[at] is none {
+      dropped_grams += item.grams
+    } else {
+      kept_grams += item.grams
+      pitch_gram_mm += item.grams * item.forward_mm
+      roll_gram_mm += item.grams * item.starboard_mm
+    }
+  }
+
+  Outcome { chains, kept_grams, dropped_grams, pitch_gram_mm, roll_gram_mm }
+}
