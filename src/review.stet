@@ -1,0 +1,128 @@
+// Plays a plan through, with every release working and then with each one failing in turn, and
+// decides whether it may be approved.
+import ./outcome { Outcome, lift_after }
+import ./rig { Grams, Rig }
+
+// A craft with no lift to spare doesn't rise, so this can't be zero.
+pub type RequiredLift = Grams where it > 0
+
+pub data Plan {
+  releases: List<Size>,  // in the order that they're fired
+  sheds: List<Size>,     // the items that the plan is meant to be rid of
+}
+
+// A plan, with all that it's judged by.
+pub data Proposal { rig: Rig, plan: Plan, required_lift_grams: RequiredLift }
+  where every release in plan.releases { release < rig.releases.size },
+    every item in plan.sheds { item < rig.items.size }
+
+pub type Objection =
+  // This item has no recorded fastening, so its weight would wrongly be counted as dropped.
+  | unattached(Size)
+  | not_shed(Size)
+  // Even with every release working. Firing one more can lose a float, so this needs its own test.
+  | too_little_lift
+  | too_little_lift_if_fails(Size)
+
+pub data Review {
+  stages: List<Outcome>,    // before any release, and then after each
+  failures: List<Outcome>,  // at the end, if the plan's release at the same position stays shut
+  objections: List<Objection>,
+}
+
+pub spec fn Proposal.is_safe(self) -> Bool {
+  every item in 0..@rig.items.size { @rig.is_joined([], item) }
+    and every item in @plan.sheds { not @rig.is_joined(@plan.releases, item) }
+    and lift_after(@rig, @plan.releases) >= @required_lift_grams
+    and every stuck in @plan.releases {
+      lift_after(@rig, @plan.releases.filter(release => release != stuck)) >= @required_lift_grams
+    }
+}
+
+pub fn Proposal.review(self) -> Review {
+  claim result.objections.is_empty() == @is_safe()
+  claim result.stages.size == @plan.releases.size + 1
+  claim every done, stage in result.stages { stage.follows_from(@rig, @plan.releases[..done]) }
+  claim result.failures.size == @plan.releases.size
+  claim every at, stuck in @plan.releases {
+    result.failures[at].follows_from(@rig, @plan.releases.filter(release => release != stuck))
+  }
+
+  releases = @plan.releases
+  stages = List.filled_by(releases.size + 1, done => outcome.after(@rig, releases[..done]))
+  failures =
+    releases.map(stuck => outcome.after(@rig, releases.filter(release => release != stuck)))
+
+  objections = @objections(stages[0], stages[releases.size], failures)
+  Review { stages, failures, objections }
+}
+
+fn Proposal.objections(self, start: Outcome, end: Outcome, failures: [Outcome]) -> List<Objection> {
+  require failures.size == @plan.releases.size
+  claim result.is_empty()
+    == (every item in 0..@rig.items.size { start.keeps(item) }
+      and every item in @plan.sheds { not end.keeps(item) }
+      and @has_enough_lift(end)
+      and every failure in failures { @has_enough_lift(failure) })
+
+  var objections = List<Objection>()
+  for item in 0..@rig.items.size {
+    if not start.keeps(item) { objections.push(:unattached(item)) }
+  }
+
+  for item in @plan.sheds {
+    if end.keeps(item) { objections.push(:not_shed(item)) }
+  }
+
+  if not @has_enough_lift(end) { objections.push(:too_little_lift) }
+  for at, stuck in @plan.releases {
+    if not @has_enough_lift(failures[at]) { objections.push(:too_little_lift_if_fails(stuck)) }
+  }
+
+  objections
+}
+
+pub fn Proposal.has_enough_lift(self, end: Outcome) -> Bool {
+  end.lift_grams() >= @required_lift_grams
+}
+
+// The harm that must never happen: the crew fires a safe plan's releases, in any order and any
+// number of times, no more than one of them sticks, and the craft can't rise.
+pub proof fn crew_is_never_stranded(proposal: Proposal, worked: [Size], stuck: Size) {
+  require proposal.is_safe()
+  require every release in worked { proposal.plan.releases.has(release) }
+  require every release in proposal.plan.releases { release == stuck or worked.has(release) }
+  claim lift_after(proposal.rig, worked) >= proposal.required_lift_grams > 0
+
+  planned = proposal.plan.releases
+  if planned.has(stuck) and not worked.has(stuck) {
+    order_is_ignored(proposal.rig, worked, planned.filter(release => release != stuck))
+  } else {
+    order_is_ignored(proposal.rig, worked, planned)
+  }
+}
+
+proof fn order_is_ignored(rig: Rig, a: [Size], b: [Size]) {
+  require every release in a { b.has(release) }, every release in b { a.has(release) }
+  claim lift_after(rig, a) == lift_after(rig, b)
+
+  prove every item in 0..rig.items.size {
+    every chain: [Size] {
+      rig.is_chain_to(a, chain, item) == rig.is_chain_to(b, chain, item)
+    }
+  } by {
+    has_same_chain(rig, a, b, chain, item)
+  }
+
+  prove every item in 0..rig.items.size { rig.is_joined(a, item) == rig.is_joined(b, item) }
+}
+
+proof fn has_same_chain(rig: Rig, a: [Size], b: [Size], chain: [Size], item: Int) {
+  require every release in a { b.has(release) }, every release in b { a.has(release) }
+  claim rig.is_chain_to(a, chain, item) == rig.is_chain_to(b, chain, item)
+
+  if chain.last() is some(last) and last < rig.attachments.size {
+    has_same_chain(rig, a, b, chain[..chain.size - 1], rig.attachments[last].from)
+    has_same_chain(rig, a, b, chain[..chain.size - 1], rig.attachments[last].to)
+  }
+}
