@@ -1,12 +1,14 @@
 // Who is calling, and which rows they may reach. A statement takes each table from one of these
 // functions, so a handler can't write to a table without the role that it needs.
 
+import error
 import json { Json }
 import keys
 import sql { Row }
 import server/auth
-import server/http { Staff }
+import server/http { SignedIn, Staff }
 import server/tables
+import server/verbs { NoDatabase }
 
 // ## Callers
 
@@ -36,7 +38,23 @@ pub fn sign_in(request: http.SignInRequest, admin_token: keys.Key) -> auth.SignI
   })
 }
 
+// Roles don't include each other, so even an admin can't stand in for one of the crew.
+fn require_role(caller: SignedIn<Text>, role: Role) {
+  if caller.role != Int(role) { fail error.forbidden("Only a {role} may do that.") }
+}
+
+pub check Scientist { pub name: Text }
+
+pub Scientist is verbs.Caller<Text> {
+  checks = ["scientist"]
+  fn admit(take by: SignedIn<Text>, _given: (), edit _tx: NoDatabase) -> Scientist {
+    require_role(by, :scientist)
+    Scientist { name: by.id }
+  }
+}
+
 // ## Tables
+// The server has one team, whose members may read everything but the accounts.
 
 pub type Accounts {}
 
@@ -46,3 +64,16 @@ Accounts is tables.Shared {
 }
 
 pub fn accounts(_: Staff<Text>) -> sql.Writable<Accounts, sql.Everyone> { Accounts.rows() }
+
+pub type Payloads {}
+
+Payloads is tables.Shared {
+  name = "payload"
+  fixed = ["name", "registered_by"]
+}
+
+pub fn payloads() -> sql.Rows<Payloads> { Payloads.rows().read_only() }
+
+pub fn own_payloads(scientist: Scientist) -> sql.Writable<Payloads, sql.Everyone> {
+  Payloads.rows().restrict_to("registered_by = {scientist.name}")
+}

@@ -19,5 +19,14 @@ pub Migrations is db.Schema {
         insert into account (name, role) values ('admin', 'admin')
         """,
     ),
+    db.step(
+      "create_payload",
+      """
+        create table payload (
+          name text primary key,
+          grams bigint not null,
+          registered_by text not null references account)
+        """,
+    ),
   ]
 }

@@ -11,12 +11,14 @@ import server/http
 import ./access { Role }
 import ./accounts
 import ./database
+import ./payloads
 
 fn add_routes(edit router: http.Router<Text>) {
   // Whatever is created has a unique name, so a request that's sent again can't add it twice.
   router.ignore_idempotency_keys()
 
   accounts.add_routes(edit router)
+  payloads.add_routes(edit router)
   router.health("/healthz", () => true)
 }
 
