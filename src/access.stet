@@ -9,6 +9,8 @@ import server/auth
 import server/http { SignedIn, Staff }
 import server/tables
 import server/verbs { NoDatabase }
+import ./names { Name }
+import ./rig { Grams }
 
 // ## Callers
 
@@ -53,6 +55,26 @@ pub Scientist is verbs.Caller<Text> {
   }
 }
 
+pub check Technician {}
+
+pub Technician is verbs.Caller<Text> {
+  checks = ["technician"]
+  fn admit(take by: SignedIn<Text>, _given: (), edit _tx: NoDatabase) -> Technician {
+    require_role(by, :technician)
+    Technician {}
+  }
+}
+
+pub check Supervisor { pub name: Text }
+
+pub Supervisor is verbs.Caller<Text> {
+  checks = ["supervisor"]
+  fn admit(take by: SignedIn<Text>, _given: (), edit _tx: NoDatabase) -> Supervisor {
+    require_role(by, :supervisor)
+    Supervisor { name: by.id }
+  }
+}
+
 // ## Tables
 // The server has one team, whose members may read everything but the accounts.
 
@@ -76,4 +98,35 @@ pub fn payloads() -> sql.Rows<Payloads> { Payloads.rows().read_only() }
 
 pub fn own_payloads(scientist: Scientist) -> sql.Writable<Payloads, sql.Everyone> {
   Payloads.rows().restrict_to("registered_by = {scientist.name}")
+}
+
+pub type Dives {}
+
+Dives is tables.Shared {
+  name = "dive"
+  fixed = ["name"]
+}
+
+pub fn dives() -> sql.Rows<Dives> { Dives.rows().read_only() }
+pub fn dives_to_change(_: Supervisor) -> sql.Writable<Dives, sql.Everyone> { Dives.rows() }
+
+pub type Items {}
+
+Items is tables.Shared {
+  name = "item"
+  fixed = ["dive", "name", "payload"]
+}
+
+pub fn items(dive: Name) -> sql.Rows<Items> { Items.rows().where("dive = {dive}").read_only() }
+
+pub fn items_to_change(_: Technician, dive: Name) -> sql.Writable<Items, sql.Everyone> {
+  Items.rows().restrict_to("dive = {dive}")
+}
+
+// The hull is the only item that a supervisor adds. It starts at the reference point.
+pub fn add_hull(_: Supervisor, dive: Name, grams: Grams) -> sql.Statement {
+  """
+    insert into {Items.rows()} (dive, name, grams, forward_mm, starboard_mm)
+    values ({dive}, {names.hull}, {grams}, 0, 0)
+    """
 }

@@ -1,5 +1,6 @@
 // The tables.
 import server/db
+import server/db_rules
 
 pub type Migrations {}
 
@@ -27,6 +28,35 @@ pub Migrations is db.Schema {
           grams bigint not null,
           registered_by text not null references account)
         """,
+    ),
+    db.step(
+      "create_dive_and_item",
+      """
+        create table dive (
+          name text primary key,
+          required_lift_grams bigint not null check (required_lift_grams > 0));
+        create table item (
+          dive text not null references dive,
+          name text not null,
+          payload text references payload,
+          grams bigint,
+          forward_mm bigint not null,
+          starboard_mm bigint not null,
+          primary key (dive, name),
+          constraint aboard_once unique (payload, dive),
+          constraint has_one_weight check ((payload is null) <> (grams is null)))
+        """,
+    ),
+    db_rules.always(
+      "dive_has_hull",
+      "dive",
+      "exists (select 1 from item where item.dive = dive.name and item.name = 'hull')",
+    ),
+    db_rules.always(
+      "item_quota",
+      "dive",
+      "(select count(*) from item where item.dive = dive.name) <= 500",
+      message: "A dive can have at most 500 items.",
     ),
   ]
 }

@@ -11,6 +11,8 @@ import server/http
 import ./access { Role }
 import ./accounts
 import ./database
+import ./dives
+import ./items
 import ./payloads
 
 fn add_routes(edit router: http.Router<Text>) {
@@ -19,6 +21,8 @@ fn add_routes(edit router: http.Router<Text>) {
 
   accounts.add_routes(edit router)
   payloads.add_routes(edit router)
+  dives.add_routes(edit router)
+  items.add_routes(edit router)
   router.health("/healthz", () => true)
 }
 

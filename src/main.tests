@@ -2,7 +2,7 @@
 import json
 import keys { FakeKeys }
 import server/db { Schema }
-import server/scenarios { TestClient, anonymous, as_user }
+import server/scenarios { Reply, TestClient, anonymous, as_user }
 import server/test_db
 
 with scenarios
@@ -77,5 +77,103 @@ test "a weight is a whole number of grams, within 100 tonnes" {
     }
 
     expect sam.post("/payloads", `{"name":"basket","grams":100000000}`).status() == 201
+  })
+}
+
+// ## Dives and their items
+
+data Crew { scientist: TestClient, technician: TestClient, supervisor: TestClient }
+
+// Returns a crew who have opened the dive d1.
+fn new_crew() -> Crew {
+  crew = Crew {
+    scientist: add_person("sam", :scientist),
+    technician: add_person("tess", :technician),
+    supervisor: add_person("sue", :supervisor),
+  }
+
+  expect crew.open_dive("d1").status() == 201
+  crew
+}
+
+fn Crew.open_dive(self, name: Str) -> Reply {
+  @supervisor.post(
+    "/dives",
+    json.object()
+      .text("name", name)
+      .int("hull_grams", -50_000)
+      .int("required_lift_grams", 10_000)
+      .finish(),
+  )
+}
+
+fn Crew.add_item(self, name: Str, grams: Int, forward_mm: Int = 0, starboard_mm: Int = 0) -> Reply {
+  body = json.object()
+    .text("name", name)
+    .int("grams", grams)
+    .int("forward_mm", forward_mm)
+    .int("starboard_mm", starboard_mm)
+  @technician.post("/dives/d1/items", body.finish())
+}
+
+fn Crew.mount(self, name: Str, payload: Str) -> Reply {
+  body = json.object()
+    .text("name", name)
+    .text("payload", payload)
+    .int("forward_mm", 2_000)
+    .int("starboard_mm", 0)
+  @technician.post("/dives/d1/items", body.finish())
+}
+
+test "a dive starts with its hull, keeps it, and needs some lift" {
+  with_server(() => {
+    crew = new_crew()
+    expect crew.open_dive("d1").text_at("code") == "name_taken"
+    expect crew.scientist.get("/dives/d1/items").json_at("items")
+      == `[{"name":"hull","grams":-50000,"forward_mm":0,"starboard_mm":0}]`
+    expect crew.technician.delete("/dives/d1/items/hull").text_at("code") == "is_hull"
+    expect crew.add_item("hull", 1).text_at("code") == "name_taken"
+
+    expect crew.supervisor.patch("/dives/d1", `{"required_lift_grams":0}`).status() == 400
+    expect crew.supervisor.patch("/dives/d1", `{"required_lift_grams":1}`).status() == 200
+    expect crew.scientist.get("/dives").int_at("items.0.required_lift_grams") == 1
+    expect crew.supervisor.patch("/dives/d2", `{"required_lift_grams":1}`).status() == 404
+    expect crew.scientist.get("/dives/d2/items").status() == 404
+  })
+}
+
+test "a technician adds, corrects and removes an item, on one dive only" {
+  with_server(() => {
+    crew = new_crew()
+    (tess, _) = (crew.technician, crew.open_dive("d2"))
+    expect crew.add_item("ballast", 30_000, 5, 6).status() == 201
+    expect tess.patch("/dives/d1/items/ballast", `{"grams":29000,"starboard_mm":-7}`).body
+      == `{"name":"ballast","grams":29000,"forward_mm":5,"starboard_mm":-7}`
+    expect tess.patch("/dives/d1/items/hull", `{"grams":-1}`).status() == 200
+    expect tess.get("/dives/d2/items").int_at("items.0.grams") == -50_000
+
+    expect tess.delete("/dives/d2/items/ballast").status() == 404
+    expect tess.delete("/dives/d1/items/ballast").status() == 204
+    expect tess.get("/dives/d1/items").int_at("items.size") == 1
+  })
+}
+
+test "a payload is aboard once, at the weight that its scientist gives" {
+  with_server(() => {
+    crew = new_crew()
+    expect crew.mount("basket", "rocks").text_at("field") == "payload"
+    _ = crew.scientist.post("/payloads", `{"name":"rocks","grams":12000}`)
+    expect crew.mount("basket", "rocks").int_at("grams") == 12_000
+    expect crew.mount("again", "rocks").text_at("code") == "already_aboard"
+
+    expect crew.technician.patch("/dives/d1/items/basket", `{"grams":1}`).status() == 403
+    _ = crew.scientist.patch("/payloads/rocks", `{"grams":13000}`)
+    expect crew.technician.patch("/dives/d1/items/basket", `{"forward_mm":1}`).int_at("grams")
+      == 13_000
+
+    for weight in ["", `,"grams":1,"payload":"rocks"`] {
+      body = `{"name":"x","forward_mm":0,"starboard_mm":0` + weight + "}"
+      expect crew.technician.post("/dives/d1/items", body).status() == 400
+    }
   })
 }

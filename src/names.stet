@@ -6,6 +6,9 @@ const name_bytes = ascii_set("abcdefghijklmnopqrstuvwxyz0123456789-_")
 // One spelling for each name, so that "Basket" and "basket " can't be taken for two things.
 pub type Name = Text where is_name(it), "must be 1 to 64 of a-z, 0-9, - and _"
 
+// Every dive has an item of this name.
+pub const hull: Str = "hull"
+
 fn is_name(text: Str) -> Bool {
   1 <= text.size <= 64 and text.bytes.all(byte => name_bytes.has(byte))
 }

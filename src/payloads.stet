@@ -17,8 +17,11 @@ pub fn add_routes(edit router: http.Router<Text>) {
   router.change("PATCH /payloads/:name", reweigh)
 }
 
-data Payload is Json { name: Name, grams: Grams, registered_by: Name }
-Payload is Row { keyed_by = ["name"] }
+pub data Payload { name: Name, grams: Grams, registered_by: Name }
+pub Payload is Json
+pub Payload is Row { keyed_by = ["name"] }
+
+pub fn find(edit tx: Tx, name: Name) -> Payload? { tx.find<Payload>(access.payloads(), name) }
 
 fn list_payloads(_: SignedIn<Text>, paging: owned.Wanted<100>) -> Page<Payload> {
   db.page<Payload>(access.payloads(), "name", paging.page())
@@ -44,7 +47,7 @@ fn register(scientist: Scientist, edit tx: Tx, new: NewPayload) -> Created<Paylo
 data Weight is Json { grams: Grams }
 
 fn reweigh(scientist: Scientist, edit tx: Tx, name: Name, weight: Weight) -> Payload {
-  _ = error.found(tx.find<Payload>(access.payloads(), name))
+  _ = error.found(find(edit tx, name))
   tx.execute_one<Payload>("""
     update {access.own_payloads(scientist)} set grams = {weight.grams} where name = {name}
     returning *
