@@ -130,3 +130,18 @@ pub fn add_hull(_: Supervisor, dive: Name, grams: Grams) -> sql.Statement {
     values ({dive}, {names.hull}, {grams}, 0, 0)
     """
 }
+
+pub type Attachments {}
+
+Attachments is tables.Shared {
+  name = "attachment"
+  fixed = ["dive", "name"]
+}
+
+pub fn attachments(dive: Name) -> sql.Rows<Attachments> {
+  Attachments.rows().where("dive = {dive}").read_only()
+}
+
+pub fn attachments_to_change(_: Technician, dive: Name) -> sql.Writable<Attachments, sql.Everyone> {
+  Attachments.rows().restrict_to("dive = {dive}")
+}

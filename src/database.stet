@@ -58,5 +58,26 @@ pub Migrations is db.Schema {
       "(select count(*) from item where item.dive = dive.name) <= 500",
       message: "A dive can have at most 500 items.",
     ),
+    db.step(
+      "create_attachment",
+      """
+        create table attachment (
+          dive text not null,
+          name text not null,
+          kind text not null,
+          from_item text not null,
+          to_item text not null,
+          primary key (dive, name),
+          foreign key (dive, from_item) references item,
+          foreign key (dive, to_item) references item,
+          constraint joins_two_items check (from_item <> to_item))
+        """,
+    ),
+    db_rules.always(
+      "attachment_quota",
+      "dive",
+      "(select count(*) from attachment where attachment.dive = dive.name) <= 2000",
+      message: "A dive can have at most 2000 attachments.",
+    ),
   ]
 }

@@ -112,5 +112,12 @@ fn remove_item(technician: Technician, edit tx: Tx, dive: Name, name: Name) {
     fail error.conflict("The hull can't be removed.", code: "is_hull")
   }
 
+  attachment = tx.one<Name>(
+    "select name from {access.attachments(dive)} where {name} in (from_item, to_item) limit 1"
+  )
+  if attachment is not none {
+    fail error.conflict("Remove the item's attachments first.", code: "still_attached")
+  }
+
   tx.must_change("delete from {access.items_to_change(technician, dive)} where name = {name}")
 }

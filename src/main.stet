@@ -10,6 +10,7 @@ import server/db { Db, Tx }
 import server/http
 import ./access { Role }
 import ./accounts
+import ./attachments
 import ./database
 import ./dives
 import ./items
@@ -23,6 +24,7 @@ fn add_routes(edit router: http.Router<Text>) {
   payloads.add_routes(edit router)
   dives.add_routes(edit router)
   items.add_routes(edit router)
+  attachments.add_routes(edit router)
   router.health("/healthz", () => true)
 }
 

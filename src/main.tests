@@ -177,3 +177,29 @@ test "a payload is aboard once, at the weight that its scientist gives" {
     }
   })
 }
+
+// ## Attachments and releases
+
+fn Crew.attach(self, name: Str, kind: Str, from: Str, to: Str, dive: Str = "d1") -> Reply {
+  body = json.object().text("name", name).text("kind", kind).text("from", from).text("to", to)
+  @technician.post("/dives/{dive}/attachments", body.finish())
+}
+
+test "an attachment joins two items of its dive, and is never overwritten or lost with one" {
+  with_server(() => {
+    crew = new_crew()
+    _ = (crew.add_item("lamp", 900), crew.open_dive("d2"))
+    expect crew.attach("power", "cable", "hull", "lamb").text_at("field") == "to"
+    expect crew.attach("power", "cable", "lamp", "hull", dive: "d2").text_at("field") == "from"
+    expect crew.attach("power", "cable", "lamp", "lamp").status() == 400
+    expect crew.attach("power", "cable", "hull", "lamp").status() == 201
+    expect crew.attach("power", "line", "lamp", "hull").text_at("code") == "name_taken"
+    expect crew.scientist.get("/dives/d1/attachments").json_at("items")
+      == `[{"name":"power","kind":"cable","from":"hull","to":"lamp"}]`
+
+    expect crew.technician.delete("/dives/d1/items/lamp").text_at("code") == "still_attached"
+    expect crew.technician.delete("/dives/d2/attachments/power").status() == 404
+    expect crew.technician.delete("/dives/d1/attachments/power").status() == 204
+    expect crew.technician.delete("/dives/d1/items/lamp").status() == 204
+  })
+}
