@@ -145,3 +145,34 @@ pub fn attachments(dive: Name) -> sql.Rows<Attachments> {
 pub fn attachments_to_change(_: Technician, dive: Name) -> sql.Writable<Attachments, sql.Everyone> {
   Attachments.rows().restrict_to("dive = {dive}")
 }
+
+pub type Releases {}
+
+Releases is tables.Shared {
+  name = "release"
+  fixed = ["dive", "name"]
+}
+
+pub fn releases(dive: Name) -> sql.Rows<Releases> {
+  Releases.rows().where("dive = {dive}").read_only()
+}
+
+pub fn releases_to_change(_: Technician, dive: Name) -> sql.Writable<Releases, sql.Everyone> {
+  Releases.rows().restrict_to("dive = {dive}")
+}
+
+// Each row says that a release opens an attachment.
+pub type Openings {}
+
+Openings is tables.Shared {
+  name = "opening"
+  fixed = ["dive"]
+}
+
+pub fn openings(dive: Name) -> sql.Rows<Openings> {
+  Openings.rows().where("dive = {dive}").read_only()
+}
+
+pub fn openings_to_change(_: Technician, dive: Name) -> sql.Writable<Openings, sql.Everyone> {
+  Openings.rows().restrict_to("dive = {dive}")
+}

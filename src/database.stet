@@ -79,5 +79,28 @@ pub Migrations is db.Schema {
       "(select count(*) from attachment where attachment.dive = dive.name) <= 2000",
       message: "A dive can have at most 2000 attachments.",
     ),
+    db.step(
+      "create_release",
+      """
+        create table release (
+          dive text not null references dive,
+          name text not null,
+          primary key (dive, name));
+        create table opening (
+          dive text not null,
+          release text not null,
+          attachment text not null,
+          primary key (dive, release, attachment),
+          foreign key (dive, release) references release on delete cascade,
+          foreign key (dive, attachment) references attachment on delete cascade);
+        create index opening_by_attachment on opening (dive, attachment)
+        """,
+    ),
+    db_rules.always(
+      "release_quota",
+      "dive",
+      "(select count(*) from release where release.dive = dive.name) <= 200",
+      message: "A dive can have at most 200 releases.",
+    ),
   ]
 }

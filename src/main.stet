@@ -15,6 +15,7 @@ import ./database
 import ./dives
 import ./items
 import ./payloads
+import ./releases
 
 fn add_routes(edit router: http.Router<Text>) {
   // Whatever is created has a unique name, so a request that's sent again can't add it twice.
@@ -25,6 +26,7 @@ fn add_routes(edit router: http.Router<Text>) {
   dives.add_routes(edit router)
   items.add_routes(edit router)
   attachments.add_routes(edit router)
+  releases.add_routes(edit router)
   router.health("/healthz", () => true)
 }
 

@@ -203,3 +203,32 @@ test "an attachment joins two items of its dive, and is never overwritten or los
     expect crew.technician.delete("/dives/d1/items/lamp").status() == 204
   })
 }
+
+fn Crew.add_release(self, name: Str, opens: [Str]) -> Reply {
+  body = json.object().text("name", name).put("opens", opens)
+  @technician.post("/dives/d1/releases", body.finish())
+}
+
+test "a release opens recorded attachments, and not a later one that takes the same name" {
+  with_server(() => {
+    crew = new_crew()
+    _ = crew.add_item("lamp", 900)
+    _ = (
+      crew.attach("mount", "bracket", "hull", "lamp"),
+      crew.attach("power", "cable", "hull", "lamp"),
+    )
+    expect crew.add_release("cutter", ["mount", "data"]).text_at("field") == "opens[1]"
+    expect crew.add_release("cutter", ["mount", "mount"]).status() == 400
+    expect crew.add_release("cutter", []).status() == 400
+    expect crew.add_release("cutter", ["power", "mount"]).status() == 201
+    expect crew.add_release("cutter", ["power"]).text_at("code") == "name_taken"
+    expect crew.add_release("burn", ["power"]).status() == 201
+
+    _ = crew.technician.delete("/dives/d1/attachments/power")
+    _ = crew.attach("power", "cable", "hull", "lamp")
+    expect crew.scientist.get("/dives/d1/releases").json_at("items")
+      == `[{"name":"burn","opens":[]},{"name":"cutter","opens":["mount"]}]`
+    expect crew.technician.delete("/dives/d1/releases/cutter").status() == 204
+    expect crew.technician.delete("/dives/d1/releases/cutter").status() == 404
+  })
+}

@@ -13,6 +13,8 @@ fn is_name(text: Str) -> Bool {
   1 <= text.size <= 64 and text.bytes.all(byte => name_bytes.has(byte))
 }
 
+pub fn are_distinct(names: [Name]) -> Bool { Set.of(names).size == names.size }
+
 pub fn taken() -> error.Error { error.conflict("That name is taken.", code: "name_taken") }
 
 expect is_name("port-ballast_2") and is_name("a".repeat(64))
