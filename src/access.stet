@@ -176,3 +176,16 @@ pub fn openings(dive: Name) -> sql.Rows<Openings> {
 pub fn openings_to_change(_: Technician, dive: Name) -> sql.Writable<Openings, sql.Everyone> {
   Openings.rows().restrict_to("dive = {dive}")
 }
+
+pub type Plans {}
+
+Plans is tables.Shared {
+  name = "plan"
+  fixed = ["dive", "name", "releases", "sheds"]
+}
+
+pub fn plans(dive: Name) -> sql.Rows<Plans> { Plans.rows().where("dive = {dive}").read_only() }
+
+pub fn plans_to_change(_: Supervisor, dive: Name) -> sql.Writable<Plans, sql.Everyone> {
+  Plans.rows().restrict_to("dive = {dive}")
+}

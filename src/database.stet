@@ -102,5 +102,16 @@ pub Migrations is db.Schema {
       "(select count(*) from release where release.dive = dive.name) <= 200",
       message: "A dive can have at most 200 releases.",
     ),
+    db.step(
+      "create_plan",
+      """
+        create table plan (
+          dive text not null references dive,
+          name text not null,
+          releases text[] not null,
+          sheds text[] not null,
+          primary key (dive, name))
+        """,
+    ),
   ]
 }

@@ -15,6 +15,7 @@ import ./database
 import ./dives
 import ./items
 import ./payloads
+import ./plans
 import ./releases
 
 fn add_routes(edit router: http.Router<Text>) {
@@ -27,6 +28,7 @@ fn add_routes(edit router: http.Router<Text>) {
   items.add_routes(edit router)
   attachments.add_routes(edit router)
   releases.add_routes(edit router)
+  plans.add_routes(edit router)
   router.health("/healthz", () => true)
 }
 

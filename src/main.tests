@@ -232,3 +232,53 @@ test "a release opens recorded attachments, and not a later one that takes the s
     expect crew.technician.delete("/dives/d1/releases/cutter").status() == 404
   })
 }
+
+// ## Plans
+
+// The hull has 50 kg of lift, and needs 10. It carries two weights of 30 kg, and a basket of 12 kg
+// with a float of 4 tied to it. The basket's latch doesn't open its cable.
+fn rigged_crew() -> Crew {
+  crew = new_crew()
+  replies = [
+    crew.scientist.post("/payloads", `{"name":"rocks","grams":12000}`),
+    crew.mount("basket", "rocks"),
+    crew.add_item("float", -4_000, 2_000, 100),
+    crew.add_item("port", 30_000, 0, -500),
+    crew.add_item("starboard", 30_000, 0, 500),
+    crew.attach("basket-mount", "bracket", "hull", "basket"),
+    crew.attach("camera-cable", "cable", "basket", "hull"),
+    crew.attach("float-line", "line", "float", "basket"),
+    crew.attach("port-hook", "bracket", "hull", "port"),
+    crew.attach("starboard-hook", "bracket", "hull", "starboard"),
+    crew.add_release("latch", ["basket-mount"]),
+    crew.add_release("port-burn", ["port-hook"]),
+    crew.add_release("starboard-burn", ["starboard-hook"]),
+  ]
+
+  expect replies.all(reply => reply.status() == 201)
+  crew
+}
+
+fn Crew.add_plan(self, name: Str, releases: [Str], sheds: [Str] = []) -> Reply {
+  body = json.object().text("name", name).put("releases", releases).put("sheds", sheds)
+  @supervisor.post("/dives/d1/plans", body.finish())
+}
+
+test "a plan names the dive's own releases and items, each once" {
+  with_server(() => {
+    crew = rigged_crew()
+    expect crew.add_plan("up", ["latch", "cutter"]).text_at("field") == "releases[1]"
+    expect crew.add_plan("up", ["latch"], ["rocks"]).text_at("field") == "sheds[0]"
+    expect crew.add_plan("up", ["latch", "latch"]).status() == 400
+    expect crew.add_plan("up", ["latch"], ["hull"]).status() == 400
+
+    expect crew.add_plan("up", ["port-burn", "latch"], ["basket"]).status() == 201
+    expect crew.add_plan("up", []).text_at("code") == "name_taken"
+    expect crew.technician.get("/dives/d1/plans/up").body
+      == `{"name":"up","releases":["port-burn","latch"],"sheds":["basket"]}`
+    expect crew.technician.get("/dives/d1/plans").int_at("items.size") == 1
+
+    _ = crew.open_dive("d2")
+    expect crew.technician.get("/dives/d2/plans/up").status() == 404
+  })
+}

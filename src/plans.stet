@@ -1,0 +1,58 @@
+// A supervisor writes plans: which releases to fire, in order, and what they're meant to shed. A
+// plan is never edited or deleted, so its name always stands for the one that was reviewed.
+import error
+import json { Json }
+import sql { Row }
+import server/db { Page, Tx }
+import server/http { Created, SignedIn }
+import server/owned
+import server/verbs { Verbs }
+import ./access { Supervisor }
+import ./dives
+import ./names { Name }
+import ./proposals { UnknownName }
+
+pub fn add_routes(edit router: http.Router<Text>) {
+  router.query("GET /dives/:dive/plans", list_plans)
+  router.query("GET /dives/:dive/plans/:name", show_plan)
+  router.change("POST /dives/:dive/plans", add_plan)
+}
+
+pub type DistinctNames = List<Name> where names.are_distinct(it), "can't have a name twice"
+
+// These names have no foreign keys, since a plan must never stop a technician from recording that a
+// release or an item has gone.
+pub data Plan { name: Name, releases: DistinctNames, sheds: DistinctNames = [] }
+pub Plan is Json
+pub Plan is Row { keyed_by = ["name"] }
+
+// Fails with 404 if there's no such plan.
+pub fn find(edit tx: Tx, dive: Name, name: Name) -> Plan {
+  error.found(tx.find<Plan>(access.plans(dive), name))
+}
+
+fn list_plans(_: SignedIn<Text>, edit tx: Tx, dive: Name, paging: owned.Wanted<100>) -> Page<Plan> {
+  _ = dives.find(edit tx, dive)
+  tx.page<Plan>(access.plans(dive), "name", paging.page())
+}
+
+fn show_plan(_: SignedIn<Text>, edit tx: Tx, dive: Name, name: Name) -> Plan {
+  find(edit tx, dive, name)
+}
+
+fn add_plan(supervisor: Supervisor, edit tx: Tx, dive: Name, new: Plan) -> Created<Plan> {
+  found = dives.find(edit tx, dive)
+  error.check(not new.sheds.has(names.hull), "The hull can't be shed.")
+  _ = proposals.load(edit tx, found, new.releases, new.sheds) catch UnknownName { field } {
+    fail error.with_field(error.bad_request("The dive has nothing of that name."), field)
+  }
+
+  Created(
+    tx.execute_one<Plan>("""
+      insert into {access.plans_to_change(supervisor, dive)} (dive, name, releases, sheds)
+      values ({dive}, {new.name}, {new.releases}::text[], {new.sheds}::text[])
+      on conflict (dive, name) do nothing returning *
+      """)
+      else fail names.taken()
+  )
+}
