@@ -282,3 +282,82 @@ test "a plan names the dive's own releases and items, each once" {
     expect crew.technician.get("/dives/d2/plans/up").status() == 404
   })
 }
+
+// ## Reports
+
+const all_releases: List<Str> = ["latch", "port-burn", "starboard-burn"]
+
+fn Crew.report(self, plan: Str) -> Reply { @supervisor.get("/dives/d1/plans/{plan}/report") }
+
+// Has the latch cut the basket's cable too.
+fn Crew.mend_latch(self) {
+  expect @technician.delete("/dives/d1/releases/latch").status() == 204
+  expect @add_release("latch", ["basket-mount", "camera-cable"]).status() == 201
+}
+
+test "a report names the forgotten cable that keeps the basket" {
+  with_server(() => {
+    crew = rigged_crew()
+    _ = crew.add_plan("up", all_releases, ["basket", "port"])
+    report = crew.report("up")
+    expect report.json_at("can_be_approved") == "false"
+    expect report.json_at("objections") == `[{"code":"not_shed","item":"basket"}]`
+    expect report.json_at("still_held") == `[{"item":"basket","chain":["camera-cable"]}]`
+    expect report.json_at("steps.0.falls") == "[]" and report.int_at("steps.2.lift_grams") == 42_000
+  })
+}
+
+test "a report shows what falls at each step, the floats lost, the lift and the balance" {
+  with_server(() => {
+    crew = rigged_crew()
+    crew.mend_latch()
+    _ = crew.add_plan("up", all_releases, ["basket"])
+    report = crew.report("up")
+    expect report.json_at("can_be_approved") == "true" and report.json_at("still_held") == "[]"
+    expect report.int_at("starting_grams") == 18_000
+    expect report.json_at("start")
+      == `{"kept_grams":18000,"dropped_grams":0,"lift_grams":-18000,`
+        + `"pitch_gram_mm":16000000,"roll_gram_mm":-400000}`
+    expect report.json_at("steps.0")
+      == `{"release":"latch","falls":["basket","float"],`
+        + `"floats_lost":["float"],"kept_grams":10000,"dropped_grams":8000,"lift_grams":-10000,`
+        + `"pitch_gram_mm":0,"roll_gram_mm":0}`
+    expect report.json_at("steps.1")
+      == `{"release":"port-burn","falls":["port"],`
+        + `"floats_lost":[],"kept_grams":-20000,"dropped_grams":38000,"lift_grams":20000,`
+        + `"pitch_gram_mm":0,"roll_gram_mm":15000000}`
+    expect report.json_at("failures.2")
+      == `{"release":"starboard-burn","survives":true,`
+        + `"stays":["starboard"],"kept_grams":-20000,"dropped_grams":38000,"lift_grams":20000,`
+        + `"pitch_gram_mm":0,"roll_gram_mm":15000000}`
+  })
+}
+
+test "a report names the release that the plan can't do without, and an item with no fastening" {
+  with_server(() => {
+    crew = rigged_crew()
+    _ = (crew.add_plan("half", ["latch", "port-burn"]), crew.add_plan("none", []))
+    half = crew.report("half")
+    expect half.json_at("objections")
+      == `[{"code":"too_little_lift_if_fails","release":"port-burn"}]`
+    expect half.json_at("failures.0.survives") == "true"
+    expect half.json_at("failures.1.survives") == "false"
+
+    _ = crew.add_item("lamp", 900)
+    none_fired = crew.report("none")
+    expect none_fired.json_at("objections")
+      == `[{"code":"unattached","item":"lamp"},{"code":"too_little_lift"}]`
+    expect none_fired.int_at("starting_grams") == 18_900
+    expect none_fired.int_at("start.dropped_grams") == 900
+  })
+}
+
+test "a plan whose release has been removed has no report" {
+  with_server(() => {
+    crew = rigged_crew()
+    _ = crew.add_plan("up", all_releases)
+    expect crew.technician.delete("/dives/d1/releases/port-burn").status() == 204
+    report = crew.report("up")
+    expect report.text_at("code") == "plan_outdated" and report.text_at("field") == "releases[1]"
+  })
+}

@@ -8,14 +8,17 @@ import server/http { Created, SignedIn }
 import server/owned
 import server/verbs { Verbs }
 import ./access { Supervisor }
-import ./dives
+import ./dives { Dive }
 import ./names { Name }
 import ./proposals { UnknownName }
+import ./report { Report }
+import ./review { Proposal }
 
 pub fn add_routes(edit router: http.Router<Text>) {
   router.query("GET /dives/:dive/plans", list_plans)
   router.query("GET /dives/:dive/plans/:name", show_plan)
   router.change("POST /dives/:dive/plans", add_plan)
+  router.query("GET /dives/:dive/plans/:name/report", show_report)
 }
 
 pub type DistinctNames = List<Name> where names.are_distinct(it), "can't have a name twice"
@@ -29,6 +32,16 @@ pub Plan is Row { keyed_by = ["name"] }
 // Fails with 404 if there's no such plan.
 pub fn find(edit tx: Tx, dive: Name, name: Name) -> Plan {
   error.found(tx.find<Plan>(access.plans(dive), name))
+}
+
+// Returns the plan with the dive's rig as it is now.
+pub fn proposal(edit tx: Tx, dive: Dive, name: Name) -> Proposal {
+  plan = find(edit tx, dive.name, name)
+  proposals.load(edit tx, dive, plan.releases, plan.sheds) catch UnknownName { field } {
+    outdated =
+      error.conflict("The plan names something that's been removed.", code: "plan_outdated")
+    fail error.with_field(outdated, field)
+  }
 }
 
 fn list_plans(_: SignedIn<Text>, edit tx: Tx, dive: Name, paging: owned.Wanted<100>) -> Page<Plan> {
@@ -55,4 +68,9 @@ fn add_plan(supervisor: Supervisor, edit tx: Tx, dive: Name, new: Plan) -> Creat
       """)
       else fail names.taken()
   )
+}
+
+fn show_report(_: SignedIn<Text>, edit tx: Tx, dive: Name, name: Name) -> Report {
+  found = dives.find(edit tx, dive)
+  report.of(proposal(edit tx, found, name))
 }
