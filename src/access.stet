@@ -104,7 +104,7 @@ pub type Dives {}
 
 Dives is tables.Shared {
   name = "dive"
-  fixed = ["name"]
+  fixed = ["name", "revision"]
 }
 
 pub fn dives() -> sql.Rows<Dives> { Dives.rows().read_only() }

@@ -113,5 +113,46 @@ pub Migrations is db.Schema {
           primary key (dive, name))
         """,
     ),
+    // Triggers raise the revision, so that no later route, or a repair by hand, can forget to.
+    db.step(
+      "add_revision",
+      """
+        alter table dive add column revision bigint not null default 1;
+
+        create function revise_dive() returns trigger language plpgsql as $$
+        begin
+          update dive set revision = revision + 1 where name in (old.dive, new.dive);
+          return null;
+        end $$;
+        create trigger revises_dive after insert or delete on item
+          for each row execute function revise_dive();
+        create trigger revises_dive_if_changed after update on item
+          for each row when (old is distinct from new) execute function revise_dive();
+        create trigger revises_dive after insert or update or delete on attachment
+          for each row execute function revise_dive();
+        create trigger revises_dive after insert or update or delete on release
+          for each row execute function revise_dive();
+        create trigger revises_dive after insert or update or delete on opening
+          for each row execute function revise_dive();
+
+        create function revise_carriers() returns trigger language plpgsql as $$
+        begin
+          update dive set revision = revision + 1
+          where name in (select item.dive from item where item.payload = new.name);
+          return null;
+        end $$;
+        create trigger revises_carriers after update on payload
+          for each row when (old.grams <> new.grams) execute function revise_carriers();
+
+        create function revise_self() returns trigger language plpgsql as $$
+        begin
+          new.revision := old.revision + 1;
+          return new;
+        end $$;
+        create trigger revises_self before update on dive
+          for each row when (old.required_lift_grams <> new.required_lift_grams)
+          execute function revise_self()
+        """,
+    ),
   ]
 }

@@ -18,7 +18,8 @@ pub fn add_routes(edit router: http.Router<Text>) {
   router.change("PATCH /dives/:dive", set_required_lift)
 }
 
-pub data Dive { name: Name, required_lift_grams: RequiredLift }
+// The database raises `revision` whenever anything changes that a review depends on.
+pub data Dive { name: Name, required_lift_grams: RequiredLift, revision: Int }
 pub Dive is Json
 pub Dive is Row { keyed_by = ["name"] }
 

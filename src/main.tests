@@ -361,3 +361,63 @@ test "a plan whose release has been removed has no report" {
     expect report.text_at("code") == "plan_outdated" and report.text_at("field") == "releases[1]"
   })
 }
+
+// ## Revisions
+
+fn Crew.revision(self, dive: Str = "d1") -> Int {
+  @supervisor.get("/dives/{dive}").int_at("revision")
+}
+
+type Change =
+  | add_item
+  | move_item
+  | reweigh_hull
+  | remove_item
+  | attach
+  | detach
+  | add_release
+  | remove_release
+  | reweigh_payload
+  | require_more_lift
+
+// Taken in order, each of these works on a `rigged_crew`.
+fn Crew.make(self, change: Change) -> Reply {
+  match change {
+    :add_item => @add_item("lamp", 900)
+    :move_item => @technician.patch("/dives/d1/items/lamp", `{"forward_mm":1}`)
+    :reweigh_hull => @technician.patch("/dives/d1/items/hull", `{"grams":-50001}`)
+    :remove_item => @technician.delete("/dives/d1/items/lamp")
+    :attach => @attach("lanyard", "line", "port", "hull")
+    :detach => @technician.delete("/dives/d1/attachments/lanyard")
+    :add_release => @add_release("cutter", ["camera-cable"])
+    :remove_release => @technician.delete("/dives/d1/releases/cutter")
+    :reweigh_payload => @scientist.patch("/payloads/rocks", `{"grams":12001}`)
+    :require_more_lift => @supervisor.patch("/dives/d1", `{"required_lift_grams":10001}`)
+  }
+}
+
+test "each change to what a review reads raises the revision of that dive alone" {
+  with_server(() => {
+    crew = rigged_crew()
+    _ = (crew.open_dive("d2"), crew.add_plan("up", all_releases))
+    other = crew.revision("d2")
+    for change in Change.all {
+      before = crew.revision()
+      expect crew.make(change).status() < 300 and crew.revision() > before
+    }
+
+    expect crew.revision("d2") == other and crew.report("up").int_at("revision") == crew.revision()
+  })
+}
+
+test "a request that changes nothing leaves the revision alone" {
+  with_server(() => {
+    crew = rigged_crew()
+    changes: List<Change> = [:reweigh_hull, :reweigh_payload, :require_more_lift]
+    for change in changes { _ = crew.make(change) }
+    before = crew.revision()
+    for change in changes { expect crew.make(change).status() == 200 }
+    expect crew.add_item("port", 1).status() == 409 and crew.add_plan("up", []).status() == 201
+    expect crew.revision() == before
+  })
+}

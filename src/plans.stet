@@ -1,6 +1,7 @@
 // A supervisor writes plans: which releases to fire, in order, and what they're meant to shed. A
 // plan is never edited or deleted, so its name always stands for the one that was reviewed.
 import error
+import format { Flat }
 import json { Json }
 import sql { Row }
 import server/db { Page, Tx }
@@ -70,7 +71,9 @@ fn add_plan(supervisor: Supervisor, edit tx: Tx, dive: Name, new: Plan) -> Creat
   )
 }
 
-fn show_report(_: SignedIn<Text>, edit tx: Tx, dive: Name, name: Name) -> Report {
+data DatedReport is Json { revision: Int, report: Flat<Report> }
+
+fn show_report(_: SignedIn<Text>, edit tx: Tx, dive: Name, name: Name) -> DatedReport {
   found = dives.find(edit tx, dive)
-  report.of(proposal(edit tx, found, name))
+  DatedReport { revision: found.revision, report: Flat(report.of(proposal(edit tx, found, name))) }
 }
