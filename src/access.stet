@@ -189,3 +189,18 @@ pub fn plans(dive: Name) -> sql.Rows<Plans> { Plans.rows().where("dive = {dive}"
 pub fn plans_to_change(_: Supervisor, dive: Name) -> sql.Writable<Plans, sql.Everyone> {
   Plans.rows().restrict_to("dive = {dive}")
 }
+
+pub type Approvals {}
+
+Approvals is tables.Shared {
+  name = "approval"
+  fixed = ["dive", "plan"]
+}
+
+pub fn approvals(dive: Name) -> sql.Rows<Approvals> {
+  Approvals.rows().where("dive = {dive}").read_only()
+}
+
+pub fn approvals_to_change(_: Supervisor, dive: Name) -> sql.Writable<Approvals, sql.Everyone> {
+  Approvals.rows().restrict_to("dive = {dive}")
+}

@@ -154,5 +154,18 @@ pub Migrations is db.Schema {
           execute function revise_self()
         """,
     ),
+    db.step(
+      "create_approval",
+      """
+        create table approval (
+          dive text not null,
+          plan text not null,
+          revision bigint not null,
+          approved_by text not null references account,
+          approved_at timestamptz not null,
+          primary key (dive, plan),
+          foreign key (dive, plan) references plan)
+        """,
+    ),
   ]
 }

@@ -10,6 +10,7 @@ import server/db { Db, Tx }
 import server/http
 import ./access { Role }
 import ./accounts
+import ./approvals
 import ./attachments
 import ./database
 import ./dives
@@ -29,6 +30,7 @@ fn add_routes(edit router: http.Router<Text>) {
   attachments.add_routes(edit router)
   releases.add_routes(edit router)
   plans.add_routes(edit router)
+  approvals.add_routes(edit router)
   router.health("/healthz", () => true)
 }
 

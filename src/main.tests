@@ -1,8 +1,9 @@
 // These tests run the real server beside an empty database, on a simulated network and clock.
 import json
 import keys { FakeKeys }
+import tasks
 import server/db { Schema }
-import server/scenarios { Reply, TestClient, anonymous, as_user }
+import server/scenarios { Reply, TestClient, anonymous, as_user, kill, start }
 import server/test_db
 
 with scenarios
@@ -419,5 +420,84 @@ test "a request that changes nothing leaves the revision alone" {
     for change in changes { expect crew.make(change).status() == 200 }
     expect crew.add_item("port", 1).status() == 409 and crew.add_plan("up", []).status() == 201
     expect crew.revision() == before
+  })
+}
+
+// ## Approvals
+
+const approval_path: Str = "/dives/d1/plans/up/approval"
+
+fn Crew.approve(self, revision: Int) -> Reply {
+  @supervisor.put(approval_path, json.object().int("revision", revision).finish())
+}
+
+fn Crew.status(self) -> Text { @technician.get(approval_path).text_at("status") }
+
+// Returns a crew whose plan, called up, is safe.
+fn ready_crew() -> Crew {
+  crew = rigged_crew()
+  crew.mend_latch()
+  expect crew.add_plan("up", all_releases, ["basket"]).status() == 201
+  crew
+}
+
+test "a supervisor approves a safe plan, which outlasts a restart, and can withdraw that" {
+  with_server(() => {
+    crew = ready_crew()
+    expect crew.add_plan("other", all_releases).status() == 201 and crew.status() == "unapproved"
+    expect crew.approve(crew.revision()).text_at("approval.approved_by") == "sue"
+    expect crew.technician.get("/dives/d1/plans/other/approval").text_at("status") == "unapproved"
+
+    kill()
+    start([])
+    expect crew.status() == "approved"
+    expect crew.supervisor.delete(approval_path).status() == 204 and crew.status() == "unapproved"
+  })
+}
+
+test "a plan is refused if one failed release leaves a gram less than the required lift" {
+  with_server(() => {
+    crew = ready_crew()
+    _ = crew.supervisor.patch("/dives/d1", `{"required_lift_grams":20001}`)
+    expect crew.approve(crew.revision()).text_at("code") == "plan_unsafe"
+    expect crew.status() == "unapproved"
+
+    _ = crew.supervisor.patch("/dives/d1", `{"required_lift_grams":20000}`)
+    expect crew.approve(crew.revision()).text_at("status") == "approved"
+  })
+}
+
+test "a change ends an approval, and the supervisor has to read the new report" {
+  with_server(() => {
+    crew = ready_crew()
+    seen = crew.report("up").int_at("revision")
+    expect crew.approve(seen).status() == 200
+
+    expect crew.make(:reweigh_payload).status() == 200 and crew.status() == "lapsed"
+    expect crew.approve(seen).text_at("code") == "dive_changed" and crew.status() == "lapsed"
+    expect crew.approve(crew.revision()).status() == 200 and crew.status() == "approved"
+
+    expect crew.make(:attach).status() == 201 and crew.status() == "lapsed"
+    expect crew.approve(crew.revision()).text_at("code") == "plan_unsafe"
+    expect crew.make(:detach).status() == 204 and crew.status() == "lapsed"
+  })
+}
+
+test "an approval that races with a change never stands afterward" {
+  set_time_limit(120s)
+  change = each(Change.attach, Change.reweigh_payload, Change.require_more_lift)
+  with_server(() => {
+    crew = ready_crew()
+    seen = crew.revision()
+    replies = simulate(only: [], () => tasks.map_index(2, i => {
+      if i == 0 { crew.approve(seen) } else { crew.make(change) }
+    }))
+
+    expect replies[1].status() < 300
+    if replies[0].status() == 200 {
+      expect crew.status() == "lapsed"
+    } else {
+      expect replies[0].text_at("code") == "dive_changed" and crew.status() == "unapproved"
+    }
   })
 }
