@@ -2,7 +2,9 @@
 import json
 import keys { FakeKeys }
 import tasks
+import server/access_test { Customer }
 import server/db { Schema }
+import server/request_search
 import server/scenarios { Reply, TestClient, anonymous, as_user, kill, start }
 import server/test_db
 
@@ -486,18 +488,89 @@ test "a change ends an approval, and the supervisor has to read the new report" 
 test "an approval that races with a change never stands afterward" {
   set_time_limit(120s)
   change = each(Change.attach, Change.reweigh_payload, Change.require_more_lift)
+  approver = each(0, 1)  // which of the two tasks starts first
   with_server(() => {
     crew = ready_crew()
     seen = crew.revision()
     replies = simulate(only: [], () => tasks.map_index(2, i => {
-      if i == 0 { crew.approve(seen) } else { crew.make(change) }
+      if i == approver { crew.approve(seen) } else { crew.make(change) }
     }))
 
-    expect replies[1].status() < 300
-    if replies[0].status() == 200 {
+    expect replies[1 - approver].status() < 300
+    if replies[approver].status() == 200 {
       expect crew.status() == "lapsed"
     } else {
-      expect replies[0].text_at("code") == "dive_changed" and crew.status() == "unapproved"
+      expect replies[approver].text_at("code") == "dive_changed" and crew.status() == "unapproved"
     }
   })
+}
+
+test "of two attachments recorded at once under one name, one is refused" {
+  with_server(() => {
+    crew = rigged_crew()
+    ends = ["port", "starboard"]
+    statuses = tasks.map_index(2, i => crew.attach("lanyard", "line", "hull", ends[i]).status())
+    expect statuses.sorted() == [201, 409]
+  })
+}
+
+// ## Every route
+
+// The server has one team, so each call adds more people and another dive to it.
+fn set_up_crew(name: Str) -> Customer {
+  scientist = add_person("{name}-scientist", :scientist)
+  technician = add_person("{name}-technician", :technician)
+  supervisor = add_person("{name}-supervisor", :supervisor)
+  dive = "/dives/{name}"
+  replies = [
+    scientist.post("/payloads", `{"name":"NAME","grams":5}`.replace("NAME", name)),
+    scientist.patch("/payloads/{name}", `{"grams":4}`),
+    supervisor.post(
+      "/dives",
+      `{"name":"NAME","hull_grams":-9,"required_lift_grams":1}`.replace("NAME", name),
+    ),
+    technician.post(
+      "{dive}/items",
+      `{"name":"box","payload":"NAME","forward_mm":1,"starboard_mm":2}`.replace("NAME", name),
+    ),
+    technician.post("{dive}/items", `{"name":"spare","grams":1,"forward_mm":1,"starboard_mm":2}`),
+    technician.delete("{dive}/items/spare"),
+    technician.post("{dive}/attachments", `{"name":"tie","kind":"line","from":"hull","to":"box"}`),
+    technician.post("{dive}/items", `{"name":"lid","grams":1,"forward_mm":1,"starboard_mm":2}`),
+    technician.post("{dive}/attachments", `{"name":"pin","kind":"line","from":"lid","to":"box"}`),
+    technician.post("{dive}/releases", `{"name":"burn","opens":["tie"]}`),
+    technician.post("{dive}/releases", `{"name":"cut","opens":["tie","pin"]}`),
+    supervisor.post(
+      "{dive}/plans",
+      `{"name":"up","releases":["burn","cut"],"sheds":["box","lid"]}`,
+    ),
+  ]
+  expect replies.all(reply => reply.status() < 300)
+
+  seen = json.object().int("revision", supervisor.get(dive).int_at("revision")).finish()
+  expect supervisor.put("{dive}/plans/up/approval", seen).status() == 200
+
+  rigging = "/dives/:dive/items/* /dives/:dive/attachments/* /dives/:dive/releases/*"
+  Customer {
+    people: [supervisor, technician, scientist],
+    staff: [admin()],
+    staff_only: ["/accounts/*"],
+    refused: [
+      (scientist, "POST PUT PATCH DELETE /* except /payloads/*"),
+      (technician, "POST PUT PATCH DELETE /* except {rigging}"),
+      (supervisor, "POST PUT PATCH DELETE /payloads/* {rigging}"),
+      (admin(), "POST PUT PATCH DELETE /* except /accounts/*"),
+    ],
+  }
+}
+
+// This finds each route by itself, including any that's added later.
+test "each role writes only what's theirs to write" {
+  set_time_limit(5m)
+  access_test.run(with_server, set_up_crew, [:shared("/*")])
+}
+
+test "no run of requests breaks a rule of the database, or gets a 500" (seed: request_search.Seed) {
+  set_time_limit(5m)
+  request_search.run(with_server, seed, set_up_crew, requests: 300)
 }
