@@ -534,6 +534,12 @@ fn set_up_crew(name: Str) -> Customer {
       `{"name":"box","payload":"NAME","forward_mm":1,"starboard_mm":2}`.replace("NAME", name),
     ),
     technician.post("{dive}/items", `{"name":"spare","grams":1,"forward_mm":1,"starboard_mm":2}`),
+    technician.patch("{dive}/items/spare", `{"grams":2}`),
+    technician.post(
+      "{dive}/attachments",
+      `{"name":"tape","kind":"line","from":"box","to":"spare"}`,
+    ),
+    technician.delete("{dive}/attachments/tape"),
     technician.delete("{dive}/items/spare"),
     technician.post("{dive}/attachments", `{"name":"tie","kind":"line","from":"hull","to":"box"}`),
     technician.post("{dive}/items", `{"name":"lid","grams":1,"forward_mm":1,"starboard_mm":2}`),
@@ -548,7 +554,10 @@ fn set_up_crew(name: Str) -> Customer {
   expect replies.all(reply => reply.status() < 300)
 
   seen = json.object().int("revision", supervisor.get(dive).int_at("revision")).finish()
-  expect supervisor.put("{dive}/plans/up/approval", seen).status() == 200
+  approval = "{dive}/plans/up/approval"
+  expect supervisor.put(approval, seen).status() == 200
+  expect supervisor.delete(approval).status() == 204
+  expect supervisor.put(approval, seen).status() == 200
 
   rigging = "/dives/:dive/items/* /dives/:dive/attachments/* /dives/:dive/releases/*"
   Customer {
