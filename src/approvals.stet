@@ -15,7 +15,10 @@ import ./review { Proposal }
 
 pub fn add_routes(edit router: http.Router<Text>) {
   router.query("GET /dives/:dive/plans/:plan/approval", show_approval)
-  router.change("PUT /dives/:dive/plans/:plan/approval", approve)
+  router.with(
+    plans.reviewing,
+    group => group.change("PUT /dives/:dive/plans/:plan/approval", approve),
+  )
   router.change("DELETE /dives/:dive/plans/:plan/approval", withdraw)
 }
 

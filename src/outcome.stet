@@ -1,8 +1,9 @@
 // What's left aboard once some releases have fired, and what that does to buoyancy and balance.
-import ./rig { Chain, Rig }
+import ./rig { Rig }
 
 pub data Outcome {
-  chains: List<Chain?>,  // For each item, what still holds it, or none if it has fallen.
+  // For each item. A review holds hundreds of outcomes, so the chains themselves aren't kept.
+  is_kept: List<Bool>,
   kept_grams: Int,
   dropped_grams: Int,
   // The moments of what's kept about the reference point. They're positive if they press the bow or
@@ -11,7 +12,7 @@ pub data Outcome {
   roll_gram_mm: Int,
 }
 
-pub fn Outcome.keeps(self, item: Size) -> Bool { @chains[item] is not none }
+pub fn Outcome.keeps(self, item: Size) -> Bool { @is_kept[item] }
 
 // The craft rises if this is positive.
 pub fn Outcome.lift_grams(self) -> Int { -@kept_grams }
@@ -26,10 +27,8 @@ pub spec fn lift_after(rig: Rig, fired: [Size]) -> Int {
 }
 
 pub spec fn Outcome.follows_from(self, rig: Rig, fired: [Size]) -> Bool {
-  @chains.size == rig.items.size
-    and every item in 0..rig.items.size {
-      (@chains[item] is not none) == rig.is_joined(fired, item)
-    }
+  @is_kept.size == rig.items.size
+    and every item in 0..rig.items.size { @is_kept[item] == rig.is_joined(fired, item) }
     and -@kept_grams == lift_after(rig, fired)
     and @kept_grams + @dropped_grams == rig.items.sum(item => item.grams)
 }
@@ -42,10 +41,10 @@ pub fn after(rig: Rig, fired: [Size]) -> Outcome {
   claim result.roll_gram_mm == range_list(0, rig.items.size)
     .sum(at => kept_weight(rig, fired, at) * rig.items[at].starboard_mm)
 
-  chains = rig.chains(fired)
+  is_kept = rig.chains(fired).map(chain => chain is not none)
   var kept_grams = 0, dropped_grams = 0, pitch_gram_mm = 0, roll_gram_mm = 0
   for at, item in rig.items {
-    if chains[at] is none {
+    if not is_kept[at] {
       dropped_grams += item.grams
     } else {
       kept_grams += item.grams
@@ -54,5 +53,5 @@ pub fn after(rig: Rig, fired: [Size]) -> Outcome {
     }
   }
 
-  Outcome { chains, kept_grams, dropped_grams, pitch_gram_mm, roll_gram_mm }
+  Outcome { is_kept, kept_grams, dropped_grams, pitch_gram_mm, roll_gram_mm }
 }

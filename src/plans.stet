@@ -15,11 +15,15 @@ import ./proposals { UnknownName }
 import ./report { Report }
 import ./review { Proposal }
 
+// Reviewing the largest plan takes about 0.1 s, which is too near the usual limit on a slow
+// machine.
+pub const reviewing = http.Options { cpu: 2s }
+
 pub fn add_routes(edit router: http.Router<Text>) {
   router.query("GET /dives/:dive/plans", list_plans)
   router.query("GET /dives/:dive/plans/:name", show_plan)
   router.change("POST /dives/:dive/plans", add_plan)
-  router.query("GET /dives/:dive/plans/:name/report", show_report)
+  router.with(reviewing, group => group.query("GET /dives/:dive/plans/:name/report", show_report))
 }
 
 pub type DistinctNames = List<Name> where names.are_distinct(it), "can't have a name twice"

@@ -19,6 +19,7 @@ pub fn load(edit tx: Tx, dive: Dive, fired: [Name], sheds: [Name]) -> Proposal {
     sheds: look_up("sheds", sheds, number(rig.items.map(item => item.name))),
   }
 
+  // allow(slow-guard): it checks the numbering once for each request.
   Proposal { rig, plan, required_lift_grams: dive.required_lift_grams }
 }
 
@@ -30,6 +31,8 @@ fn load_rig(edit tx: Tx, dive: Name) -> Rig {
 
   item_numbers = number(item_rows.map(row => Text(row.name)))
   attachment_numbers = number(attachment_rows.map(row => Text(row.name)))
+
+  // allow(slow-guard): it checks the numbering once for each request.
   Rig {
     items: item_rows.map(row => Item {
       name: row.name,

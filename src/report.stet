@@ -2,7 +2,7 @@
 import format { Flat }
 import json { Json }
 import ./outcome { Outcome }
-import ./review { Objection, Proposal }
+import ./review { Objection, Plan, Proposal }
 import ./rig { Rig }
 
 pub data Report {
@@ -66,7 +66,7 @@ pub fn of(proposal: Proposal) -> Report {
     starting_grams: rig.items.sum(item => Int(item.grams)),
     start: load(review.stages[0]),
     steps,
-    still_held: plan.sheds.filter_map(item => held(rig, end, item)),
+    still_held: still_held(rig, plan),
     failures,
   }
 }
@@ -83,7 +83,7 @@ fn step(rig: Rig, release: Str, before: Outcome, after: Outcome) -> Step {
 
 fn kept_only_by(one: Outcome, other: Outcome) -> List<Size> {
   var items = List<Size>()
-  for item in 0..one.chains.size {
+  for item in 0..one.is_kept.size {
     if one.keeps(item) and not other.keeps(item) { items.push(item) }
   }
 
@@ -92,9 +92,12 @@ fn kept_only_by(one: Outcome, other: Outcome) -> List<Size> {
 
 fn item_names(rig: Rig, items: [Size]) -> List<Text> { items.map(item => rig.items[item].name) }
 
-fn held(rig: Rig, end: Outcome, item: Size) -> Held? {
-  chain = try end.chains[item]
-  Held { item: rig.items[item].name, chain: chain.map(link => rig.attachments[link].name) }
+fn still_held(rig: Rig, plan: Plan) -> List<Held> {
+  chains = rig.chains(plan.releases)
+  plan.sheds.filter_map(item => {
+    chain = try chains[item]
+    Held { item: rig.items[item].name, chain: chain.map(link => rig.attachments[link].name) }
+  })
 }
 
 fn load(outcome: Outcome) -> Load {

@@ -1,0 +1,185 @@
+#!/usr/bin/env python3
+"""Fills a dive to every limit, through two copies of the built server and from eight technicians at
+once. Then compares its report with a plain model's, and races approvals with changes."""
+import http.client
+import json
+import os
+import random
+import subprocess
+import time
+from concurrent.futures import ThreadPoolExecutor
+
+ADMIN = "a token for this script alone"
+PORTS = [int(os.environ["PORT"]), int(os.environ["PORT"]) + 1]
+DIVE = "/dives/largest"
+
+
+def call(token, method, path, body=None, expect=(200, 201, 204)):
+    connection = http.client.HTTPConnection("127.0.0.1", random.choice(PORTS), timeout=60)
+    headers = {"authorization": f"Bearer {token}", "content-type": "application/json"}
+    connection.request(method, path, None if body is None else json.dumps(body), headers)
+    reply = connection.getresponse()
+    text = reply.read()
+    connection.close()
+    assert reply.status in expect, (method, path, reply.status, text[:300])
+    return json.loads(text) if text else None
+
+
+def wait_until_up(port):
+    for _ in range(600):
+        try:
+            connection = http.client.HTTPConnection("127.0.0.1", port, timeout=5)
+            connection.request("GET", "/healthz")
+            if connection.getresponse().status == 200:
+                return
+        except OSError:
+            pass
+        time.sleep(0.1)
+    raise SystemExit("the server didn't start")
+
+
+def add_person(role):
+    call(ADMIN, "POST", "/accounts", {"name": role, "role": role})
+    return call(ADMIN, "POST", f"/accounts/{role}/token")["token"]
+
+
+def name(kind, number):
+    return f"{kind}-{number:04}".ljust(64, "x")
+
+
+def largest_rig():
+    """Returns one long string of items, which makes the longest chains. Most links are fourfold.
+    Each release opens 100 attachments, and only the last 60 cut right through the string."""
+    rng = random.Random(1)
+    items = [{"name": "hull", "grams": -100_000_000, "forward_mm": 0, "starboard_mm": 0}]
+    for n in range(1, 500):
+        grams = rng.choice([100_000_000, -100_000_000, rng.randint(-999, 999)])
+        items.append({"name": name("item", n), "grams": grams, "forward_mm": 50_000,
+                      "starboard_mm": rng.randint(-50_000, 50_000)})
+
+    attachments = []
+    for n in range(2000):
+        ends = [items[n % 499]["name"], items[n % 499 + 1]["name"]]
+        rng.shuffle(ends)
+        attachments.append({"name": name("line", n), "kind": "line", "from": ends[0], "to": ends[1]})
+
+    releases = []
+    for n in range(200):
+        cut = list(range(638 - n, 2000, 499)) if n >= 140 else []
+        spare = [at for at in rng.sample(range(499, 2000), 110) if at not in cut]
+        opens = [name("line", at) for at in (cut + spare)[:100]]
+        releases.append({"name": name("release", n), "opens": opens})
+    return items, attachments, releases
+
+
+def model(items, attachments, fired):
+    """Returns the names of what's kept, and its load."""
+    opened = {attachment for release in fired for attachment in release["opens"]}
+    lines = [(line["from"], line["to"]) for line in attachments if line["name"] not in opened]
+    kept, size = {"hull"}, 0
+    while len(kept) > size:
+        size = len(kept)
+        for one, other in lines:
+            if one in kept or other in kept:
+                kept.update((one, other))
+
+    aboard = [item for item in items if item["name"] in kept]
+    return kept, {
+        "kept_grams": sum(item["grams"] for item in aboard),
+        "dropped_grams": sum(item["grams"] for item in items if item["name"] not in kept),
+        "lift_grams": -sum(item["grams"] for item in aboard),
+        "pitch_gram_mm": sum(item["grams"] * item["forward_mm"] for item in aboard),
+        "roll_gram_mm": sum(item["grams"] * item["starboard_mm"] for item in aboard),
+    }
+
+
+def check_report(report, items, attachments, releases):
+    floats = {item["name"] for item in items if item["grams"] < 0}
+    assert report["starting_grams"] == sum(item["grams"] for item in items)
+    assert len(report["steps"]) == len(report["failures"]) == len(releases)
+
+    kept, load = model(items, attachments, [])
+    assert report["start"] == load
+    for at, release in enumerate(releases):
+        before = kept
+        kept, load = model(items, attachments, releases[: at + 1])
+        assert report["steps"][at] == {"release": release["name"], "falls": sorted(before - kept),
+                                       "floats_lost": sorted((before - kept) & floats), **load}
+
+    for at, release in enumerate(releases):
+        stuck, load = model(items, attachments, releases[:at] + releases[at + 1 :])
+        assert report["failures"][at] == {"release": release["name"], "stays": sorted(stuck - kept),
+                                          "survives": load["lift_grams"] >= 1, **load}
+
+    assert 1 < len(kept) < len(items)
+    assert [held["item"] for held in report["still_held"]] == sorted(kept - {"hull"})
+    assert len(report["still_held"][-1]["chain"]) == len(kept) - 1
+
+
+def timed(label, *request, **options):
+    began = time.monotonic()
+    reply = call(*request, **options)
+    print(f"{label}: {time.monotonic() - began:.2f} s")
+    return reply
+
+
+def fill_a_dive(pool, technician, supervisor):
+    items, attachments, releases = largest_rig()
+    call(supervisor, "POST", "/dives",
+         {"name": "largest", "hull_grams": items[0]["grams"], "required_lift_grams": 1})
+    for path, rows in [("items", items[1:]), ("attachments", attachments), ("releases", releases)]:
+        began = time.monotonic()
+        list(pool.map(lambda row: call(technician, "POST", f"{DIVE}/{path}", row), rows))
+        print(f"adding {len(rows)} {path}: {time.monotonic() - began:.2f} s")
+        extra = call(technician, "POST", f"{DIVE}/{path}", {**rows[0], "name": "extra"}, [409])
+        assert "at most" in extra["error"], extra
+        timed(f"listing {path}", technician, "GET", f"{DIVE}/{path}")
+
+    plan = {"name": "all", "releases": [release["name"] for release in releases],
+            "sheds": [item["name"] for item in items[1:]]}
+    timed("adding the plan", supervisor, "POST", f"{DIVE}/plans", plan)
+    report = timed("its report", supervisor, "GET", f"{DIVE}/plans/all/report")
+    check_report(report, items, attachments, releases)
+
+    refusal = timed("refusing it", supervisor, "PUT", f"{DIVE}/plans/all/approval",
+                    {"revision": report["revision"]}, [409])
+    assert refusal["code"] == "plan_unsafe"
+    timed("removing a release", technician, "DELETE", f"{DIVE}/releases/{releases[0]['name']}")
+
+
+def race_approvals(pool, technician, supervisor):
+    """Each round, the hull is found to be too heavy while the supervisor is approving."""
+    call(supervisor, "POST", "/dives", {"name": "race", "hull_grams": -9, "required_lift_grams": 1})
+    call(supervisor, "POST", "/dives/race/plans", {"name": "up", "releases": []})
+    hull, approval = "/dives/race/items/hull", "/dives/race/plans/up/approval"
+    for _ in range(50):
+        call(technician, "PATCH", hull, {"grams": -9})
+        seen = {"revision": call(supervisor, "GET", "/dives/race")["revision"]}
+        approving = pool.submit(call, supervisor, "PUT", approval, seen, [200, 409])
+        call(technician, "PATCH", hull, {"grams": 9})
+        reply = approving.result()
+        assert reply.get("status") == "approved" or reply["code"] == "dive_changed", reply
+        assert call(supervisor, "GET", approval)["status"] != "approved"
+
+
+def main():
+    servers = []
+    try:
+        for port in PORTS:
+            settings = {**os.environ, "PORT": str(port), "ADMIN_TOKEN": ADMIN, "SQL_POOL": "8"}
+            with open(f"server-{port}.log", "w") as log:
+                servers.append(subprocess.Popen([os.environ["PROGRAM"]], env=settings, stderr=log))
+        for port in PORTS:
+            wait_until_up(port)
+
+        crew = add_person("technician"), add_person("supervisor")
+        with ThreadPoolExecutor(8) as pool:
+            fill_a_dive(pool, *crew)
+            race_approvals(pool, *crew)
+    finally:
+        for server in servers:
+            server.terminate()
+            server.wait()
+
+
+main()
