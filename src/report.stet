@@ -1,7 +1,7 @@
 // A plan's review as the supervisor sees it, with names in place of numbers.
 import format { Flat }
 import json { Json }
-import ./outcome { Outcome }
+import ./outcome { Outcome, lift_after }
 import ./review { Objection, Plan, Proposal }
 import ./rig { Rig }
 
@@ -38,8 +38,27 @@ pub data Held { item: Text, chain: List<Text> }
 // How the plan ends if this release stays shut. `stays` has the items that would otherwise fall.
 pub data Failure { release: Text, survives: Bool, stays: List<Text>, load: Flat<Load> }
 
+spec fn Load.is_right(self, rig: Rig, fired: [Size]) -> Bool {
+  @kept_grams + @dropped_grams == rig.items.sum(item => item.grams)
+    and @lift_grams == -@kept_grams
+    and @lift_grams == lift_after(rig, fired)
+}
+
 pub fn of(proposal: Proposal) -> Report {
   claim result.can_be_approved == proposal.is_safe()
+  claim result.starting_grams == proposal.rig.items.sum(item => item.grams)
+  claim result.start.is_right(proposal.rig, [])
+  claim result.steps.size == proposal.plan.releases.size == result.failures.size
+  claim every at, shown in result.steps {
+    shown.load.value.is_right(proposal.rig, proposal.plan.releases[..at + 1])
+  }
+
+  claim every at, stuck in proposal.plan.releases {
+    result.failures[at].load.value.is_right(
+      proposal.rig,
+      proposal.plan.releases.filter(release => release != stuck),
+    )
+  }
 
   (rig, plan) = (proposal.rig, proposal.plan)
   review = proposal.review()
