@@ -579,7 +579,12 @@ test "each role writes only what's theirs to write" {
   access_test.run(with_server, set_up_crew, [:shared("/*")])
 }
 
+fn crew_alone(name: Str) -> Customer { Customer { people: set_up_crew(name).people } }
+
 test "no run of requests breaks a rule of the database, or gets a 500" (seed: request_search.Seed) {
   set_time_limit(5m)
-  request_search.run(with_server, seed, set_up_crew, requests: 300)
+
+  // The admin is left out, or the search soon revokes the crew's tokens and gets no further.
+  admin_routes = ["POST /accounts", "POST /accounts/:name/token", "DELETE /accounts/:name/token"]
+  request_search.run(with_server, seed, crew_alone, except: admin_routes, requests: 300)
 }
