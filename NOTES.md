@@ -21,3 +21,30 @@
    payload on it or to the required lift ends it.
 5. Only a supervisor approves a plan, only a technician records the rigging, and only the scientist
    who registered a payload changes its weight.
+
+## Other rules
+- One server is for one team. Roles don't include each other and never change, so someone with two
+  jobs has two accounts. An admin only manages accounts, and reads.
+- A weight is at most 100 tonnes either way, and a position at most 50 m. The required lift is at
+  least 1 gram.
+- A dive has at most 500 items (with the hull), 2,000 attachments and 200 releases. A release opens
+  1 to 100 attachments.
+- An attachment weighs nothing and never breaks. Record a heavy cable as an item with two of them.
+- If several releases open an attachment, any one is enough. For two that must both work, record two
+  attachments side by side.
+- Creating something under a name that's taken gets 409 `name_taken`, and overwrites nothing. So it
+  can't be added twice by a retry, and the `idempotency-key` header is ignored.
+- A payload can be on many dives, but on each only once. They all use its latest weight, so changing
+  that also lapses the approvals of past dives that carried it.
+- The hull starts at the reference point. A technician can move or reweigh it, but not remove it.
+- An item can't be removed while it has attachments. Removing an attachment takes it out of the
+  releases that opened it, and adding it again doesn't put it back.
+- An item that's unattached at the start counts as dropped from the start, and blocks approval.
+- A plan names each release once, and can't shed the hull. Plans, dives and payloads are never
+  deleted, and a plan is never edited.
+- If a release or an item that a plan names has been removed, its report and any attempt to approve
+  it get 409 `plan_outdated`, until something of that name is recorded again.
+- Approving gets 409 `dive_changed` if the revision isn't the current one, and 409 `plan_unsafe` if
+  the report has objections. Revisions rise, but not one at a time.
+- An approval's `status` is `unapproved`, `approved` or `lapsed`. Undoing a change doesn't bring one
+  back. Only a plan's latest approval is kept, and several plans of a dive may be approved at once.
