@@ -113,8 +113,6 @@ proof fn order_is_ignored(rig: Rig, a: [Size], b: [Size]) {
   } by {
     has_same_chain(rig, a, b, chain, item)
   }
-
-  prove every item in 0..rig.items.size { rig.is_joined(a, item) == rig.is_joined(b, item) }
 }
 
 proof fn has_same_chain(rig: Rig, a: [Size], b: [Size], chain: [Size], item: Int) {

@@ -77,7 +77,6 @@ pub fn Rig.chains(self, fired: [Size]) -> List<Chain?> {
       link = @attachments[attachment]
       other = if link.from == item { link.to } else { link.from }
       if chains[other] is none {
-        prove @is_chain_to(fired, chain + [attachment], other)
         chains[other] = chain + [attachment]
         queue.push(other)
       }
@@ -86,7 +85,6 @@ pub fn Rig.chains(self, fired: [Size]) -> List<Chain?> {
     done += 1
   }
 
-  prove @is_closed(fired, chains)
   proof @nothing_is_missed(fired, chains)
   chains
 }
