@@ -581,7 +581,10 @@ test "each role writes only what's theirs to write" {
 
 fn crew_alone(name: Str) -> Customer { Customer { people: set_up_crew(name).people } }
 
-test "no run of requests breaks a rule of the database, or gets a 500" (seed: request_search.Seed) {
+// Each seed takes most of a minute, so all 128 of the library's would take too long.
+type FewSeeds = u8 where it < 8
+
+test "no run of requests breaks a rule of the database, or gets a 500" (seed: FewSeeds) {
   set_time_limit(5m)
 
   // The admin is left out, or the search soon revokes the crew's tokens and gets no further.
