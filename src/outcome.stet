@@ -26,20 +26,26 @@ pub spec fn lift_after(rig: Rig, fired: [Size]) -> Int {
   -range_list(0, rig.items.size).sum(item => kept_weight(rig, fired, item))
 }
 
+pub spec fn pitch_after(rig: Rig, fired: [Size]) -> Int {
+  range_list(0, rig.items.size).sum(at => kept_weight(rig, fired, at) * rig.items[at].forward_mm)
+}
+
+pub spec fn roll_after(rig: Rig, fired: [Size]) -> Int {
+  range_list(0, rig.items.size).sum(at => kept_weight(rig, fired, at) * rig.items[at].starboard_mm)
+}
+
 pub spec fn Outcome.follows_from(self, rig: Rig, fired: [Size]) -> Bool {
   @is_kept.size == rig.items.size
     and every item in 0..rig.items.size { @is_kept[item] == rig.is_joined(fired, item) }
     and -@kept_grams == lift_after(rig, fired)
     and @kept_grams + @dropped_grams == rig.items.sum(item => item.grams)
+    and @pitch_gram_mm == pitch_after(rig, fired)
+    and @roll_gram_mm == roll_after(rig, fired)
 }
 
 pub fn after(rig: Rig, fired: [Size]) -> Outcome {
   require every release in fired { release < rig.releases.size }
   claim result.follows_from(rig, fired)
-  claim result.pitch_gram_mm == range_list(0, rig.items.size)
-    .sum(at => kept_weight(rig, fired, at) * rig.items[at].forward_mm)
-  claim result.roll_gram_mm == range_list(0, rig.items.size)
-    .sum(at => kept_weight(rig, fired, at) * rig.items[at].starboard_mm)
 
   is_kept = rig.chains(fired).map(chain => chain is not none)
   var kept_grams = 0, dropped_grams = 0, pitch_gram_mm = 0, roll_gram_mm = 0

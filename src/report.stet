@@ -1,8 +1,8 @@
 // A plan's review as the supervisor sees it, with names in place of numbers.
 import format { Flat }
 import json { Json }
-import ./outcome { Outcome, lift_after }
-import ./review { Objection, Plan, Proposal }
+import ./outcome { Outcome, lift_after, pitch_after, roll_after }
+import ./review { Objection, Plan, Proposal, Review }
 import ./rig { Rig }
 
 pub data Report {
@@ -38,69 +38,124 @@ pub data Held { item: Text, chain: List<Text> }
 // How the plan ends if this release stays shut. `stays` has the items that would otherwise fall.
 pub data Failure { release: Text, survives: Bool, stays: List<Text>, load: Flat<Load> }
 
+// ## What a report has to say
+// These go by `Rig.is_joined` alone, and call none of the code that makes a report.
+
 spec fn Load.is_right(self, rig: Rig, fired: [Size]) -> Bool {
   @kept_grams + @dropped_grams == rig.items.sum(item => item.grams)
     and @lift_grams == -@kept_grams
     and @lift_grams == lift_after(rig, fired)
+    and @pitch_gram_mm == pitch_after(rig, fired)
+    and @roll_gram_mm == roll_after(rig, fired)
 }
+
+// The items that are still joined to the hull if `one` has been fired, but not if `other` has.
+spec fn joined_only(rig: Rig, one: [Size], other: [Size]) -> [Int] {
+  range_list(0, rig.items.size)
+    .filter(item => rig.is_joined(one, item) and not rig.is_joined(other, item))
+}
+
+spec fn floats_among(rig: Rig, items: [Int]) -> [Text] {
+  items.filter(item => rig.items[item].grams < 0).map(item => rig.items[item].name)
+}
+
+// This is the step at position `at` of the plan.
+spec fn Step.is_right(self, proposal: Proposal, at: Int) -> Bool {
+  (rig, planned) = (proposal.rig, proposal.plan.releases)
+  if not 0 <= at < planned.size { return false }
+  fallen = joined_only(rig, planned[..at], planned[..at + 1])
+  @release == rig.releases[planned[at]].name
+    and @falls == fallen.map(item => rig.items[item].name)
+    and @floats_lost == floats_among(rig, fallen)
+    and @load.value.is_right(rig, planned[..at + 1])
+}
+
+// This is how the plan ends if its release at position `at` stays shut.
+spec fn Failure.is_right(self, proposal: Proposal, at: Int) -> Bool {
+  (rig, planned) = (proposal.rig, proposal.plan.releases)
+  stuck = planned.get(at) else return false
+  worked = planned.filter(release => release != stuck)
+  @release == rig.releases[stuck].name
+    and @survives == (lift_after(rig, worked) >= proposal.required_lift_grams)
+    and @stays == joined_only(rig, worked, planned).map(item => rig.items[item].name)
+    and @load.value.is_right(rig, worked)
+}
+
+// The harm that must never happen: the supervisor reads that something falls, and it's still aboard
+// later in the plan. So nothing is listed by two steps either.
+pub proof fn what_falls_stays_off(rig: Rig, planned: [Size], at: Size, later: Size) {
+  require at < later <= planned.size
+  claim every item in joined_only(rig, planned[..at], planned[..at + 1]) {
+    not rig.is_joined(planned[..later], item)
+  }
+
+  rig.firing_more_joins_nothing(planned[..at + 1], planned[..later])
+}
+
+// ## Making it
 
 pub fn of(proposal: Proposal) -> Report {
   claim result.can_be_approved == proposal.is_safe()
+  claim result.required_lift_grams == proposal.required_lift_grams
   claim result.starting_grams == proposal.rig.items.sum(item => item.grams)
   claim result.start.is_right(proposal.rig, [])
   claim result.steps.size == proposal.plan.releases.size == result.failures.size
-  claim every at, shown in result.steps {
-    shown.load.value.is_right(proposal.rig, proposal.plan.releases[..at + 1])
-  }
+  claim every at, shown in result.steps { shown.is_right(proposal, at) }
+  claim every at, shown in result.failures { shown.is_right(proposal, at) }
 
-  claim every at, stuck in proposal.plan.releases {
-    result.failures[at].load.value.is_right(
-      proposal.rig,
-      proposal.plan.releases.filter(release => release != stuck),
-    )
+  // A plan is never offered for approval beside a failure that the craft doesn't survive.
+  claim if result.can_be_approved {
+    every shown in result.failures { shown.survives }
   }
 
   (rig, plan) = (proposal.rig, proposal.plan)
   review = proposal.review()
-  end = review.stages[plan.releases.size]
-
-  var steps = List<Step>(), failures = List<Failure>()
-  for at, fired in plan.releases {
-    release = rig.releases[fired].name
-    steps.push(step(rig, release, review.stages[at], review.stages[at + 1]))
-
-    stuck = review.failures[at]
-    failures.push(Failure {
-      release,
-      survives: proposal.has_enough_lift(stuck),
-      stays: item_names(rig, kept_only_by(stuck, end)),
-      load: Flat(load(stuck)),
-    })
-  }
-
   Report {
     can_be_approved: review.objections.is_empty(),
     objections: review.objections.map(objection => named(rig, objection)),
     required_lift_grams: proposal.required_lift_grams,
     starting_grams: rig.items.sum(item => Int(item.grams)),
     start: load(review.stages[0]),
-    steps,
+    steps: List.filled_by(plan.releases.size, at => step(proposal, review, at)),
     still_held: still_held(rig, plan),
-    failures,
+    failures: List.filled_by(plan.releases.size, at => failure(proposal, review, at)),
   }
 }
 
-fn step(rig: Rig, release: Str, before: Outcome, after: Outcome) -> Step {
-  falls = kept_only_by(before, after)
+fn step(proposal: Proposal, review: Review, at: Size) -> Step {
+  proved require review.follows_from(proposal) and at < proposal.plan.releases.size
+  claim result.is_right(proposal, at)
+
+  (rig, after) = (proposal.rig, review.stages[at + 1])
+  falls = kept_only_by(review.stages[at], after)
+  prove falls == joined_only(rig, proposal.plan.releases[..at], proposal.plan.releases[..at + 1])
   Step {
-    release,
+    release: rig.releases[proposal.plan.releases[at]].name,
     falls: item_names(rig, falls),
-    floats_lost: item_names(rig, falls.filter(item => rig.items[item].grams < 0)),
+    floats_lost: float_names(rig, falls),
     load: Flat(load(after)),
   }
 }
 
+fn failure(proposal: Proposal, review: Review, at: Size) -> Failure {
+  proved require review.follows_from(proposal) and at < proposal.plan.releases.size
+  claim result.is_right(proposal, at)
+
+  (rig, planned) = (proposal.rig, proposal.plan.releases)
+  stuck = review.failures[at]
+  Failure {
+    release: rig.releases[planned[at]].name,
+    survives: proposal.has_enough_lift(stuck),
+    stays: item_names(rig, kept_only_by(stuck, review.stages[planned.size])),
+    load: Flat(load(stuck)),
+  }
+}
+
 fn kept_only_by(one: Outcome, other: Outcome) -> List<Size> {
+  require one.is_kept.size == other.is_kept.size
+  claim result
+    == range_list(0, one.is_kept.size).filter(item => one.is_kept[item] and not other.is_kept[item])
+
   var items = List<Size>()
   for item in 0..one.is_kept.size {
     if one.keeps(item) and not other.keeps(item) { items.push(item) }
@@ -110,6 +165,13 @@ fn kept_only_by(one: Outcome, other: Outcome) -> List<Size> {
 }
 
 fn item_names(rig: Rig, items: [Size]) -> List<Text> { items.map(item => rig.items[item].name) }
+
+fn float_names(rig: Rig, items: [Size]) -> List<Text> {
+  require every item in items { item < rig.items.size }
+  claim result == floats_among(rig, items)
+
+  item_names(rig, items.filter(item => rig.items[item].grams < 0))
+}
 
 fn still_held(rig: Rig, plan: Plan) -> List<Held> {
   chains = rig.chains(plan.releases)

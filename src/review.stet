@@ -39,14 +39,19 @@ pub spec fn Proposal.is_safe(self) -> Bool {
     }
 }
 
+pub spec fn Review.follows_from(self, proposal: Proposal) -> Bool {
+  (rig, planned) = (proposal.rig, proposal.plan.releases)
+  @stages.size == planned.size + 1
+    and @failures.size == planned.size
+    and every done, stage in @stages { stage.follows_from(rig, planned[..done]) }
+    and every at, stuck in planned {
+      @failures[at].follows_from(rig, planned.filter(release => release != stuck))
+    }
+}
+
 pub fn Proposal.review(self) -> Review {
   claim result.objections.is_empty() == @is_safe()
-  claim result.stages.size == @plan.releases.size + 1
-  claim every done, stage in result.stages { stage.follows_from(@rig, @plan.releases[..done]) }
-  claim result.failures.size == @plan.releases.size
-  claim every at, stuck in @plan.releases {
-    result.failures[at].follows_from(@rig, @plan.releases.filter(release => release != stuck))
-  }
+  claim result.follows_from(self)
 
   releases = @plan.releases
   stages = List.filled_by(releases.size + 1, done => outcome.after(@rig, releases[..done]))
@@ -106,21 +111,6 @@ proof fn order_is_ignored(rig: Rig, a: [Size], b: [Size]) {
   require every release in a { b.has(release) }, every release in b { a.has(release) }
   claim lift_after(rig, a) == lift_after(rig, b)
 
-  prove every item in 0..rig.items.size {
-    every chain: [Size] {
-      rig.is_chain_to(a, chain, item) == rig.is_chain_to(b, chain, item)
-    }
-  } by {
-    has_same_chain(rig, a, b, chain, item)
-  }
-}
-
-proof fn has_same_chain(rig: Rig, a: [Size], b: [Size], chain: [Size], item: Int) {
-  require every release in a { b.has(release) }, every release in b { a.has(release) }
-  claim rig.is_chain_to(a, chain, item) == rig.is_chain_to(b, chain, item)
-
-  if chain.last() is some(last) and last < rig.attachments.size {
-    has_same_chain(rig, a, b, chain[..chain.size - 1], rig.attachments[last].from)
-    has_same_chain(rig, a, b, chain[..chain.size - 1], rig.attachments[last].to)
-  }
+  rig.firing_more_joins_nothing(a, b)
+  rig.firing_more_joins_nothing(b, a)
 }

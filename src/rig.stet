@@ -185,3 +185,30 @@ proof fn Rig.nothing_is_missed(self, fired: [Size], chains: [Chain?]) {
     @chain_ends_inside(fired, chains, chain, item)
   }
 }
+
+// ## What has fallen never comes back
+
+pub proof fn Rig.firing_more_joins_nothing(self, fewer: [Size], more: [Size]) {
+  require every release in fewer { more.has(release) }
+  claim every item in 0..@items.size {
+    if @is_joined(more, item) { @is_joined(fewer, item) }
+  }
+
+  prove every item in 0..@items.size {
+    every chain: [Size] {
+      if @is_chain_to(more, chain, item) { @is_chain_to(fewer, chain, item) }
+    }
+  } by {
+    @chain_held_before(fewer, more, chain, item)
+  }
+}
+
+proof fn Rig.chain_held_before(self, fewer: [Size], more: [Size], chain: [Size], item: Int) {
+  require every release in fewer { more.has(release) }
+  claim if @is_chain_to(more, chain, item) { @is_chain_to(fewer, chain, item) }
+
+  if chain.last() is some(last) and last < @attachments.size {
+    @chain_held_before(fewer, more, chain[..chain.size - 1], @attachments[last].from)
+    @chain_held_before(fewer, more, chain[..chain.size - 1], @attachments[last].to)
+  }
+}
