@@ -81,6 +81,37 @@ spec fn Failure.is_right(self, proposal: Proposal, at: Int) -> Bool {
     and @load.value.is_right(rig, worked)
 }
 
+// It names this item, and attachments that lead to it from the hull and haven't been opened.
+spec fn Held.is_right(self, rig: Rig, fired: [Size], item: Size) -> Bool {
+  item < rig.items.size and @item == rig.items[item].name and any chain: [Size] {
+    rig.is_chain_to(fired, chain, item) and @chain.size == chain.size and every at, link in chain {
+      link < rig.attachments.size and @chain[at] == rig.attachments[link].name
+    }
+  }
+}
+
+spec fn are_all_held(shown: [Held], rig: Rig, plan: Plan) -> Bool {
+  held = plan.sheds.filter(item => rig.is_joined(plan.releases, item))
+  shown.size == held.size
+    and every at, item in held { shown[at].is_right(rig, plan.releases, item) }
+}
+
+spec fn NamedObjection.stands_for(self, rig: Rig, objection: Objection) -> Bool {
+  match objection {
+    :unattached(item) => @code == "unattached" and @is_about_item(rig, item)
+    :not_shed(item) => @code == "not_shed" and @is_about_item(rig, item)
+    :too_little_lift => @code == "too_little_lift" and @item is none and @release is none
+    :too_little_lift_if_fails(stuck) => @code == "too_little_lift_if_fails"
+      and @item is none
+      and stuck < rig.releases.size
+      and @release == some(rig.releases[stuck].name)
+  }
+}
+
+spec fn NamedObjection.is_about_item(self, rig: Rig, item: Size) -> Bool {
+  item < rig.items.size and @item == some(rig.items[item].name) and @release is none
+}
+
 // The harm that must never happen: the supervisor reads that something falls, and it's still aboard
 // later in the plan. So nothing is listed by two steps either.
 pub proof fn what_falls_stays_off(rig: Rig, planned: [Size], at: Size, later: Size) {
@@ -102,6 +133,20 @@ pub fn of(proposal: Proposal) -> Report {
   claim result.steps.size == proposal.plan.releases.size == result.failures.size
   claim every at, shown in result.steps { shown.is_right(proposal, at) }
   claim every at, shown in result.failures { shown.is_right(proposal, at) }
+  claim are_all_held(result.still_held, proposal.rig, proposal.plan)
+
+  // It gives each objection that the plan deserves, and no other.
+  claim every objection: Objection {
+    if proposal.deserves(objection) {
+      any shown in result.objections { shown.stands_for(proposal.rig, objection) }
+    }
+  }
+
+  claim every shown in result.objections {
+    any objection: Objection {
+      proposal.deserves(objection) and shown.stands_for(proposal.rig, objection)
+    }
+  }
 
   // A plan is never offered for approval beside a failure that the craft doesn't survive.
   claim if result.can_be_approved {
@@ -174,6 +219,10 @@ fn float_names(rig: Rig, items: [Size]) -> List<Text> {
 }
 
 fn still_held(rig: Rig, plan: Plan) -> List<Held> {
+  require every release in plan.releases { release < rig.releases.size }
+  require every item in plan.sheds { item < rig.items.size }
+  claim are_all_held(result, rig, plan)
+
   chains = rig.chains(plan.releases)
   plan.sheds.filter_map(item => {
     chain = try chains[item]
@@ -192,6 +241,8 @@ fn load(outcome: Outcome) -> Load {
 }
 
 fn named(rig: Rig, objection: Objection) -> NamedObjection {
+  claim result.stands_for(rig, objection)
+
   match objection {
     :unattached(item) => NamedObjection { code: "unattached", item: rig.items[item].name }
     :not_shed(item) => NamedObjection { code: "not_shed", item: rig.items[item].name }

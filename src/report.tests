@@ -37,3 +37,17 @@ test "a failure keeps its items and their moments, and is survived with exactly 
   expect stuck.load.value is Load { lift_grams: 40, pitch_gram_mm: 111, roll_gram_mm: -196, .. }
   expect not report([0], lift: 41).failures[0].survives
 }
+
+test "an item that's still held has its chain from the hull outward, and an objection" {
+  plan = Plan { releases: [], sheds: [3, 1] }
+  shown = of(Proposal { rig: craft, plan, required_lift_grams: 41 })
+  expect shown.still_held == [
+    Held { item: "bead", chain: ["bracket", "tape", "thread"] },
+    Held { item: "frame", chain: ["bracket"] },
+  ]
+  expect shown.objections == [
+    NamedObjection { code: "not_shed", item: "bead" },
+    NamedObjection { code: "not_shed", item: "frame" },
+    NamedObjection { code: "too_little_lift" },
+  ]
+}

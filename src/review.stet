@@ -39,6 +39,17 @@ pub spec fn Proposal.is_safe(self) -> Bool {
     }
 }
 
+pub spec fn Proposal.deserves(self, objection: Objection) -> Bool {
+  planned = @plan.releases
+  match objection {
+    :unattached(item) => item < @rig.items.size and not @rig.is_joined([], item)
+    :not_shed(item) => @plan.sheds.has(item) and @rig.is_joined(planned, item)
+    :too_little_lift => lift_after(@rig, planned) < @required_lift_grams
+    :too_little_lift_if_fails(stuck) => planned.has(stuck)
+      and lift_after(@rig, planned.filter(release => release != stuck)) < @required_lift_grams
+  }
+}
+
 pub spec fn Review.follows_from(self, proposal: Proposal) -> Bool {
   (rig, planned) = (proposal.rig, proposal.plan.releases)
   @stages.size == planned.size + 1
@@ -51,6 +62,7 @@ pub spec fn Review.follows_from(self, proposal: Proposal) -> Bool {
 
 pub fn Proposal.review(self) -> Review {
   claim result.objections.is_empty() == @is_safe()
+  claim every objection: Objection { result.objections.has(objection) == @deserves(objection) }
   claim result.follows_from(self)
 
   releases = @plan.releases
@@ -69,6 +81,16 @@ fn Proposal.objections(self, start: Outcome, end: Outcome, failures: [Outcome]) 
       and every item in @plan.sheds { not end.keeps(item) }
       and @has_enough_lift(end)
       and every failure in failures { @has_enough_lift(failure) })
+  claim every objection: Objection {
+    result.has(objection) == match objection {
+      :unattached(item) => item < @rig.items.size and not start.keeps(item)
+      :not_shed(item) => @plan.sheds.has(item) and end.keeps(item)
+      :too_little_lift => not @has_enough_lift(end)
+      :too_little_lift_if_fails(stuck) => any at, release in @plan.releases {
+        release == stuck and not @has_enough_lift(failures[at])
+      }
+    }
+  }
 
   var objections = List<Objection>()
   for item in 0..@rig.items.size {
