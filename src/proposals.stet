@@ -6,13 +6,71 @@ import ./items
 import ./names { Name }
 import ./releases
 import ./review { Plan, Proposal }
-import ./rig { Attachment, Item, Release, Rig }
+import ./rig { Attachment, Item, Release, Rig, hull }
 
 // A plan names a release or an item that the dive doesn't have, in a field such as "sheds[2]".
 pub data UnknownName { field: Text }
 
+// ## What a rig has to say of its rows
+// Nothing is left out or added, and each number leads to the name that the row had.
+
+spec fn has_items(rig: Rig, rows: [items.Item]) -> Bool {
+  rig.items.size == rows.size and rig.items[hull].name == names.hull and every at, row in rows {
+    item = rig.items[at]
+    item.name == row.name
+      and item.grams == row.grams
+      and item.forward_mm == row.forward_mm
+      and item.starboard_mm == row.starboard_mm
+  }
+}
+
+spec fn has_attachments(rig: Rig, rows: [attachments.Attachment]) -> Bool {
+  rig.attachments.size == rows.size and every at, row in rows {
+    link = rig.attachments[at]
+    link.name == row.name
+      and rig.items[link.from].name == row.from
+      and rig.items[link.to].name == row.to
+  }
+}
+
+spec fn has_releases(rig: Rig, rows: [releases.Release]) -> Bool {
+  rig.releases.size == rows.size and every at, row in rows {
+    rig.releases[at].name == row.name
+      and stand_for(rig.releases[at].opens, row.opens, rig.attachments.map(link => link.name))
+  }
+}
+
+// Each of `numbers` is the position in `all` of the name that `wanted` has in its place.
+spec fn stand_for(numbers: [Size], wanted: [Name], all: [Text]) -> Bool {
+  numbers.size == wanted.size
+    and every at, number in numbers { number < all.size and all[number] == wanted[at] }
+}
+
+// The rig is made from the rows that were read for this dive.
+spec fn was_read_for(rig: Rig, dive: Name) -> Bool {
+  any items.all(_, of) returned rows { of == dive and has_items(rig, rows) }
+    and any attachments.all(_, of) returned rows { of == dive and has_attachments(rig, rows) }
+    and any releases.all(_, of) returned rows { of == dive and has_releases(rig, rows) }
+}
+
+// ## Reading it
+
 // Reads the rig as it is now. Fails with UnknownName if the plan doesn't fit it.
 pub fn load(edit tx: Tx, dive: Dive, fired: [Name], sheds: [Name]) -> Proposal {
+  claim if succeeds {
+    was_read_for(result.rig, dive.name)
+      and stand_for(result.plan.releases, fired, result.rig.releases.map(release => release.name))
+      and stand_for(result.plan.sheds, sheds, result.rig.items.map(item => item.name))
+      and result.required_lift_grams == dive.required_lift_grams
+  }
+
+  // A plan whose names are all there is never turned away.
+  claim every load_rig(_, _) returned rig {
+    succeeds
+      == (every name in fired { rig.releases.any(release => release.name == name) }
+        and every name in sheds { rig.items.any(item => item.name == name) })
+  }
+
   rig = load_rig(edit tx, dive.name)
   plan = Plan {
     releases: look_up("releases", fired, number(rig.releases.map(release => release.name))),
@@ -24,10 +82,21 @@ pub fn load(edit tx: Tx, dive: Dive, fired: [Name], sheds: [Name]) -> Proposal {
 }
 
 fn load_rig(edit tx: Tx, dive: Name) -> Rig {
-  item_rows = items.all(edit tx, dive)
-  attachment_rows = attachments.all(edit tx, dive)
-  release_rows = releases.all(edit tx, dive)
-  if item_rows[rig.hull].name != names.hull { panic("a dive's items begin with its hull") }
+  claim if succeeds { was_read_for(result, dive) }
+
+  rig_of(items.all(edit tx, dive), attachments.all(edit tx, dive), releases.all(edit tx, dive))
+}
+
+fn rig_of(
+  item_rows: [items.Item],
+  attachment_rows: [attachments.Attachment],
+  release_rows: [releases.Release],
+) -> Rig {
+  claim has_items(result, item_rows)
+  claim has_attachments(result, attachment_rows)
+  claim has_releases(result, release_rows)
+
+  if item_rows[hull].name != names.hull { panic("a dive's items begin with its hull") }
 
   item_numbers = number(item_rows.map(row => Text(row.name)))
   attachment_numbers = number(attachment_rows.map(row => Text(row.name)))
@@ -53,6 +122,9 @@ fn load_rig(edit tx: Tx, dive: Name) -> Rig {
 }
 
 fn number(all: [Text]) -> Map<Text, Size> {
+  claim every name, at in result { at < all.size and all[at] == name }
+  claim every name in all { result.has(name) }
+
   var numbers = Map<Text, Size>()
   for at, name in all { numbers[name] = at }
   numbers
@@ -63,6 +135,12 @@ fn follow_key(name: Str, numbers: Map<Text, Size>) -> Size {
 }
 
 fn look_up(field: Str, wanted: [Name], numbers: Map<Text, Size>) -> List<Size> {
+  claim succeeds == every name in wanted { numbers.has(name) }
+  claim if succeeds {
+    result.size == wanted.size
+      and every at, name in wanted { numbers.get(name) == some(result[at]) }
+  }
+
   var found = List<Size>()
   for at, name in wanted {
     found.push(numbers.get(name) else fail UnknownName { field: "{field}[{at}]" })
