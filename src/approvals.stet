@@ -48,6 +48,18 @@ fn show_approval(_: SignedIn<Text>, edit tx: Tx, dive: Name, plan: Name) -> Stan
 data Seen is Json { revision: Int }
 
 fn approve(supervisor: Supervisor, edit tx: Tx, dive: Name, plan: Name, seen: Seen) -> Standing {
+  // It approves what was asked for, in the caller's name, and only if that's what they've seen.
+  claim before save(_, by, found, name, _) {
+    by.name == supervisor.name
+      and name == plan
+      and dives.find(_, dive) returned found
+      and found.revision == seen.revision
+  }
+
+  claim every plans.proposal(_, found, _) returned proposal {
+    (save called) == (proposal.is_safe() and found.revision == seen.revision)
+  }
+
   found = dives.find(edit tx, dive)
   proposal = plans.proposal(edit tx, found, plan)
   if seen.revision != found.revision {

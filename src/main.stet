@@ -19,6 +19,17 @@ import ./payloads
 import ./plans
 import ./releases
 
+// An approval is saved under the dive, the revision and the plan that its safe proposal was made
+// from, and those were read in the same transaction. This covers a route that's added later too.
+claim before approvals.save(_, _, dive, plan, proposal) inside db.change {
+  any dives.find(_, _) returned found { found == dive }
+    and any plans.proposal(_, of, name) returned made {
+      of == dive and name == plan and made == proposal
+    }
+}
+
+claim never uses access.approvals_to_change except [approvals.save, approvals.withdraw]
+
 fn add_routes(edit router: http.Router<Text>) {
   // Whatever is created has a unique name, so a request that's sent again can't add it twice.
   router.ignore_idempotency_keys()

@@ -41,6 +41,15 @@ pub fn find(edit tx: Tx, dive: Name, name: Name) -> Plan {
 
 // Returns the plan with the dive's rig as it is now.
 pub fn proposal(edit tx: Tx, dive: Dive, name: Name) -> Proposal {
+  claim before proposals.load(_, of, fired, sheds) {
+    of == dive
+      and last find(_, dive.name, name) returned plan
+      and fired == plan.releases
+      and sheds == plan.sheds
+  }
+
+  claim if succeeds { last proposals.load returned loaded and loaded == result }
+
   plan = find(edit tx, dive.name, name)
   proposals.load(edit tx, dive, plan.releases, plan.sheds) catch UnknownName { field } {
     outdated =
@@ -78,6 +87,15 @@ fn add_plan(supervisor: Supervisor, edit tx: Tx, dive: Name, new: Plan) -> Creat
 data DatedReport is Json { revision: Int, report: Flat<Report> }
 
 fn show_report(_: SignedIn<Text>, edit tx: Tx, dive: Name, name: Name) -> DatedReport {
+  // The revision that the supervisor will approve is the one that this report is about.
+  claim if succeeds {
+    last dives.find(_, dive) returned found
+      and result.revision == found.revision
+      and last proposal(_, found, name) returned made
+      and last report.of(made) returned shown
+      and result.report.value == shown
+  }
+
   found = dives.find(edit tx, dive)
   DatedReport { revision: found.revision, report: Flat(report.of(proposal(edit tx, found, name))) }
 }
