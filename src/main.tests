@@ -7,6 +7,9 @@ import server/db { Schema }
 import server/request_search
 import server/scenarios { Reply, TestClient, anonymous, as_user, kill, start }
 import server/test_db
+import ./histories { Seed }
+import ./model { Action, World }
+import ./report { Report }
 
 with scenarios
 
@@ -511,6 +514,119 @@ test "of two attachments recorded at once under one name, one is refused" {
     ends = ["port", "starboard"]
     statuses = tasks.map_index(2, i => crew.attach("lanyard", "line", "hull", ends[i]).status())
     expect statuses.sorted() == [201, 409]
+  })
+}
+
+// ## Drawn histories
+
+fn one_field(name: Str, value: Int) -> Text { json.object().int(name, value).finish() }
+
+fn Crew.send(self, dive: Str, action: Action) -> Reply {
+  path = "/dives/{dive}"
+  match action {
+    :add_item(new) => {
+      body = json.object()
+        .text("name", new.name)
+        .int("forward_mm", new.forward_mm)
+        .int("starboard_mm", new.starboard_mm)
+      weighed = match new.payload {
+        some(payload) => body.text("payload", payload)
+        none => body.int("grams", new.grams)
+      }
+
+      @technician.post("{path}/items", weighed.finish())
+    }
+    :correct_item(name, new) => @technician.patch("{path}/items/{name}", json.encode(new))
+    :remove_item(name) => @technician.delete("{path}/items/{name}")
+    :attach(new) => @technician.post("{path}/attachments", json.encode(new))
+    :detach(name) => @technician.delete("{path}/attachments/{name}")
+    :add_release(new) => @technician.post("{path}/releases", json.encode(new))
+    :remove_release(name) => @technician.delete("{path}/releases/{name}")
+    :reweigh_payload(name, grams) => @scientist.patch("/payloads/{name}", one_field("grams", grams))
+    :require_lift(grams) => @supervisor.patch(path, one_field("required_lift_grams", grams))
+    :add_plan(new) => @supervisor.post("{path}/plans", json.encode(new))
+    :approve(plan, offset) => @supervisor.put(
+      "{path}/plans/{plan}/approval",
+      one_field("revision", @revision(dive) + offset),
+    )
+    :withdraw(plan) => @supervisor.delete("{path}/plans/{plan}/approval")
+  }
+}
+
+// Takes the action on the server and in the model, which have to accept or refuse it alike.
+fn Crew.act(self, edit world: World, dive: Size, action: Action) {
+  refusals = world.act(dive, action)
+  reply = @send(world.dives[dive].name, action)
+  if refusals.is_empty() {
+    expect reply.status() < 300
+  } else {
+    expect refusals.has(
+      if reply.status() == 409 { reply.text_at("code") } else { "{reply.status()}" }
+    )
+  }
+}
+
+// Compares all that can be read of a dive with the model, and returns its revision.
+fn Crew.compare(self, dive: model.Dive) -> Int {
+  (path, craft, revision) = ("/dives/{dive.name}", dive.craft, @revision(dive.name))
+  expect @scientist.get("{path}/items").json_at("items") == json.encode(craft.items)
+  expect @scientist.get("{path}/attachments").json_at("items") == json.encode(craft.attachments)
+  expect @scientist.get("{path}/releases").json_at("items") == json.encode(craft.releases)
+
+  for (plan, status) in dive.plans {
+    expect @scientist.get("{path}/plans/{plan.name}/approval").text_at("status") == status.name
+    reply = @scientist.get("{path}/plans/{plan.name}/report")
+    if not craft.fits(plan) {
+      expect reply.text_at("code") == "plan_outdated" and status is not :approved
+      continue
+    }
+
+    var shown = json.decode<Report>(reply.body)
+    expect shown.still_held.all(held => craft.is_chain(plan, held))
+    for edit held in shown.still_held { held.chain.clear() }
+    expect shown == craft.report(plan) and reply.int_at("revision") == revision
+
+    // The harm that must never happen: an approval stands for a plan that isn't safe.
+    expect shown.can_be_approved or status is not :approved
+  }
+
+  revision
+}
+
+fn Crew.open(self, world: World) {
+  for name, grams in world.payloads {
+    body = json.object().text("name", name).int("grams", grams)
+    expect @scientist.post("/payloads", body.finish()).status() == 201
+  }
+
+  for dive in world.dives {
+    body = json.object()
+      .text("name", dive.name)
+      .int("hull_grams", dive.craft.items[0].grams)
+      .int("required_lift_grams", dive.craft.required_lift_grams)
+    expect @supervisor.post("/dives", body.finish()).status() == 201
+  }
+}
+
+test "two dives with the same names agree with a plain model after each step" (seed: Seed) {
+  set_time_limit(5m)
+  history = histories.of(seed)
+  with_server(() => {
+    crew = new_crew()
+    var world = histories.start()
+    crew.open(world)
+    for (chosen, action) in history.opening { crew.act(edit world, chosen, action) }
+
+    var revisions = world.dives.map(dive => crew.compare(dive))
+    for (chosen, action) in history.steps {
+      before = copy world
+      crew.act(edit world, chosen, action)
+      for at, dive in world.dives {
+        (was, now) = (revisions[at], crew.compare(dive))
+        expect if dive.craft == before.dives[at].craft { now == was } else { now > was }
+        revisions[at] = now
+      }
+    }
   })
 }
 

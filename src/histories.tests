@@ -1,0 +1,222 @@
+// Draws what a crew might do. There are few names, so that they're used again, and on both dives.
+import random { Rng }
+import ./attachments { Attachment, Kind }
+import ./items { Item }
+import ./model { Action, Correction, Craft, Dive, World }
+import ./names { Name }
+import ./plans { Plan }
+import ./releases { Release }
+
+// Some sort before the hull, and some after it. An item, an attachment and a release share "arm".
+const item_names: List<Name> = ["hull", "weight", "arm", "lamp", "basket"]
+const attachment_names: List<Name> = ["tie", "arm", "hook", "cord", "pin", "wire", "bolt"]
+const release_names: List<Name> = ["latch", "arm", "cutter"]
+const plan_names: List<Name> = ["up", "abort", "spare"]
+const payload_names: List<Name> = ["rocks", "water"]
+const hull_grams = -20
+
+// Each takes a few seconds on the server.
+pub const seeds = 32
+pub type Seed = u8 where it < seeds
+
+// Each action comes with the position of its dive.
+pub data History { opening: List<(Size, Action)> = [], steps: List<(Size, Action)> = [] }
+
+// Every history starts with two payloads, and two dives that have only their hulls.
+pub fn start() -> World {
+  hull = Item { name: "hull", payload: none, grams: hull_grams, forward_mm: 0, starboard_mm: 0 }
+  craft = Craft { required_lift_grams: 10, items: [hull] }
+  World {
+    payloads: Map.of(payload_names, name => (Text(name), 3)),
+    dives: [Dive { name: "east", craft }, Dive { name: "west", craft }],
+  }
+}
+
+pub fn of(seed: Seed) -> History {
+  var rng = random.new(seed), world = start(), history = History {}
+  for dive in 0..2 {
+    for action in opening(edit rng) {
+      history.opening.push((dive, action))
+      _ = world.act(dive, action)
+    }
+  }
+
+  for _ in 0..60 {
+    dive = rng.below(2)
+    action = next(edit rng, world.dives[dive])
+    history.steps.push((dive, action))
+    _ = world.act(dive, action)
+  }
+
+  history
+}
+
+fn pick<T: Copy>(edit rng: Rng, choices: [T]) -> T { choices[rng.below(choices.size)] }
+fn grams(edit rng: Rng) -> Int { pick(edit rng, [-7, -1, 0, 0, 1, 2, 5, 9]) }
+fn millimeters(edit rng: Rng) -> Int { rng.below(7) - 3 }
+
+fn some_of(edit rng: Rng, all: [Name], least: Size, most: Size) -> List<Name> {
+  var shuffled = copy all
+  rng.shuffle(edit shuffled)
+  shuffled.first_items(least + rng.below(most - least + 1))
+}
+
+fn item(edit rng: Rng, name: Name, payload: Name?) -> Action {
+  (forward_mm, starboard_mm) = (millimeters(edit rng), millimeters(edit rng))
+  :add_item(Item { name, payload, grams: grams(edit rng), forward_mm, starboard_mm })
+}
+
+fn attachment(edit rng: Rng, name: Name, one: Name, other: Name) -> Action {
+  (from, to) = if rng.below(2) == 0 { (one, other) } else { (other, one) }
+  :attach(Attachment { name, kind: pick(edit rng, Kind.all), from, to })
+}
+
+fn plan(edit rng: Rng, name: Name, sheddable: [Name]) -> Action {
+  sheds = some_of(edit rng, sheddable, 0, pick(edit rng, [0, 1, 2]))
+  :add_plan(Plan { name, releases: some_of(edit rng, release_names, 0, 3), sheds })
+}
+
+// Rigs a new dive, with the first payload aboard. Each dive gets the same names, joined otherwise.
+fn opening(edit rng: Rng) -> List<Action> {
+  var actions = List<Action>()
+  for at in 1..4 {
+    (name, holder) = (item_names[at], pick(edit rng, item_names[..at]))
+    actions.push(item(edit rng, name, if at == 1 { payload_names[0] } else { none }))
+    actions.push(attachment(edit rng, attachment_names[at], name, holder))
+  }
+
+  for name in release_names {
+    actions.push(:add_release(Release {
+      name,
+      opens: some_of(edit rng, attachment_names[1..4], 1, 2),
+    }))
+  }
+
+  for name in plan_names[..2] {
+    actions.push(plan(edit rng, name, item_names[1..4]))
+    actions.push(:approve(name, 0))
+  }
+
+  actions
+}
+
+// Chooses a kind of action, and then usually looks for one of that kind that the dive would accept.
+fn next(edit rng: Rng, dive: Dive) -> Action {
+  kind = pick(edit rng, kinds)
+  for _ in 0..pick(edit rng, [0, 8, 8]) {
+    action = draw(edit rng, kind)
+    if dive.refusals(action).is_empty() { return action }
+  }
+
+  draw(edit rng, kind)
+}
+
+type ActionKind =
+  | add_item
+  | correct_item
+  | remove_item
+  | attach
+  | detach
+  | add_release
+  | remove_release
+  | reweigh_payload
+  | require_lift
+  | add_plan
+  | approve
+  | withdraw
+
+// More is mended than is broken, so that a history keeps coming back to plans that can be approved.
+const kinds: List<ActionKind> =
+  ActionKind.all + [:correct_item, :attach, :attach, :add_release, :approve, :approve, :approve]
+
+fn draw(edit rng: Rng, kind: ActionKind) -> Action {
+  (item_name, link_name) = (pick(edit rng, item_names), pick(edit rng, attachment_names))
+  (release_name, plan_name) = (pick(edit rng, release_names), pick(edit rng, plan_names))
+  payload = pick(edit rng, payload_names)
+  match kind {
+    :add_item => item(edit rng, item_name, if rng.below(2) == 0 { payload } else { none })
+    :correct_item => :correct_item(item_name, correction(edit rng, item_name))
+    :remove_item => :remove_item(item_name)
+    :attach => attachment(edit rng, link_name, item_name, pick(edit rng, item_names))
+    :detach => :detach(link_name)
+    :add_release =>
+      :add_release(Release { name: release_name, opens: some_of(edit rng, attachment_names, 1, 3) })
+    :remove_release => :remove_release(release_name)
+    :reweigh_payload => :reweigh_payload(payload, grams(edit rng))
+    :require_lift => :require_lift(pick(edit rng, [1, 5, 10, 15, 19, 20, 21]))
+    :add_plan => plan(edit rng, plan_name, item_names)
+    :approve => :approve(plan_name, pick(edit rng, [0, 0, 0, 0, -1, 1]))
+    :withdraw => :withdraw(plan_name)
+  }
+}
+
+// It has any of the three fields, or none.
+fn correction(edit rng: Rng, name: Str) -> Correction {
+  var new = Correction {}
+  if rng.below(3) == 0 {
+    new.grams = grams(edit rng) + if name == "hull" { hull_grams } else { 0 }
+  }
+
+  if rng.below(3) == 0 { new.forward_mm = millimeters(edit rng) }
+  if rng.below(3) == 0 { new.starboard_mm = millimeters(edit rng) }
+  new
+}
+
+// ## What they reach
+
+// Returns a word for each thing of note that a step did, or left in a report.
+fn events(before: World, after: World) -> List<Text> {
+  var found = List<Text>()
+  for at, dive in after.dives {
+    was = before.dives[at].plans
+    if was.any(((plan, status)) => status is :approved and dive.plans.has((plan, :lapsed))) {
+      found.push(if found.has("lapse") { "lapse on both dives" } else { "lapse" })
+    }
+
+    for (plan, status) in dive.plans {
+      if status is :approved and was.has((plan, :lapsed)) { found.push("approved again") }
+      if not dive.craft.fits(plan) { continue }
+      report = dive.craft.report(plan)
+      for objection in report.objections { found.push(objection.code) }
+      if report.steps.any(step => not step.floats_lost.is_empty()) { found.push("float lost") }
+    }
+  }
+
+  found
+}
+
+// Otherwise the comparison with the server could pass by trying too little.
+test "the histories meet every refusal and objection, and approvals lapse in them" {
+  var seen = Map<Text, Int>()
+  for seed in 0..seeds {
+    history = of(Seed(seed))
+    var world = start()
+    for (dive, action) in history.opening + history.steps {
+      before = copy world
+      refusals = world.act(dive, action)
+      for event in refusals + events(before, world) { seen.increment(event) }
+    }
+  }
+
+  wanted = [
+    "400",
+    "403",
+    "404",
+    "name_taken",
+    "already_aboard",
+    "is_hull",
+    "still_attached",
+    "plan_outdated",
+    "dive_changed",
+    "plan_unsafe",
+    "unattached",
+    "not_shed",
+    "too_little_lift",
+    "too_little_lift_if_fails",
+    "float lost",
+    "lapse",
+    "lapse on both dives",
+    "approved again",
+  ]
+  expect wanted.filter(event => not seen.has(event)).is_empty()
+}

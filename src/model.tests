@@ -1,0 +1,246 @@
+// A plain model of the service, written from README.md and NOTES.md. It goes by names throughout,
+// and has no revisions. It borrows the API's records, but must never call the program's functions.
+import format { Flat }
+import json { Json }
+import ./attachments { Attachment }
+import ./items { Item }
+import ./plans { Plan }
+import ./releases { Release }
+import ./report { Failure, Held, Load, NamedObjection, Report, Step }
+
+// All that an approval is given for. The lists are in the order that the API gives them.
+pub data Craft {
+  required_lift_grams: Int,
+  items: List<Item>,
+  attachments: List<Attachment> = [],
+  releases: List<Release> = [],
+}
+
+// ## Reports
+
+fn Craft.holding(self, fired: [Text]) -> List<Attachment> {
+  @attachments.filter(link => {
+    not @releases.any(release => fired.has(release.name) and release.opens.has(link.name))
+  })
+}
+
+fn Craft.kept(self, fired: [Text]) -> List<Item> {
+  var joined = Set<Text>()
+  joined.add("hull")
+  for _ in @items {
+    for link in @holding(fired) {
+      if joined.has(link.from) { joined.add(link.to) }
+      if joined.has(link.to) { joined.add(link.from) }
+    }
+  }
+
+  @items.filter(item => joined.has(item.name))
+}
+
+fn without(all: [Item], others: [Item]) -> List<Item> { all.filter(item => not others.has(item)) }
+fn names_of(all: [Item]) -> List<Text> { all.map(item => Text(item.name)) }
+fn weight(all: [Item]) -> Int { all.sum(item => Int(item.grams)) }
+
+fn Craft.load(self, kept: [Item]) -> Load {
+  Load {
+    kept_grams: weight(kept),
+    dropped_grams: weight(without(@items, kept)),
+    lift_grams: -weight(kept),
+    pitch_gram_mm: kept.sum(item => item.grams * item.forward_mm),
+    roll_gram_mm: kept.sum(item => item.grams * item.starboard_mm),
+  }
+}
+
+pub fn Craft.fits(self, plan: Plan) -> Bool {
+  plan.releases.all(name => @releases.any(release => release.name == name))
+    and plan.sheds.all(name => @items.any(item => item.name == name))
+}
+
+// The chains in `still_held` are left empty, since any one will do. `is_chain` checks those.
+pub fn Craft.report(self, plan: Plan) -> Report {
+  fired = plan.releases.map(name => Text(name))
+  (start, end) = (@kept([]), @kept(fired))
+  held = plan.sheds.filter(name => names_of(end).has(name))
+
+  var objections =
+    without(@items, start).map(item => NamedObjection { code: "unattached", item: Text(item.name) })
+  objections += held.map(name => NamedObjection { code: "not_shed", item: Text(name) })
+  if -weight(end) < @required_lift_grams {
+    objections.push(NamedObjection { code: "too_little_lift" })
+  }
+
+  var steps = List<Step>(), failures = List<Failure>()
+  for at, release in fired {
+    after = @kept(fired[..at + 1])
+    falls = without(@kept(fired[..at]), after)
+    floats_lost = names_of(falls.filter(item => item.grams < 0))
+    steps.push(Step { release, falls: names_of(falls), floats_lost, load: Flat(@load(after)) })
+
+    stuck = @kept(fired[..at] + fired[at + 1..])
+    (survives, stays) = (-weight(stuck) >= @required_lift_grams, names_of(without(stuck, end)))
+    failures.push(Failure { release, survives, stays, load: Flat(@load(stuck)) })
+    if not survives {
+      objections.push(NamedObjection { code: "too_little_lift_if_fails", release })
+    }
+  }
+
+  Report {
+    can_be_approved: objections.is_empty(),
+    objections,
+    required_lift_grams: @required_lift_grams,
+    starting_grams: weight(@items),
+    start: @load(start),
+    steps,
+    still_held: held.map(name => Held { item: name, chain: [] }),
+    failures,
+  }
+}
+
+// Whether the chain leads from the hull to its item, by attachments that the plan leaves shut.
+pub fn Craft.is_chain(self, plan: Plan, held: Held) -> Bool {
+  holding = @holding(plan.releases.map(name => Text(name)))
+  var reached: Text = "hull"
+  for name in held.chain {
+    link = holding.first_where(link => link.name == name) else return false
+    if reached != link.from and reached != link.to { return false }
+    reached = if reached == link.from { link.to } else { link.from }
+  }
+
+  reached == held.item
+}
+
+// ## Changes
+
+pub data Correction is Json {
+  grams: Int? = none,
+  forward_mm: Int? = none,
+  starboard_mm: Int? = none,
+}
+
+pub type Action =
+  | add_item(Item)
+  | correct_item(Text, Correction)
+  | remove_item(Text)
+  | attach(Attachment)
+  | detach(Text)
+  | add_release(Release)
+  | remove_release(Text)
+  | reweigh_payload(Text, Int)
+  | require_lift(Int)
+  | add_plan(Plan)
+  // The number is how far the revision that's sent is from the current one.
+  | approve(Text, Int)
+  | withdraw(Text)
+
+pub type Status = unapproved | approved | lapsed
+pub data Dive { name: Text, craft: Craft, plans: List<(Plan, Status)> = [] }
+pub data World { payloads: Map<Text, Int>, dives: List<Dive> }
+
+fn Craft.item(self, name: Str) -> Item? { @items.first_where(item => item.name == name) }
+fn Craft.has_attachment(self, name: Str) -> Bool { @attachments.any(link => link.name == name) }
+fn Craft.has_release(self, name: Str) -> Bool { @releases.any(release => release.name == name) }
+fn Dive.plan(self, name: Str) -> (Plan, Status)? { @plans.first_where(each => each.0.name == name) }
+
+// Returns each reason to refuse the action, as an error's code or else its status.
+pub fn Dive.refusals(self, action: Action) -> List<Text> {
+  craft = @craft
+  reasons: List<(Text, Bool)> = match action {
+    :add_item(new) => [
+      ("name_taken", craft.item(new.name) is not none),
+      (
+        "already_aboard",
+        new.payload is not none and craft.items.any(item => item.payload == new.payload),
+      ),
+    ]
+    :correct_item(name, new) => [
+      ("404", craft.item(name) is none),
+      ("403", craft.item(name)?.payload is not none and new.grams is not none),
+    ]
+    :remove_item(name) => [
+      ("404", craft.item(name) is none),
+      ("is_hull", name == "hull"),
+      ("still_attached", craft.attachments.any(link => link.from == name or link.to == name)),
+    ]
+    :attach(new) => [
+      ("name_taken", craft.has_attachment(new.name)),
+      ("400", new.from == new.to or craft.item(new.from) is none or craft.item(new.to) is none),
+    ]
+    :detach(name) => [("404", not craft.has_attachment(name))]
+    :add_release(new) => [
+      ("name_taken", craft.has_release(new.name)),
+      ("400", new.opens.is_empty() or not new.opens.all(name => craft.has_attachment(name))),
+    ]
+    :remove_release(name) => [("404", not craft.has_release(name))]
+    :reweigh_payload(_, _) | :require_lift(_) => []
+    :add_plan(new) => [
+      ("name_taken", @plan(new.name) is not none),
+      ("400", new.sheds.has("hull") or not craft.fits(new)),
+    ]
+    :approve(name, offset) => {
+      (plan, _) = @plan(name) else return ["404"]
+      if not craft.fits(plan) { return ["plan_outdated"] }
+      [("dive_changed", offset != 0), ("plan_unsafe", not craft.report(plan).can_be_approved)]
+    }
+    :withdraw(name) => [("404", @plan(name) is none | some((_, :unapproved)))]
+  }
+
+  reasons.filter(reason => reason.1).map(reason => reason.0)
+}
+
+// Takes the action, unless it has refusals, and returns those. Whichever craft is different
+// afterward loses its approvals.
+pub fn World.act(edit self, dive: Size, action: Action) -> List<Text> {
+  refusals = @dives[dive].refusals(action)
+  if not refusals.is_empty() { return refusals }
+
+  before = @dives.map(each => each.craft)
+  if action is :reweigh_payload(name, grams) { @payloads[name] = grams }
+  @dives[dive].apply(action)
+
+  for at, edit each in @dives {
+    for edit item in each.craft.items {
+      if item.payload is some(name) { item.grams = @payloads.get(name) else panic("unregistered") }
+    }
+
+    for edit plan in each.plans {
+      if plan.1 is :approved and each.craft != before[at] { plan.1 = :lapsed }
+    }
+  }
+
+  []
+}
+
+fn Dive.apply(edit self, action: Action) {
+  match action {
+    :add_item(new) => @craft.items.push(new)
+    :correct_item(name, new) => {
+      edit item = @craft.items.first_where(item => item.name == name) else panic("refused")
+      item.grams = new.grams else item.grams
+      item.forward_mm = new.forward_mm else item.forward_mm
+      item.starboard_mm = new.starboard_mm else item.starboard_mm
+    }
+    :remove_item(name) => @craft.items.retain(item => item.name != name)
+    :attach(new) => @craft.attachments.push(new)
+    :detach(name) => {
+      @craft.attachments.retain(link => link.name != name)
+      for edit release in @craft.releases { release.opens.retain(opened => opened != name) }
+    }
+    :add_release(new) => @craft.releases.push(Release { ..new, opens: new.opens.sorted() })
+    :remove_release(name) => @craft.releases.retain(release => release.name != name)
+    :reweigh_payload(_, _) => {}
+    :require_lift(grams) => @craft.required_lift_grams = grams
+    :add_plan(new) => @plans.push((new, :unapproved))
+    :approve(name, _) => @set_status(name, :approved)
+    :withdraw(name) => @set_status(name, :unapproved)
+  }
+
+  @craft.items.sort_by(item => (item.name != "hull", item.name[..]))
+  @craft.attachments.sort_by(link => link.name[..])
+  @craft.releases.sort_by(release => release.name[..])
+}
+
+fn Dive.set_status(edit self, name: Str, status: Status) {
+  for edit plan in @plans {
+    if plan.0.name == name { plan.1 = status }
+  }
+}
