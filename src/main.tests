@@ -9,6 +9,7 @@ import server/scenarios { Reply, TestClient, anonymous, as_user, kill, start }
 import server/test_db
 import ./histories { Seed }
 import ./model { Action, World }
+import ./names { Name }
 import ./report { Report }
 
 with scenarios
@@ -376,7 +377,9 @@ fn Crew.revision(self, dive: Str = "d1") -> Int {
 
 type Change =
   | add_item
-  | move_item
+  | move_forward
+  | move_to_starboard
+  | reweigh_item
   | reweigh_hull
   | remove_item
   | attach
@@ -390,7 +393,9 @@ type Change =
 fn Crew.make(self, change: Change) -> Reply {
   match change {
     :add_item => @add_item("lamp", 900)
-    :move_item => @technician.patch("/dives/d1/items/lamp", `{"forward_mm":1}`)
+    :move_forward => @technician.patch("/dives/d1/items/lamp", `{"forward_mm":1}`)
+    :move_to_starboard => @technician.patch("/dives/d1/items/lamp", `{"starboard_mm":1}`)
+    :reweigh_item => @technician.patch("/dives/d1/items/lamp", `{"grams":901}`)
     :reweigh_hull => @technician.patch("/dives/d1/items/hull", `{"grams":-50001}`)
     :remove_item => @technician.delete("/dives/d1/items/lamp")
     :attach => @attach("lanyard", "line", "port", "hull")
@@ -436,7 +441,9 @@ fn Crew.approve(self, revision: Int) -> Reply {
   @supervisor.put(approval_path, json.object().int("revision", revision).finish())
 }
 
-fn Crew.status(self) -> Text { @technician.get(approval_path).text_at("status") }
+fn Crew.status(self, dive: Str = "d1") -> Text {
+  @technician.get("/dives/{dive}/plans/up/approval").text_at("status")
+}
 
 // Returns a crew whose plan, called up, is safe.
 fn ready_crew() -> Crew {
@@ -485,6 +492,71 @@ test "a change ends an approval, and the supervisor has to read the new report" 
     expect crew.make(:attach).status() == 201 and crew.status() == "lapsed"
     expect crew.approve(crew.revision()).text_at("code") == "plan_unsafe"
     expect crew.make(:detach).status() == 204 and crew.status() == "lapsed"
+  })
+}
+
+test "moving an item sideways ends an approval, and moving it back doesn't restore that" {
+  with_server(() => {
+    crew = ready_crew()
+    expect crew.approve(crew.revision()).status() == 200
+    for body in [`{"starboard_mm":501}`, `{"starboard_mm":500}`] {
+      expect crew.technician.patch("/dives/d1/items/starboard", body).status() == 200
+      expect crew.status() == "lapsed"
+    }
+  })
+}
+
+// Opens a dive whose plan, called up, fires nothing. It's safe with up to 40 kg aboard.
+fn Crew.open_safe_dive(self, dive: Str) {
+  expect @open_dive(dive).status() == 201
+  expect @send(dive, :add_plan(plans.Plan { name: "up", releases: [] })).status() == 201
+}
+
+fn Crew.carry(self, dive: Str, payload: Name) {
+  box = items.Item { name: "box", payload, grams: 0, forward_mm: 0, starboard_mm: 0 }
+  expect @send(dive, :add_item(box)).status() == 201
+  expect @attach("tie", "line", "hull", "box", dive).status() == 201
+}
+
+test "reweighing a payload ends the approvals of every dive that carries it, and no other's" {
+  with_server(() => {
+    crew = ready_crew()
+    _ = crew.scientist.post("/payloads", `{"name":"water","grams":12000}`)
+    for (dive, payload) in [("d2", "water"), ("d3", "rocks")] {
+      crew.open_safe_dive(dive)
+      crew.carry(dive, payload)
+    }
+
+    dives = ["d1", "d2", "d3"]
+    for dive in dives { expect crew.send(dive, :approve("up", 0)).status() == 200 }
+    expect crew.make(:reweigh_payload).status() == 200
+    expect dives.map(dive => crew.status(dive)) == ["lapsed", "approved", "lapsed"]
+  })
+}
+
+// The reweighing may not see the new item, and so not raise this dive's revision.
+test "a payload that's reweighed while it's mounted is never approved at its old weight" {
+  set_time_limit(120s)
+  scientist = each(0, 1)  // which of the two tasks starts first
+  with_server(() => {
+    crew = new_crew()
+    _ = crew.scientist.post("/payloads", `{"name":"rocks","grams":1}`)
+    crew.open_safe_dive("d2")
+    replies = simulate(only: [], () => tasks.map_index(2, i => {
+      if i == scientist {
+        return crew.scientist.patch("/payloads/rocks", `{"grams":99000}`)
+      }
+
+      crew.carry("d2", "rocks")
+      crew.send("d2", :approve("up", 0))
+    }))
+
+    expect replies[scientist].status() == 200
+    if replies[1 - scientist].status() == 200 {
+      expect crew.status("d2") == "lapsed"
+    } else {
+      expect replies[1 - scientist].status() == 409 and crew.status("d2") == "unapproved"
+    }
   })
 }
 
