@@ -4,6 +4,13 @@ import server/db_rules
 
 pub type Migrations {}
 
+// This is part of two steps, so it can't be edited either.
+const is_valid_approval: Literal = """
+  exists (select 1 from dive where dive.name = new.dive and dive.revision = new.revision)
+  and exists (
+    select 1 from account where account.name = new.approved_by and account.role = 'supervisor')
+  """
+
 // At startup the server runs any of these that it hasn't run before. To change a table, add a step
 // at the end, and never edit one that has run.
 pub Migrations is db.Schema {
@@ -167,5 +174,23 @@ pub Migrations is db.Schema {
           foreign key (dive, plan) references plan)
         """,
     ),
+    // An approval stands while its revision is the dive's. So one that's saved for a later
+    // revision, or a revision that went back, would come to stand for a rig that nobody reviewed.
+    db_rules.on_insert("new_approval_is_valid", "approval", is_valid_approval),
+    db_rules.on_update("renewed_approval_is_valid", "approval", is_valid_approval),
+    // A step from db_rules would run for each row that raises the revision, and that nearly doubles
+    // the time that it takes to add a large release.
+    db.step(
+      "revision_never_falls",
+      """
+        create function refuse_lower_revision() returns trigger language plpgsql as $$
+        begin
+          raise exception 'a revision never falls' using errcode = 'check_violation';
+        end $$;
+        create trigger revision_never_falls after update on dive
+          for each row when (new.revision < old.revision) execute function refuse_lower_revision()
+        """,
+    ),
+    db_rules.on_update("plan_is_final", "plan", "false"),
   ]
 }

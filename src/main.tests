@@ -1,6 +1,8 @@
 // These tests run the real server beside an empty database, on a simulated network and clock.
+import error
 import json
 import keys { FakeKeys }
+import sql
 import tasks
 import server/access_test { Customer }
 import server/db { Schema }
@@ -586,6 +588,101 @@ test "of two attachments recorded at once under one name, one is refused" {
     ends = ["port", "starboard"]
     statuses = tasks.map_index(2, i => crew.attach("lanyard", "line", "hull", ends[i]).status())
     expect statuses.sorted() == [201, 409]
+  })
+}
+
+// ## The database's own rules
+// These go around the routes, as a repair by hand or a mistake in a new route would.
+
+fn by_hand(statement: Sql) {
+  with db.Pool = db.new_pool(), Db = test_db.of_scene() {
+    db.transaction(tx => tx.execute(db.unchecked(statement)))
+  }
+}
+
+// Any other failure, such as a slip in the statement, fails the test.
+fn is_refused(statement: Sql) -> Bool {
+  by_hand(statement) catch error.Error(e) {
+    expect e.code == "23R01" or e.code == "23514"  // a step of db_rules, or a check
+    return true
+  }
+
+  false
+}
+
+test "the database takes only a supervisor's approval, of the current revision" {
+  with_server(() => {
+    crew = ready_crew()
+    expect is_refused(
+      "insert into approval select name, 'up', revision + 1, 'sue', now() from dive"
+    )
+    expect is_refused(
+      "insert into approval select name, 'up', revision - 1, 'sue', now() from dive"
+    )
+    expect is_refused("insert into approval select name, 'up', revision, 'tess', now() from dive")
+    expect crew.status() == "unapproved"
+
+    by_hand("insert into approval select name, 'up', revision, 'sue', now() from dive")
+    expect is_refused("update approval set revision = revision + 1")
+    expect is_refused("update approval set approved_by = 'admin'")
+    expect crew.status() == "approved"
+  })
+}
+
+test "the database keeps a plan as it was written, and never takes a revision back" {
+  with_server(() => {
+    crew = ready_crew()
+    expect crew.approve(crew.revision()).status() == 200
+    expect is_refused("update plan set releases = array['latch']")
+    expect crew.make(:reweigh_payload).status() == 200
+    expect is_refused("update dive set revision = revision - 1") and crew.status() == "lapsed"
+  })
+}
+
+test "a change by hand that no route can make raises the revision too" {
+  changes: List<Sql> = [
+    "update attachment set kind = 'line' where name = 'port-hook'",
+    "update attachment set from_item = 'basket' where name = 'port-hook'",
+    "update item set payload = null, grams = 12000 where name = 'basket'",
+    "insert into release values ('d1', 'spare')",
+    "update release set name = 'other' where name = 'spare'",
+    "insert into opening values ('d1', 'other', 'port-hook')",
+    "update opening set attachment = 'float-line' where release = 'other'",
+    "delete from opening where release = 'other'",
+    "delete from release where name = 'other'",
+  ]
+
+  with_server(() => {
+    crew = rigged_crew()
+    for change in changes {
+      before = crew.revision()
+      by_hand(change)
+      expect crew.revision() > before
+    }
+  })
+}
+
+// If this fails, does a review read the new table or column? Then changing it has to raise the
+// revision, so give it a trigger and a case in the tests above before you list it here.
+test "no table or column has been added without thought for the revision" {
+  with_server(() => {
+    columns = test_db.rows("""
+      select table_name || ': ' || string_agg(column_name, ' ' order by ordinal_position)
+      from information_schema.columns
+      where table_schema = 'public' and not starts_with(table_name, 'st_')
+      group by table_name order by table_name
+      """)
+    expect columns.map(row => row[0] else "") == [
+      "account: name role token_hash",
+      "approval: dive plan revision approved_by approved_at",
+      "attachment: dive name kind from_item to_item",
+      "dive: name required_lift_grams revision",
+      "item: dive name payload grams forward_mm starboard_mm",
+      "opening: dive release attachment",
+      "payload: name grams registered_by",
+      "plan: dive name releases sheds",
+      "release: dive name",
+    ]
   })
 }
 
