@@ -50,6 +50,9 @@ pub check Scientist { pub name: Text }
 pub Scientist is verbs.Caller<Text> {
   checks = ["scientist"]
   fn admit(take by: SignedIn<Text>, _given: (), edit _tx: NoDatabase) -> Scientist {
+    claim succeeds == (old by.role == Int(Role.scientist))
+    claim if succeeds { result.name == old by.id }
+
     require_role(by, :scientist)
     Scientist { name: by.id }
   }
@@ -60,6 +63,8 @@ pub check Technician {}
 pub Technician is verbs.Caller<Text> {
   checks = ["technician"]
   fn admit(take by: SignedIn<Text>, _given: (), edit _tx: NoDatabase) -> Technician {
+    claim succeeds == (old by.role == Int(Role.technician))
+
     require_role(by, :technician)
     Technician {}
   }
@@ -70,6 +75,9 @@ pub check Supervisor { pub name: Text }
 pub Supervisor is verbs.Caller<Text> {
   checks = ["supervisor"]
   fn admit(take by: SignedIn<Text>, _given: (), edit _tx: NoDatabase) -> Supervisor {
+    claim succeeds == (old by.role == Int(Role.supervisor))
+    claim if succeeds { result.name == old by.id }
+
     require_role(by, :supervisor)
     Supervisor { name: by.id }
   }

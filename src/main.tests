@@ -9,6 +9,7 @@ import server/db { Schema }
 import server/request_search
 import server/scenarios { Reply, TestClient, anonymous, as_user, kill, start }
 import server/test_db
+import server/two_worlds
 import ./histories { Seed }
 import ./model { Action, World }
 import ./names { Name }
@@ -862,6 +863,23 @@ fn set_up_crew(name: Str) -> Customer {
 test "each role writes only what's theirs to write" {
   set_time_limit(5m)
   access_test.run(with_server, set_up_crew, [:shared("/*")])
+}
+
+// The accounts are all that the crew may not read, and every role reads alike.
+test "the crew can't tell who else has an account and a token" {
+  set_time_limit(5m)
+  two_worlds.run(with_server, worlds => {
+    sue = add_person("sue", :supervisor)
+    _ = sue.post("/dives", `{"name":"d1","hull_grams":-9,"required_lift_grams":1}`)
+    _ = sue.post("/dives/d1/plans", `{"name":"up","releases":[]}`)
+    _ = worlds.secretly(owner: admin(), outsiders: [sue, anonymous()], () => {
+      _ = admin().post("/accounts", `{"name":"sal","role":"supervisor"}`)
+      admin().post("/accounts/sal/token", "")
+    })
+
+    // No route lists the accounts, so this is how the admin sees that there is one.
+    _ = admin().post("/accounts/sal/token", "")
+  })
 }
 
 fn crew_alone(name: Str) -> Customer { Customer { people: set_up_crew(name).people } }
