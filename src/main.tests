@@ -537,7 +537,7 @@ test "reweighing a payload ends the approvals of every dive that carries it, and
   })
 }
 
-// The reweighing may not see the new item, and so not raise this dive's revision.
+// The worst order needs a lock to be held, so that one is in test/largest.py.
 test "a payload that's reweighed while it's mounted is never approved at its old weight" {
   set_time_limit(120s)
   scientist = each(0, 1)  // which of the two tasks starts first

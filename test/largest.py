@@ -162,6 +162,43 @@ def race_approvals(pool, technician, supervisor):
         assert call(supervisor, "GET", approval)["status"] != "approved"
 
 
+def reweigh_while_mounting(pool, technician, supervisor):
+    """A reweighing finds that one dive carries its payload, and is made to wait for that dive's row.
+    Meanwhile another takes the payload aboard and is approved, at the old weight. That approval has
+    to lapse, which it doesn't unless the server's transactions are serializable."""
+    scientist = add_person("scientist")
+    call(scientist, "POST", "/payloads", {"name": "rocks", "grams": 1})
+    box = {"name": "box", "payload": "rocks", "forward_mm": 0, "starboard_mm": 0}
+    for dive in ["early", "late"]:
+        call(supervisor, "POST", "/dives", {"name": dive, "hull_grams": -9, "required_lift_grams": 1})
+    call(supervisor, "POST", "/dives/late/plans", {"name": "up", "releases": []})
+    call(technician, "POST", "/dives/early/items", box)
+    approval = "/dives/late/plans/up/approval"
+
+    # The lock lasts until psql's input is closed, at the end of this block.
+    command = ["psql", "-XqAt", "-v", "ON_ERROR_STOP=1", os.environ["DATABASE_URL"]]
+    with subprocess.Popen(command, stdin=subprocess.PIPE, stdout=subprocess.PIPE, text=True) as psql:
+        def ask(query):
+            print(query, file=psql.stdin, flush=True)
+            return psql.stdout.readline().strip()
+
+        assert ask("begin; select name from dive where name = 'early' for update;") == "early"
+        reweighing = pool.submit(call, scientist, "PATCH", "/payloads/rocks", {"grams": 99})
+        while ask("select count(*) from pg_locks "
+                  "where not granted and pg_backend_pid() = any(pg_blocking_pids(pid));") == "0":
+            assert not reweighing.done(), "the reweighing didn't wait"
+            time.sleep(0.01)
+
+        call(technician, "POST", "/dives/late/items", box)
+        call(technician, "POST", "/dives/late/attachments",
+             {"name": "tie", "kind": "line", "from": "hull", "to": "box"})
+        seen = {"revision": call(supervisor, "GET", "/dives/late")["revision"]}
+        assert call(supervisor, "PUT", approval, seen)["status"] == "approved"
+
+    assert reweighing.result()["grams"] == 99
+    assert call(supervisor, "GET", approval)["status"] == "lapsed"
+
+
 def main():
     servers = []
     try:
@@ -176,6 +213,7 @@ def main():
         with ThreadPoolExecutor(8) as pool:
             fill_a_dive(pool, *crew)
             race_approvals(pool, *crew)
+            reweigh_while_mounting(pool, *crew)
     finally:
         for server in servers:
             server.terminate()
