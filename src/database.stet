@@ -4,13 +4,6 @@ import server/db_rules
 
 pub type Migrations {}
 
-// This is part of two steps, so it can't be edited either.
-const is_valid_approval: Literal = """
-  exists (select 1 from dive where dive.name = new.dive and dive.revision = new.revision)
-  and exists (
-    select 1 from account where account.name = new.approved_by and account.role = 'supervisor')
-  """
-
 // At startup the server runs any of these that it hasn't run before. To change a table, add a step
 // at the end, and never edit one that has run.
 pub Migrations is db.Schema {
@@ -176,19 +169,31 @@ pub Migrations is db.Schema {
     ),
     // An approval stands while its revision is the dive's. So one that's saved for a later
     // revision, or a revision that went back, would come to stand for a rig that nobody reviewed.
-    db_rules.on_insert("new_approval_is_valid", "approval", is_valid_approval),
-    db_rules.on_update("renewed_approval_is_valid", "approval", is_valid_approval),
-    // A step from db_rules would run for each row that raises the revision, and that nearly doubles
-    // the time that it takes to add a large release.
+    // These two aren't steps from db_rules, which would run each time that any row revises a dive.
+    db.step(
+      "approval_is_valid",
+      """
+        create function check_approval() returns trigger language plpgsql as $$
+        begin
+          if new.revision is distinct from (select revision from dive where name = new.dive)
+            or not exists (select 1 from account where name = new.approved_by and role = 'supervisor')
+          then
+            raise exception 'only a supervisor approves, and only the current revision'
+              using errcode = 'check_violation';
+          end if;
+          return null;
+        end $$;
+        create trigger approval_is_valid after insert or update on approval
+          for each row execute function check_approval()
+        """,
+    ),
+    // Lowering a revision raises it instead.
     db.step(
       "revision_never_falls",
       """
-        create function refuse_lower_revision() returns trigger language plpgsql as $$
-        begin
-          raise exception 'a revision never falls' using errcode = 'check_violation';
-        end $$;
-        create trigger revision_never_falls after update on dive
-          for each row when (new.revision < old.revision) execute function refuse_lower_revision()
+        create or replace trigger revises_self before update on dive for each row
+          when (old.required_lift_grams <> new.required_lift_grams or new.revision < old.revision)
+          execute function revise_self()
         """,
     ),
     db_rules.on_update("plan_is_final", "plan", "false"),

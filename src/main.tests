@@ -604,7 +604,7 @@ fn by_hand(statement: Sql) {
 // Any other failure, such as a slip in the statement, fails the test.
 fn is_refused(statement: Sql) -> Bool {
   by_hand(statement) catch error.Error(e) {
-    expect e.code == "23R01" or e.code == "23514"  // a step of db_rules, or a check
+    expect e.code == "23R01" or e.code == "23514"  // a step from db_rules, or a check
     return true
   }
 
@@ -636,7 +636,10 @@ test "the database keeps a plan as it was written, and never takes a revision ba
     expect crew.approve(crew.revision()).status() == 200
     expect is_refused("update plan set releases = array['latch']")
     expect crew.make(:reweigh_payload).status() == 200
-    expect is_refused("update dive set revision = revision - 1") and crew.status() == "lapsed"
+
+    before = crew.revision()
+    by_hand("update dive set revision = (select revision from approval)")
+    expect crew.revision() > before and crew.status() == "lapsed"
   })
 }
 
