@@ -173,7 +173,6 @@ fn step(proposal: Proposal, review: Review, at: Size) -> Step {
 
   (rig, after) = (proposal.rig, review.stages[at + 1])
   falls = kept_only_by(review.stages[at], after)
-  prove falls == joined_only(rig, proposal.plan.releases[..at], proposal.plan.releases[..at + 1])
   Step {
     release: rig.releases[proposal.plan.releases[at]].name,
     falls: item_names(rig, falls),

@@ -133,6 +133,7 @@ proof fn order_is_ignored(rig: Rig, a: [Size], b: [Size]) {
   require every release in a { b.has(release) }, every release in b { a.has(release) }
   claim lift_after(rig, a) == lift_after(rig, b)
 
+  // Neither fires more than the other, so neither leaves an item joined that the other doesn't.
   rig.firing_more_joins_nothing(a, b)
   rig.firing_more_joins_nothing(b, a)
 }
