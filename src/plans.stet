@@ -49,6 +49,8 @@ pub fn proposal(edit tx: Tx, dive: Dive, name: Name) -> Proposal {
   }
 
   claim if succeeds { last proposals.load returned loaded and loaded == result }
+  claim after find(_, _, _) returned _ { proposals.load called }
+  claim every proposals.load(_, _, _, _) returned _ { succeeds }
 
   plan = find(edit tx, dive.name, name)
   proposals.load(edit tx, dive, plan.releases, plan.sheds) catch UnknownName { field } {
