@@ -17,10 +17,13 @@
 2. Kept and dropped weights add up exactly to the starting weight, in grams.
 3. A plan can't be approved if one failed release leaves less than the required lift, or if the
    plan leaves too little when every release works.
-4. An approval never outlasts what it was given for. Any change to the rig, to the weight of a
-   payload on it or to the required lift ends it.
+4. An approval is for the one dive, plan and revision that were found safe, and never outlasts them.
+   Any change to the rig, to the weight of a payload on it or to the required lift ends it, on every
+   dive that carries that payload.
 5. Only a supervisor approves a plan, only a technician records the rigging, and only the scientist
    who registered a payload changes its weight.
+6. A report agrees with rules 1 to 3 in all that it says falls, stays or survives.
+7. Only an admin can learn of an account that has registered and approved nothing.
 
 ## Other rules
 - One server is for one team. Roles don't include each other and never change, so someone with two
@@ -29,6 +32,7 @@
   least 1 gram.
 - A dive has at most 500 items (with the hull), 2,000 attachments and 200 releases. A release opens
   1 to 100 attachments.
+- An item of exactly 0 grams falls like any other, and isn't a float.
 - An attachment weighs nothing and never breaks. Record a heavy cable as an item with two of them.
 - If several releases open an attachment, any one is enough. For two that must both work, record two
   attachments side by side.

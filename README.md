@@ -84,22 +84,55 @@ A report has:
   final load, and whether the plan `survives` with the required lift.
 
 ## What's proved, and what's tested
-Proved for every rig and plan, once they've been read from the database:
+The proofs begin with the rows that the queries return, and end with the record that's sent as JSON
+or handed to the statement that saves it. They don't see what SQL does, and they're about calls that
+return, so they don't rule out a panic or a timeout.
+
+Proved, for every rig and plan:
+- The rig that's reviewed has just the items, weights, positions, attachments and releases of the
+  rows that were read for its dive, and the plan has just the releases and `sheds` of its row. A
+  plan isn't called outdated while everything that it names is there.
 - An item counts as dropped exactly when no chain of unopened attachments joins it to the hull.
-- In every load of a report, kept and dropped weights add up exactly to the starting weight, and the
-  lift is that of just the items that are still joined.
-- A report says that a plan can be approved exactly when every item starts out attached, all of
-  `sheds` falls, and the required lift is left both when all releases work and when any one fails.
-  The function that saves an approval is only ever called with such a plan.
+- In every load of a report, kept and dropped weights add up exactly to the starting weight. The
+  lift and both moments are those of just the items that are still joined.
+- `falls` lists exactly the items that a step parts from the hull, and none of those is aboard
+  later. `floats_lost` is those of them that weigh less than 0 grams.
+- For each failed release, `stays` lists exactly the items that would otherwise fall, and `survives`
+  is true exactly when the required lift is left.
+- `still_held` lists exactly the items of `sheds` that don't fall, each with a chain that does hold
+  it.
+- A report gives each objection that applies, and no other. It says that a plan can be approved
+  exactly when every item starts out attached, all of `sheds` falls, and the required lift is left
+  both when all releases work and when any one fails.
 - Such a plan ends with the required lift, which is more than zero, in whatever order its releases
   are fired, as long as no more than one sticks.
+- The one function that saves an approval is only ever given such a plan, together with the dive,
+  the revision and the plan's name that it was read for in the same transaction.
+- Approving passes it the dive and the plan that were asked for, and the caller. Once the plan and
+  its rig have been read, it does so exactly when the plan is safe and the revision that was sent is
+  the dive's. A report's revision is that of the dive's row that it was made from.
+- A caller is let in as a scientist, a technician or a supervisor exactly when signing in gave them
+  that role.
+
+Checked by the database at each write, whoever makes it:
+- A change to the rig, to a payload's weight or to the required lift raises the dive's revision,
+  which ends its approvals. A revision never falls.
+- An approval is a supervisor's, and is for the dive's current revision. A plan is never edited.
+- Names are unique, an attachment joins two items of its own dive, and a dive has a hull and stays
+  within its limits.
 
 Only tested:
-- Reading a rig from its rows, saving an approval against the right plan and revision, and the JSON.
-- The rest of a report: its lists of names, its moments, `survives` and which objections it gives.
-  Most of these are compared with a plain model.
-- That a change ends an approval, even if the two race. Triggers in the database see to that.
-- Who may write what. Every route is tried with every role.
+- That the statements read and write the right rows and columns, the JSON, and the order of a
+  report's objections. Two dives with the same names and payloads are taken through 32 drawn
+  histories of adding, correcting, removing and approving. After each step their items, attachments,
+  releases, reports and approvals are compared with the plain model in src/model.tests.
+- That those triggers cover every change, and end an approval even if the two race. That relies on
+  serializable transactions, so use one for a repair by hand while the server is running.
+- Signing in, which role each route asks for, and that only its own scientist reweighs a payload.
+  Every route is tried with every role.
+- That a supervisor or a stranger can't tell from a reply whether someone else has an account, until
+  that person registers a payload or approves a plan.
 
-`test/largest.py` fills a dive to every limit through two copies of the built server. That dive's
-report takes about 0.1 s. No check can know of a cable that nobody recorded.
+`test/largest.py` fills a dive to every limit through two copies of the built server, and needs
+`psql` for one of its races. That dive's report takes about 0.2 s. No check can know of a cable that
+nobody recorded.

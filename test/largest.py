@@ -1,6 +1,7 @@
 #!/usr/bin/env python3
 """Fills a dive to every limit, through two copies of the built server and from eight technicians at
-once. Then compares its report with a plain model's, and races approvals with changes."""
+once. Then compares its report with a plain model's, and races approvals with changes.
+One of those races uses psql to hold a lock."""
 import http.client
 import json
 import os
@@ -163,21 +164,23 @@ def race_approvals(pool, technician, supervisor):
 
 
 def reweigh_while_mounting(pool, technician, supervisor):
-    """A reweighing finds that one dive carries its payload, and is made to wait for that dive's row.
+    """A reweighing finds that one dive carries its payload, and is made to wait for that dive.
     Meanwhile another takes the payload aboard and is approved, at the old weight. That approval has
     to lapse, which it doesn't unless the server's transactions are serializable."""
     scientist = add_person("scientist")
     call(scientist, "POST", "/payloads", {"name": "rocks", "grams": 1})
     box = {"name": "box", "payload": "rocks", "forward_mm": 0, "starboard_mm": 0}
     for dive in ["early", "late"]:
-        call(supervisor, "POST", "/dives", {"name": dive, "hull_grams": -9, "required_lift_grams": 1})
+        call(supervisor, "POST", "/dives",
+             {"name": dive, "hull_grams": -9, "required_lift_grams": 1})
     call(supervisor, "POST", "/dives/late/plans", {"name": "up", "releases": []})
     call(technician, "POST", "/dives/early/items", box)
     approval = "/dives/late/plans/up/approval"
 
     # The lock lasts until psql's input is closed, at the end of this block.
     command = ["psql", "-XqAt", "-v", "ON_ERROR_STOP=1", os.environ["DATABASE_URL"]]
-    with subprocess.Popen(command, stdin=subprocess.PIPE, stdout=subprocess.PIPE, text=True) as psql:
+    pipes = {"stdin": subprocess.PIPE, "stdout": subprocess.PIPE}
+    with subprocess.Popen(command, text=True, **pipes) as psql:
         def ask(query):
             print(query, file=psql.stdin, flush=True)
             return psql.stdout.readline().strip()
