@@ -7,7 +7,7 @@ import tasks
 import server/access_test { Customer }
 import server/db { Schema }
 import server/request_search
-import server/scenarios { Reply, TestClient, anonymous, as_user, kill, start }
+import server/scenarios { Reply, TestClient, anonymous, as_user, kill, start, wait }
 import server/test_db
 import server/two_worlds
 import ./histories { Seed }
@@ -541,12 +541,16 @@ test "reweighing a payload ends the approvals of every dive that carries it, and
 test "a payload that's reweighed while it's mounted is never approved at its old weight" {
   set_time_limit(120s)
   scientist = each(0, 1)  // which of the two tasks starts first
+
+  // The other task sends four requests, so it needs a head start to win.
+  delay = each(0ms, 3ms, 1s)
   with_server(() => {
     crew = new_crew()
     _ = crew.scientist.post("/payloads", `{"name":"rocks","grams":1}`)
     crew.open_safe_dive("d2")
     replies = simulate(only: [], () => tasks.map_index(2, i => {
       if i == scientist {
+        wait(delay)
         return crew.scientist.patch("/payloads/rocks", `{"grams":99000}`)
       }
 
