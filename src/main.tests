@@ -7,7 +7,7 @@ import tasks
 import server/access_test { Customer }
 import server/db { Schema }
 import server/request_search
-import server/scenarios { Reply, TestClient, anonymous, as_user, kill, start, wait }
+import server/scenarios { Call, Reply, TestClient, anonymous, as_user, kill, start, wait }
 import server/test_db
 import server/two_worlds
 import ./histories { Seed }
@@ -57,6 +57,26 @@ test "a token stops working once it's replaced or revoked" {
     expect ann.post("/accounts/ann/token", "").status() == 201
     expect ann.post("/accounts/ann/token", "").status() == 401
     expect admin().post("/accounts/nobody/token", "").status() == 404
+  })
+}
+
+// Sends the request so slowly that `meanwhile` runs after its headers, and before its body ends.
+fn send_around(take call: Call, meanwhile: concurrent fn() -> Reply) -> Reply {
+  call.send_duration = 1s
+  replies = tasks.map_index(2, i => {
+    if i == 0 { return call.send() }
+    wait(500ms)
+    meanwhile()
+  })
+
+  expect replies[1].status() < 300
+  replies[0]
+}
+
+test "an admin whose token is revoked can't get another by a request that they'd begun" {
+  with_server(() => {
+    renewal = add_person("ann", :admin).new_request("POST", "/accounts/ann/token", `{}`)
+    expect send_around(renewal, () => admin().delete("/accounts/ann/token")).status() == 401
   })
 }
 
