@@ -33,10 +33,14 @@ fn with_token(name: Str, token: Str) -> TestClient {
 
 fn admin() -> TestClient { with_token("admin", admin_token) }
 
+fn with_new_token(name: Str) -> TestClient {
+  with_token(name, admin().post("/accounts/{name}/token", "").text_at("token"))
+}
+
 fn add_person(name: Str, role: Role) -> TestClient {
   body = json.object().text("name", name).text("role", role.name).finish()
   expect admin().post("/accounts", body).status() == 201
-  with_token(name, admin().post("/accounts/{name}/token", "").text_at("token"))
+  with_new_token(name)
 }
 
 test "only an admin adds accounts, and each has its own name" {
@@ -890,6 +894,55 @@ fn set_up_crew(name: Str) -> Customer {
 test "each role writes only what's theirs to write" {
   set_time_limit(5m)
   access_test.run(with_server, set_up_crew, [:shared("/*")])
+}
+
+// Who sends it, its method, its path and its body. In this order, each works on a `ready_crew`. One
+// that takes no body still has one, so that it can be sent slowly.
+const every_write: List<(Str, Str, Str, Str)> = [
+  ("ann", "POST", "/accounts", `{"name":"bo","role":"admin"}`),
+  ("ann", "POST", "/accounts/bo/token", `{}`),
+  ("ann", "DELETE", "/accounts/bo/token", `{}`),
+  ("sue", "PUT", approval_path, `{"revision":REVISION}`),
+  ("sue", "DELETE", approval_path, `{}`),
+  ("sue", "POST", "/dives", `{"name":"d2","hull_grams":-9,"required_lift_grams":1}`),
+  ("sue", "PATCH", "/dives/d1", `{"required_lift_grams":1}`),
+  ("sue", "POST", "/dives/d1/plans", `{"name":"other","releases":[]}`),
+  ("sam", "POST", "/payloads", `{"name":"water","grams":1}`),
+  ("sam", "PATCH", "/payloads/rocks", `{"grams":1}`),
+  ("tess", "POST", "/dives/d1/items", `{"name":"lamp","grams":1,"forward_mm":0,"starboard_mm":0}`),
+  ("tess", "PATCH", "/dives/d1/items/lamp", `{"grams":2}`),
+  (
+    "tess",
+    "POST",
+    "/dives/d1/attachments",
+    `{"name":"tie","kind":"line","from":"hull","to":"lamp"}`,
+  ),
+  ("tess", "POST", "/dives/d1/releases", `{"name":"cutter","opens":["tie"]}`),
+  ("tess", "DELETE", "/dives/d1/releases/cutter", `{}`),
+  ("tess", "DELETE", "/dives/d1/attachments/tie", `{}`),
+  ("tess", "DELETE", "/dives/d1/items/lamp", `{}`),
+]
+
+test "every write is refused if its token is revoked or replaced while it's being sent" {
+  set_time_limit(120s)
+  ending = each("DELETE", "POST")
+  with_server(() => {
+    _ = (ready_crew(), add_person("ann", :admin))
+    var accepted = List<Text>()
+    for (name, method, path, template) in every_write {
+      body = template.replace("REVISION", "{admin().get("/dives/d1").int_at("revision")}")
+      late = with_new_token(name).new_request(method, path, body)
+      if send_around(late, () => admin().call(ending, "/accounts/{name}/token", "")).status()
+          != 401 {
+        accepted.push("{method} {path}")
+      } else {
+        // It was refused for its token alone.
+        expect with_new_token(name).call(method, path, body).status() < 300
+      }
+    }
+
+    expect accepted == []
+  })
 }
 
 // The accounts are all that the crew may not read, and every role reads alike.
