@@ -24,6 +24,8 @@
    who registered a payload changes its weight.
 6. A report agrees with rules 1 to 3 in all that it says falls, stays or survives.
 7. Only an admin can learn of an account that has registered and approved nothing.
+8. A write is saved only if its caller's token still stands when its transaction begins, however
+   long before that the request was opened. Otherwise it's refused.
 
 ## Other rules
 - One server is for one team. Roles don't include each other and never change, so someone with two

@@ -111,8 +111,8 @@ Proved, for every rig and plan:
 - Approving passes it the dive and the plan that were asked for, and the caller. Once the plan and
   its rig have been read, it does so exactly when the plan is safe and the revision that was sent is
   the dive's. A report's revision is that of the dive's row that it was made from.
-- A caller is let in as a scientist, a technician or a supervisor exactly when signing in gave them
-  that role.
+- A caller is let in to write as a scientist, a technician, a supervisor or an admin exactly when
+  signing in gave them that role, and a second look at their token finds that it still stands.
 
 Checked by the database at each write, whoever makes it:
 - A change to the rig, to a payload's weight or to the required lift raises the dive's revision,
@@ -129,7 +129,8 @@ Only tested:
 - That those triggers cover every change, and end an approval even if the two race. That relies on
   serializable transactions, so use one for a repair by hand while the server is running.
 - Signing in, which role each route asks for, and that only its own scientist reweighs a payload.
-  Every route is tried with every role.
+  Every route is tried with every role, and every write with a token that's revoked or replaced
+  while the request is being sent.
 - That a supervisor or a stranger can't tell from a reply whether someone else has an account, until
   that person registers a payload or approves a plan.
 

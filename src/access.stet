@@ -6,9 +6,10 @@ import json { Json }
 import keys
 import sql { Row }
 import server/auth
+import server/db { Tx }
 import server/http { SignedIn, Staff }
 import server/tables
-import server/verbs { NoDatabase }
+import server/verbs
 import ./names { Name }
 import ./rig { Grams }
 
@@ -24,62 +25,103 @@ const admin_name: Str = "admin"
 
 data TokenOwner is Row { name: Text, role: Role }
 
+// Whoever signed in, and the stored token that they did it with. That's none for ADMIN_TOKEN.
+pub type Bearer { name: Text, token_hash: [u8; 32]? }
+
 // The admin's token is a setting. Every other is stored, as its hash.
-pub fn sign_in(request: http.SignInRequest, admin_token: keys.Key) -> auth.SignIn<Text> {
+pub fn sign_in(request: http.SignInRequest, admin_token: keys.Key) -> auth.SignIn<Bearer> {
   proof = auth.verify_key("ADMIN_TOKEN", request.bearer(), admin_token) catch e {
     return auth.key_unavailable(e)
   }
 
   if proof is not none {
-    return auth.by_proof_lookup(proof, _ => :found(copy admin_name, Int(Role.admin)))
+    return auth.by_proof_lookup_with_id(
+      proof,
+      _ => :found(Bearer { name: admin_name, token_hash: none }, Int(Role.admin)),
+      bearer => bearer.name,
+    )
   }
 
-  auth.by_hash(request.bearer(), hash => {
-    owner = Accounts.whole().find_by_token<TokenOwner>("token_hash", hash) else return :unknown
-    :found(owner.name, Int(owner.role))
-  })
+  auth.by_hash_with_id(
+    request.bearer(),
+    hash => {
+      owner = Accounts.whole().find_by_token<TokenOwner>("token_hash", hash) else return :unknown
+      :found(Bearer { name: owner.name, token_hash: hash }, Int(owner.role))
+    },
+    bearer => bearer.name,
+  )
 }
 
-// Roles don't include each other, so even an admin can't stand in for one of the crew.
-fn require_role(caller: SignedIn<Text>, role: Role) {
+fn still_has_token(edit tx: Tx, bearer: Bearer) -> Bool {
+  hash = bearer.token_hash else return true
+  tx.one<Text>("select name from {Accounts.rows()} where token_hash = {hash}") is not none
+}
+
+// Signing in comes before the request's body, which can be held back until the token has been
+// revoked. So a write looks the token up again, in its own transaction.
+fn let_in(edit tx: Tx, caller: SignedIn<Bearer>, role: Role) {
+  claim is_right_answer(succeeds, caller.id, caller.role == Int(role))
+
+  // Roles don't include each other, so even an admin can't stand in for one of the crew.
   if caller.role != Int(role) { fail error.forbidden("Only a {role} may do that.") }
+  if not still_has_token(edit tx, caller.id) {
+    fail error.new(401, "That token has been revoked or replaced.")
+  }
+}
+
+// Whoever has the role has their token looked up, and is let in exactly if it's still there.
+spec fn is_right_answer(is_let_in: Bool, bearer: Bearer, has_role: Bool) -> Bool {
+  is_let_in == (has_role and last still_has_token(_, bearer) returned true)
+    and (not has_role or still_has_token(_, bearer) called)
 }
 
 pub check Scientist { pub name: Text }
 
-pub Scientist is verbs.Caller<Text> {
+pub Scientist is verbs.Caller<Bearer> {
   checks = ["scientist"]
-  fn admit(take by: SignedIn<Text>, _given: (), edit _tx: NoDatabase) -> Scientist {
-    claim succeeds == (old by.role == Int(Role.scientist))
-    claim if succeeds { result.name == old by.id }
+  fn admit(take by: SignedIn<Bearer>, _given: (), edit tx: Tx) -> Scientist {
+    claim is_right_answer(succeeds, old by.id, old by.role == Int(Role.scientist))
+    claim if succeeds { result.name == old by.id.name }
 
-    require_role(by, :scientist)
-    Scientist { name: by.id }
+    let_in(edit tx, by, :scientist)
+    Scientist { name: by.id.name }
   }
 }
 
 pub check Technician {}
 
-pub Technician is verbs.Caller<Text> {
+pub Technician is verbs.Caller<Bearer> {
   checks = ["technician"]
-  fn admit(take by: SignedIn<Text>, _given: (), edit _tx: NoDatabase) -> Technician {
-    claim succeeds == (old by.role == Int(Role.technician))
+  fn admit(take by: SignedIn<Bearer>, _given: (), edit tx: Tx) -> Technician {
+    claim is_right_answer(succeeds, old by.id, old by.role == Int(Role.technician))
 
-    require_role(by, :technician)
+    let_in(edit tx, by, :technician)
     Technician {}
   }
 }
 
 pub check Supervisor { pub name: Text }
 
-pub Supervisor is verbs.Caller<Text> {
+pub Supervisor is verbs.Caller<Bearer> {
   checks = ["supervisor"]
-  fn admit(take by: SignedIn<Text>, _given: (), edit _tx: NoDatabase) -> Supervisor {
-    claim succeeds == (old by.role == Int(Role.supervisor))
-    claim if succeeds { result.name == old by.id }
+  fn admit(take by: SignedIn<Bearer>, _given: (), edit tx: Tx) -> Supervisor {
+    claim is_right_answer(succeeds, old by.id, old by.role == Int(Role.supervisor))
+    claim if succeeds { result.name == old by.id.name }
 
-    require_role(by, :supervisor)
-    Supervisor { name: by.id }
+    let_in(edit tx, by, :supervisor)
+    Supervisor { name: by.id.name }
+  }
+}
+
+pub check Admin {}
+
+pub Admin is verbs.Caller<Bearer> {
+  checks = ["admin"]
+  fn admit(take by: Staff<Bearer>, _given: (), edit tx: Tx) -> Admin {
+    claim is_right_answer(succeeds, old by.id, old by.role == Int(Role.admin))
+
+    let_in(edit tx, http.caller_of_staff(by), :admin)
+    Admin {}
   }
 }
 
@@ -93,7 +135,7 @@ Accounts is tables.Shared {
   fixed = ["name", "role"]
 }
 
-pub fn accounts(_: Staff<Text>) -> sql.Writable<Accounts, sql.Everyone> { Accounts.rows() }
+pub fn accounts(_: Admin) -> sql.Writable<Accounts, sql.Everyone> { Accounts.rows() }
 
 pub type Payloads {}
 

@@ -3,12 +3,12 @@ import json { Json }
 import sql { Row }
 import server/auth
 import server/db { Tx }
-import server/http { Created, Staff }
+import server/http { Created }
 import server/verbs { Verbs }
-import ./access { Role }
+import ./access { Admin, Bearer, Role }
 import ./names { Name }
 
-pub fn add_routes(edit router: http.Router<Text>) {
+pub fn add_routes(edit router: http.Router<Bearer>) {
   router.change("POST /accounts", add_account)
   router.change("POST /accounts/:name/token", replace_token)
   router.change("DELETE /accounts/:name/token", revoke_token)
@@ -16,7 +16,7 @@ pub fn add_routes(edit router: http.Router<Text>) {
 
 data Account is Json, Row { name: Name, role: Role }
 
-fn add_account(admin: Staff<Text>, edit tx: Tx, new: Account) -> Created<Account> {
+fn add_account(admin: Admin, edit tx: Tx, new: Account) -> Created<Account> {
   Created(
     tx.execute_one<Account>("""
       insert into {access.accounts(admin)} (name, role) values ({new.name}, {new.role})
@@ -27,7 +27,7 @@ fn add_account(admin: Staff<Text>, edit tx: Tx, new: Account) -> Created<Account
 }
 
 // The account's last token stops working.
-fn replace_token(admin: Staff<Text>, edit tx: Tx, name: Name) -> http.Response {
+fn replace_token(admin: Admin, edit tx: Tx, name: Name) -> http.Response {
   token = auth.new_token()
   tx.must_change(
     "update {access.accounts(admin)} set token_hash = {token.hash} where name = {name}"
@@ -35,6 +35,6 @@ fn replace_token(admin: Staff<Text>, edit tx: Tx, name: Name) -> http.Response {
   http.json_with_token(201, "token", token)
 }
 
-fn revoke_token(admin: Staff<Text>, edit tx: Tx, name: Name) {
+fn revoke_token(admin: Admin, edit tx: Tx, name: Name) {
   tx.must_change("update {access.accounts(admin)} set token_hash = null where name = {name}")
 }

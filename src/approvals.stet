@@ -7,13 +7,13 @@ import server/db { Tx }
 import server/http { SignedIn }
 import server/row
 import server/verbs { Verbs }
-import ./access { Supervisor }
+import ./access { Bearer, Supervisor }
 import ./dives { Dive }
 import ./names { Name }
 import ./plans
 import ./review { Proposal }
 
-pub fn add_routes(edit router: http.Router<Text>) {
+pub fn add_routes(edit router: http.Router<Bearer>) {
   router.query("GET /dives/:dive/plans/:plan/approval", show_approval)
   router.with(
     plans.reviewing,
@@ -38,7 +38,7 @@ fn standing(dive: Dive, take approval: Approval?) -> Standing {
   }
 }
 
-fn show_approval(_: SignedIn<Text>, edit tx: Tx, dive: Name, plan: Name) -> Standing {
+fn show_approval(_: SignedIn<Bearer>, edit tx: Tx, dive: Name, plan: Name) -> Standing {
   found = dives.find(edit tx, dive)
   _ = plans.find(edit tx, dive, plan)
   standing(found, tx.one<Approval>("select * from {access.approvals(dive)} where plan = {plan}"))

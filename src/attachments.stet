@@ -5,12 +5,12 @@ import sql { Row }
 import server/db { Tx }
 import server/http { Created, SignedIn }
 import server/verbs { Verbs }
-import ./access { Technician }
+import ./access { Bearer, Technician }
 import ./dives
 import ./items
 import ./names { Name }
 
-pub fn add_routes(edit router: http.Router<Text>) {
+pub fn add_routes(edit router: http.Router<Bearer>) {
   router.query("GET /dives/:dive/attachments", list_attachments)
   router.change("POST /dives/:dive/attachments", add_attachment)
   router.change("DELETE /dives/:dive/attachments/:name", remove_attachment)
@@ -34,7 +34,7 @@ pub fn all(edit tx: Tx, dive: Name) -> List<Attachment> {
 
 data AttachmentList is Json { items: List<Attachment> }
 
-fn list_attachments(_: SignedIn<Text>, edit tx: Tx, dive: Name) -> AttachmentList {
+fn list_attachments(_: SignedIn<Bearer>, edit tx: Tx, dive: Name) -> AttachmentList {
   _ = dives.find(edit tx, dive)
   AttachmentList { items: all(edit tx, dive) }
 }

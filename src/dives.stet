@@ -6,12 +6,12 @@ import server/db { Page, Tx }
 import server/http { Created, SignedIn }
 import server/owned
 import server/verbs { Verbs }
-import ./access { Supervisor }
+import ./access { Bearer, Supervisor }
 import ./names { Name }
 import ./review { RequiredLift }
 import ./rig { Grams }
 
-pub fn add_routes(edit router: http.Router<Text>) {
+pub fn add_routes(edit router: http.Router<Bearer>) {
   router.read("GET /dives", list_dives)
   router.query("GET /dives/:dive", show_dive)
   router.change("POST /dives", add_dive)
@@ -26,11 +26,11 @@ pub Dive is Row { keyed_by = ["name"] }
 // Fails with 404 if there's no such dive.
 pub fn find(edit tx: Tx, dive: Name) -> Dive { error.found(tx.find<Dive>(access.dives(), dive)) }
 
-fn list_dives(_: SignedIn<Text>, paging: owned.Wanted<100>) -> Page<Dive> {
+fn list_dives(_: SignedIn<Bearer>, paging: owned.Wanted<100>) -> Page<Dive> {
   db.page<Dive>(access.dives(), "name", paging.page())
 }
 
-fn show_dive(_: SignedIn<Text>, edit tx: Tx, dive: Name) -> Dive { find(edit tx, dive) }
+fn show_dive(_: SignedIn<Bearer>, edit tx: Tx, dive: Name) -> Dive { find(edit tx, dive) }
 
 data NewDive is Json { name: Name, hull_grams: Grams, required_lift_grams: RequiredLift }
 

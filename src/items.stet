@@ -5,13 +5,13 @@ import sql { Row }
 import server/db { Tx }
 import server/http { Created, SignedIn }
 import server/verbs { Verbs }
-import ./access { Technician }
+import ./access { Bearer, Technician }
 import ./dives
 import ./names { Name }
 import ./payloads
 import ./rig { Grams, Millimeters }
 
-pub fn add_routes(edit router: http.Router<Text>) {
+pub fn add_routes(edit router: http.Router<Bearer>) {
   router.query("GET /dives/:dive/items", list_items)
   router.change("POST /dives/:dive/items", add_item)
   router.change("PATCH /dives/:dive/items/:name", correct_item)
@@ -47,7 +47,7 @@ pub fn find(edit tx: Tx, dive: Name, name: Name) -> Item? { tx.find<Item>(weighe
 
 data ItemList is Json { items: List<Item> }
 
-fn list_items(_: SignedIn<Text>, edit tx: Tx, dive: Name) -> ItemList {
+fn list_items(_: SignedIn<Bearer>, edit tx: Tx, dive: Name) -> ItemList {
   _ = dives.find(edit tx, dive)
   ItemList { items: all(edit tx, dive) }
 }

@@ -8,7 +8,7 @@ import system
 import server/config
 import server/db { Db, Tx }
 import server/http
-import ./access { Role }
+import ./access { Bearer, Role }
 import ./accounts
 import ./approvals
 import ./attachments
@@ -30,7 +30,7 @@ claim before approvals.save(_, _, dive, plan, proposal) inside db.change {
 
 claim never uses access.approvals_to_change except [approvals.save, approvals.withdraw]
 
-fn add_routes(edit router: http.Router<Text>) {
+fn add_routes(edit router: http.Router<Bearer>) {
   // Whatever is created has a unique name, so a request that's sent again can't add it twice.
   router.ignore_idempotency_keys()
 

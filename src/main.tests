@@ -84,6 +84,20 @@ test "an admin whose token is revoked can't get another by a request that they'd
   })
 }
 
+test "of two admins who revoke each other at once, just one does" {
+  with_server(() => {
+    (admins, others) = ([add_person("ann", :admin), add_person("bo", :admin)], ["bo", "ann"])
+    statuses = simulate(only: [], () => tasks.map_index(2, i => {
+      admins[i].delete("/accounts/{others[i]}/token").status()
+    }))
+
+    expect statuses.sorted() == [204, 401]
+    for at, status in statuses {
+      expect admins[at].get("/dives").status() == if status == 204 { 200 } else { 401 }
+    }
+  })
+}
+
 // ## Payloads
 
 test "a scientist registers a payload, and only they can change its weight" {

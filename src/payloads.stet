@@ -6,11 +6,11 @@ import server/db { Page, Tx }
 import server/http { Created, SignedIn }
 import server/owned
 import server/verbs { Verbs }
-import ./access { Scientist }
+import ./access { Bearer, Scientist }
 import ./names { Name }
 import ./rig { Grams }
 
-pub fn add_routes(edit router: http.Router<Text>) {
+pub fn add_routes(edit router: http.Router<Bearer>) {
   router.read("GET /payloads", list_payloads)
   router.read("GET /payloads/:name", show_payload)
   router.change("POST /payloads", register)
@@ -23,11 +23,11 @@ pub Payload is Row { keyed_by = ["name"] }
 
 pub fn find(edit tx: Tx, name: Name) -> Payload? { tx.find<Payload>(access.payloads(), name) }
 
-fn list_payloads(_: SignedIn<Text>, paging: owned.Wanted<100>) -> Page<Payload> {
+fn list_payloads(_: SignedIn<Bearer>, paging: owned.Wanted<100>) -> Page<Payload> {
   db.page<Payload>(access.payloads(), "name", paging.page())
 }
 
-fn show_payload(_: SignedIn<Text>, name: Name) -> Payload {
+fn show_payload(_: SignedIn<Bearer>, name: Name) -> Payload {
   error.found(db.one<Payload>("select * from {access.payloads()} where name = {name}"))
 }
 

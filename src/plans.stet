@@ -8,7 +8,7 @@ import server/db { Page, Tx }
 import server/http { Created, SignedIn }
 import server/owned
 import server/verbs { Verbs }
-import ./access { Supervisor }
+import ./access { Bearer, Supervisor }
 import ./dives { Dive }
 import ./names { Name }
 import ./proposals { UnknownName }
@@ -19,7 +19,7 @@ import ./review { Proposal }
 // machine.
 pub const reviewing = http.Options { cpu: 2s }
 
-pub fn add_routes(edit router: http.Router<Text>) {
+pub fn add_routes(edit router: http.Router<Bearer>) {
   router.query("GET /dives/:dive/plans", list_plans)
   router.query("GET /dives/:dive/plans/:name", show_plan)
   router.change("POST /dives/:dive/plans", add_plan)
@@ -60,12 +60,17 @@ pub fn proposal(edit tx: Tx, dive: Dive, name: Name) -> Proposal {
   }
 }
 
-fn list_plans(_: SignedIn<Text>, edit tx: Tx, dive: Name, paging: owned.Wanted<100>) -> Page<Plan> {
+fn list_plans(
+  _: SignedIn<Bearer>,
+  edit tx: Tx,
+  dive: Name,
+  paging: owned.Wanted<100>,
+) -> Page<Plan> {
   _ = dives.find(edit tx, dive)
   tx.page<Plan>(access.plans(dive), "name", paging.page())
 }
 
-fn show_plan(_: SignedIn<Text>, edit tx: Tx, dive: Name, name: Name) -> Plan {
+fn show_plan(_: SignedIn<Bearer>, edit tx: Tx, dive: Name, name: Name) -> Plan {
   find(edit tx, dive, name)
 }
 
@@ -88,7 +93,7 @@ fn add_plan(supervisor: Supervisor, edit tx: Tx, dive: Name, new: Plan) -> Creat
 
 data DatedReport is Json { revision: Int, report: Flat<Report> }
 
-fn show_report(_: SignedIn<Text>, edit tx: Tx, dive: Name, name: Name) -> DatedReport {
+fn show_report(_: SignedIn<Bearer>, edit tx: Tx, dive: Name, name: Name) -> DatedReport {
   // The revision that the supervisor will approve is the one that this report is about.
   claim if succeeds {
     last dives.find(_, dive) returned found

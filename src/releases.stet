@@ -5,11 +5,11 @@ import sql { Row }
 import server/db { Tx }
 import server/http { Created, SignedIn }
 import server/verbs { Verbs }
-import ./access { Technician }
+import ./access { Bearer, Technician }
 import ./dives
 import ./names { Name }
 
-pub fn add_routes(edit router: http.Router<Text>) {
+pub fn add_routes(edit router: http.Router<Bearer>) {
   router.query("GET /dives/:dive/releases", list_releases)
   router.change("POST /dives/:dive/releases", add_release)
   router.change("DELETE /dives/:dive/releases/:name", remove_release)
@@ -32,7 +32,7 @@ pub fn all(edit tx: Tx, dive: Name) -> List<Release> {
 
 data ReleaseList is Json { items: List<Release> }
 
-fn list_releases(_: SignedIn<Text>, edit tx: Tx, dive: Name) -> ReleaseList {
+fn list_releases(_: SignedIn<Bearer>, edit tx: Tx, dive: Name) -> ReleaseList {
   _ = dives.find(edit tx, dive)
   ReleaseList { items: all(edit tx, dive) }
 }
