@@ -64,6 +64,14 @@ test "a token stops working once it's replaced or revoked" {
   })
 }
 
+test "ADMIN_TOKEN can't be revoked or replaced by a request" {
+  with_server(() => {
+    expect admin().delete("/accounts/admin/token").status() == 409
+    expect admin().post("/accounts/admin/token", "").text_at("code") == "token_is_setting"
+    expect admin().get("/dives").status() == 200
+  })
+}
+
 // Sends the request so slowly that `meanwhile` runs after its headers, and before its body ends.
 fn send_around(take call: Call, meanwhile: concurrent fn() -> Reply) -> Reply {
   call.send_duration = 1s
