@@ -64,6 +64,17 @@ test "a token stops working once it's replaced or revoked" {
   })
 }
 
+test "whatever the account, its token ends exactly when the reply says so" {
+  method = each("DELETE", "POST")
+  with_server(() => {
+    people = [admin()] + Role.all.map(role => add_person("some-{role}", role))
+    for person in reverse people {
+      is_done = admin().call(method, "/accounts/{person.name}/token", "").status() < 300
+      expect person.get("/dives").status() == if is_done { 401 } else { 200 }
+    }
+  })
+}
+
 test "ADMIN_TOKEN can't be revoked or replaced by a request" {
   with_server(() => {
     expect admin().delete("/accounts/admin/token").status() == 409
@@ -677,6 +688,12 @@ test "the database takes only a supervisor's approval, of the current revision" 
     expect is_refused("update approval set revision = revision + 1")
     expect is_refused("update approval set approved_by = 'admin'")
     expect crew.status() == "approved"
+  })
+}
+
+test "the database stores no token that would outlast a change of ADMIN_TOKEN" {
+  with_server(() => {
+    expect is_refused("update account set token_hash = sha256('spare') where name = 'admin'")
   })
 }
 
