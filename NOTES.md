@@ -30,6 +30,8 @@
 ## Other rules
 - One server is for one team. Roles don't include each other and never change, so someone with two
   jobs has two accounts. An admin only manages accounts, and reads.
+- The account `admin` has ADMIN_TOKEN and no other token. Revoking or replacing it by a request gets
+  409 `token_is_setting`: change the setting, and restart every copy of the server.
 - A weight is at most 100 tonnes either way, and a position at most 50 m. The required lift is at
   least 1 gram.
 - A dive has at most 500 items (with the hull), 2,000 attachments and 200 releases. A release opens

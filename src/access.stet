@@ -21,7 +21,7 @@ pub Role is Json
 pub Role is Row
 
 // The first migration adds this account.
-const admin_name: Str = "admin"
+pub const admin_name: Str = "admin"
 
 data TokenOwner is Row { name: Text, role: Role }
 

@@ -1,4 +1,5 @@
 // An admin adds accounts, and hands out their tokens.
+import error
 import json { Json }
 import sql { Row }
 import server/auth
@@ -28,6 +29,7 @@ fn add_account(admin: Admin, edit tx: Tx, new: Account) -> Created<Account> {
 
 // The account's last token stops working.
 fn replace_token(admin: Admin, edit tx: Tx, name: Name) -> http.Response {
+  check_token_is_stored(name)
   token = auth.new_token()
   tx.must_change(
     "update {access.accounts(admin)} set token_hash = {token.hash} where name = {name}"
@@ -36,5 +38,12 @@ fn replace_token(admin: Admin, edit tx: Tx, name: Name) -> http.Response {
 }
 
 fn revoke_token(admin: Admin, edit tx: Tx, name: Name) {
+  check_token_is_stored(name)
   tx.must_change("update {access.accounts(admin)} set token_hash = null where name = {name}")
+}
+
+fn check_token_is_stored(name: Name) {
+  if name == access.admin_name {
+    fail error.conflict("Change ADMIN_TOKEN, and restart the server.", code: "token_is_setting")
+  }
 }

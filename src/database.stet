@@ -197,5 +197,14 @@ pub Migrations is db.Schema {
         """,
     ),
     db_rules.on_update("plan_is_final", "plan", "false"),
+    // The first admin's token is the setting ADMIN_TOKEN, so changing that has to lock them out.
+    db.step(
+      "admin_has_no_stored_token",
+      """
+        update account set token_hash = null where name = 'admin';
+        alter table account add constraint admin_has_no_stored_token
+          check (name <> 'admin' or token_hash is null)
+        """,
+    ),
   ]
 }

@@ -697,6 +697,15 @@ test "the database stores no token that would outlast a change of ADMIN_TOKEN" {
   })
 }
 
+test "a token that an earlier build stored for admin ends, and nobody else's does" {
+  spare: Sql = "update account set token_hash = sha256('a spare token for admin')"
+  ann: Sql = "insert into account values ('ann', 'admin', sha256('a token that ann has'))"
+  test_db.run(main, database.Migrations.steps[..16], inserts: [spare, ann], () => {
+    expect with_token("admin", "a spare token for admin").get("/dives").status() == 401
+    expect with_token("ann", "a token that ann has").get("/dives").status() == 200
+  })
+}
+
 test "the database keeps a plan as it was written, and never takes a revision back" {
   with_server(() => {
     crew = ready_crew()
