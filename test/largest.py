@@ -1,7 +1,7 @@
 #!/usr/bin/env python3
 """Fills a dive to every limit, through two copies of the built server and from eight technicians at
 once. Then compares its report with a plain model's, and races approvals with changes.
-One of those races uses psql to hold a lock."""
+Some of those races use psql, to hold a lock or to make a repair by hand."""
 import http.client
 import json
 import os
@@ -9,6 +9,7 @@ import random
 import subprocess
 import time
 from concurrent.futures import ThreadPoolExecutor
+from contextlib import contextmanager
 
 ADMIN = "a token for this script alone"
 PORTS = [int(os.environ["PORT"]), int(os.environ["PORT"]) + 1]
@@ -163,43 +164,82 @@ def race_approvals(pool, technician, supervisor):
         assert call(supervisor, "GET", approval)["status"] != "approved"
 
 
-def reweigh_while_mounting(pool, technician, supervisor):
+@contextmanager
+def psql():
+    """Yields a function that sends statements, and returns the first line that they print. What
+    isn't committed is rolled back at the end of the block."""
+    command = ["psql", "-XqAt", os.environ["DATABASE_URL"]]
+    pipes = {"stdin": subprocess.PIPE, "stdout": subprocess.PIPE}
+    with subprocess.Popen(command, text=True, **pipes) as process:
+        def ask(statements):
+            print(statements, file=process.stdin, flush=True)
+            return process.stdout.readline().strip()
+
+        yield ask
+
+
+class Mounting:
+    """A dive and a payload of one name. The dive's plan is safe with that aboard at 1 gram, which
+    it starts with, and not at 99."""
+
+    def __init__(self, name, scientist, technician, supervisor):
+        self.dive, self.technician, self.supervisor = f"/dives/{name}", technician, supervisor
+        self.box = {"name": "box", "payload": name, "forward_mm": 0, "starboard_mm": 0}
+        call(scientist, "POST", "/payloads", {"name": name, "grams": 1})
+        call(supervisor, "POST", "/dives",
+             {"name": name, "hull_grams": -9, "required_lift_grams": 1})
+        call(supervisor, "POST", f"{self.dive}/plans", {"name": "up", "releases": []})
+
+    def mount(self):
+        call(self.technician, "POST", f"{self.dive}/items", self.box)
+
+    def tie_and_approve(self):
+        call(self.technician, "POST", f"{self.dive}/attachments",
+             {"name": "tie", "kind": "line", "from": "hull", "to": "box"})
+        seen = {"revision": call(self.supervisor, "GET", self.dive)["revision"]}
+        reply = call(self.supervisor, "PUT", f"{self.dive}/plans/up/approval", seen)
+        assert reply["status"] == "approved"
+
+    def outcome(self):
+        """Returns the payload's weight, and the approval's status."""
+        return (call(self.supervisor, "GET", f"/payloads/{self.box['payload']}")["grams"],
+                call(self.supervisor, "GET", f"{self.dive}/plans/up/approval")["status"])
+
+
+def reweigh_while_mounting(pool, scientist, technician, supervisor):
     """A reweighing finds that one dive carries its payload, and is made to wait for that dive.
     Meanwhile another takes the payload aboard and is approved, at the old weight. That approval has
     to lapse, which it doesn't unless the server's transactions are serializable."""
-    scientist = add_person("scientist")
-    call(scientist, "POST", "/payloads", {"name": "rocks", "grams": 1})
-    box = {"name": "box", "payload": "rocks", "forward_mm": 0, "starboard_mm": 0}
-    for dive in ["early", "late"]:
-        call(supervisor, "POST", "/dives",
-             {"name": dive, "hull_grams": -9, "required_lift_grams": 1})
-    call(supervisor, "POST", "/dives/late/plans", {"name": "up", "releases": []})
-    call(technician, "POST", "/dives/early/items", box)
-    approval = "/dives/late/plans/up/approval"
+    late = Mounting("late", scientist, technician, supervisor)
+    call(supervisor, "POST", "/dives", {"name": "early", "hull_grams": -9, "required_lift_grams": 1})
+    call(technician, "POST", "/dives/early/items", late.box)
 
-    # The lock lasts until psql's input is closed, at the end of this block.
-    command = ["psql", "-XqAt", "-v", "ON_ERROR_STOP=1", os.environ["DATABASE_URL"]]
-    pipes = {"stdin": subprocess.PIPE, "stdout": subprocess.PIPE}
-    with subprocess.Popen(command, text=True, **pipes) as psql:
-        def ask(query):
-            print(query, file=psql.stdin, flush=True)
-            return psql.stdout.readline().strip()
-
+    with psql() as ask:
         assert ask("begin; select name from dive where name = 'early' for update;") == "early"
-        reweighing = pool.submit(call, scientist, "PATCH", "/payloads/rocks", {"grams": 99})
+        reweighing = pool.submit(call, scientist, "PATCH", "/payloads/late", {"grams": 99})
         while ask("select count(*) from pg_locks "
                   "where not granted and pg_backend_pid() = any(pg_blocking_pids(pid));") == "0":
             assert not reweighing.done(), "the reweighing didn't wait"
             time.sleep(0.01)
 
-        call(technician, "POST", "/dives/late/items", box)
-        call(technician, "POST", "/dives/late/attachments",
-             {"name": "tie", "kind": "line", "from": "hull", "to": "box"})
-        seen = {"revision": call(supervisor, "GET", "/dives/late")["revision"]}
-        assert call(supervisor, "PUT", approval, seen)["status"] == "approved"
+        late.mount()
+        late.tie_and_approve()
 
     assert reweighing.result()["grams"] == 99
-    assert call(supervisor, "GET", approval)["status"] == "lapsed"
+    assert late.outcome() == (99, "lapsed")
+
+
+def reweigh_by_hand_while_mounting(*crew):
+    """Someone reweighs a payload in psql, and hasn't yet committed when a dive takes it aboard and
+    is approved. The old weight and the approval have to stand or fall together."""
+    dive = Mounting("by-hand", *crew)
+    with psql() as ask:
+        ask("begin; update payload set grams = 99 where name = 'by-hand'; \\echo")
+        dive.mount()
+        dive.tie_and_approve()
+        ask("commit; \\echo")
+
+    assert dive.outcome() in [(1, "approved"), (99, "lapsed")], dive.outcome()
 
 
 def main():
@@ -216,7 +256,9 @@ def main():
         with ThreadPoolExecutor(8) as pool:
             fill_a_dive(pool, *crew)
             race_approvals(pool, *crew)
-            reweigh_while_mounting(pool, *crew)
+            scientist = add_person("scientist")
+            reweigh_while_mounting(pool, scientist, *crew)
+            reweigh_by_hand_while_mounting(scientist, *crew)
     finally:
         for server in servers:
             server.terminate()
