@@ -183,7 +183,8 @@ class Mounting:
     it starts with, and not at 99."""
 
     def __init__(self, name, scientist, technician, supervisor):
-        self.dive, self.technician, self.supervisor = f"/dives/{name}", technician, supervisor
+        self.name, self.dive = name, f"/dives/{name}"
+        self.technician, self.supervisor = technician, supervisor
         self.box = {"name": "box", "payload": name, "forward_mm": 0, "starboard_mm": 0}
         call(scientist, "POST", "/payloads", {"name": name, "grams": 1})
         call(supervisor, "POST", "/dives",
@@ -192,6 +193,13 @@ class Mounting:
 
     def mount(self):
         call(self.technician, "POST", f"{self.dive}/items", self.box)
+
+    def mount_by_hand(self, level):
+        """Returns false if the database refuses."""
+        row = f"('{self.name}', 'box', '{self.name}', null, 0, 0)"
+        with psql() as ask:
+            return ask(f"begin isolation level {level}; insert into item values {row}; commit; "
+                       f"select count(*) from item where dive = '{self.name}';") == "2"
 
     def tie_and_approve(self):
         call(self.technician, "POST", f"{self.dive}/attachments",
@@ -202,44 +210,69 @@ class Mounting:
 
     def outcome(self):
         """Returns the payload's weight, and the approval's status."""
-        return (call(self.supervisor, "GET", f"/payloads/{self.box['payload']}")["grams"],
+        return (call(self.supervisor, "GET", f"/payloads/{self.name}")["grams"],
                 call(self.supervisor, "GET", f"{self.dive}/plans/up/approval")["status"])
 
 
-def reweigh_while_mounting(pool, scientist, technician, supervisor):
+def reweigh_while_mounting(pool, name, level, scientist, technician, supervisor):
     """A reweighing finds that one dive carries its payload, and is made to wait for that dive.
     Meanwhile another takes the payload aboard and is approved, at the old weight. That approval has
-    to lapse, which it doesn't unless the server's transactions are serializable."""
-    late = Mounting("late", scientist, technician, supervisor)
-    call(supervisor, "POST", "/dives", {"name": "early", "hull_grams": -9, "required_lift_grams": 1})
-    call(technician, "POST", "/dives/early/items", late.box)
+    to lapse. Given an isolation level, the mounting is first tried by hand at that level."""
+    late, early = Mounting(name, scientist, technician, supervisor), f"z-{name}"
+    call(supervisor, "POST", "/dives", {"name": early, "hull_grams": -9, "required_lift_grams": 1})
+    call(technician, "POST", f"/dives/{early}/items", late.box)
 
     with psql() as ask:
-        assert ask("begin; select name from dive where name = 'early' for update;") == "early"
-        reweighing = pool.submit(call, scientist, "PATCH", "/payloads/late", {"grams": 99})
+        assert ask(f"begin; select name from dive where name = '{early}' for update;") == early
+        reweighing = pool.submit(call, scientist, "PATCH", f"/payloads/{name}", {"grams": 99})
         while ask("select count(*) from pg_locks "
                   "where not granted and pg_backend_pid() = any(pg_blocking_pids(pid));") == "0":
             assert not reweighing.done(), "the reweighing didn't wait"
             time.sleep(0.01)
 
-        late.mount()
+        if not (level and late.mount_by_hand(level)):
+            late.mount()
         late.tie_and_approve()
 
     assert reweighing.result()["grams"] == 99
-    assert late.outcome() == (99, "lapsed")
+    return late.outcome()
 
 
-def reweigh_by_hand_while_mounting(*crew):
+def reweigh_by_hand_while_mounting(name, level, *crew):
     """Someone reweighs a payload in psql, and hasn't yet committed when a dive takes it aboard and
     is approved. The old weight and the approval have to stand or fall together."""
-    dive = Mounting("by-hand", *crew)
+    dive = Mounting(name, *crew)
     with psql() as ask:
-        ask("begin; update payload set grams = 99 where name = 'by-hand'; \\echo")
+        ask(f"begin isolation level {level}; "
+            f"update payload set grams = 99 where name = '{name}'; \\echo")
         dive.mount()
         dive.tie_and_approve()
         ask("commit; \\echo")
 
-    assert dive.outcome() in [(1, "approved"), (99, "lapsed")], dive.outcome()
+    return dive.outcome()
+
+
+def race_reweighings(pool, *crew):
+    """Whoever reweighs and whoever mounts, and at any level, no approval outlasts the weight."""
+    # Postgres notes which pages were read. So in a small table it sees conflicts between any two
+    # dives, and those would hide a real one. These go between each race's two dives.
+    with psql() as ask:
+        assert ask("begin; insert into dive select 'x' || n, 1 from generate_series(1, 2000) n; "
+                   "insert into item select 'x' || n, 'hull', null, 0, 0, 0 "
+                   "from generate_series(1, 2000) n; "
+                   "commit; analyze; select name from dive where name = 'x1';") == "x1"
+
+    assert reweigh_while_mounting(pool, "late", None, *crew) == (99, "lapsed")
+
+    wrong = []
+    for at, level in enumerate(["read committed", "repeatable read", "serializable"]):
+        outcome = reweigh_by_hand_while_mounting(f"reweighed-{at}", level, *crew)
+        if outcome not in [(1, "approved"), (99, "lapsed")]:
+            wrong.append(("reweighed", level, outcome))
+        outcome = reweigh_while_mounting(pool, f"mounted-{at}", level, *crew)
+        if outcome != (99, "lapsed"):
+            wrong.append(("mounted", level, outcome))
+    assert not wrong, wrong
 
 
 def main():
@@ -256,9 +289,7 @@ def main():
         with ThreadPoolExecutor(8) as pool:
             fill_a_dive(pool, *crew)
             race_approvals(pool, *crew)
-            scientist = add_person("scientist")
-            reweigh_while_mounting(pool, scientist, *crew)
-            reweigh_by_hand_while_mounting(scientist, *crew)
+            race_reweighings(pool, add_person("scientist"), *crew)
     finally:
         for server in servers:
             server.terminate()
