@@ -117,6 +117,8 @@ Proved, for every rig and plan:
 Checked by the database at each write, whoever makes it:
 - A change to the rig, to a payload's weight or to the required lift raises the dive's revision,
   which ends its approvals. A revision never falls.
+- A payload is reweighed or mounted only in a serializable transaction, since otherwise a race could
+  leave an approval standing. So start a repair by hand with `begin isolation level serializable`.
 - An approval is a supervisor's, and is for the dive's current revision. A plan is never edited.
 - Names are unique, an attachment joins two items of its own dive, and a dive has a hull and stays
   within its limits.
@@ -126,8 +128,7 @@ Only tested:
   report's objections. Two dives with the same names and payloads are taken through 32 drawn
   histories of adding, correcting, removing and approving. After each step their items, attachments,
   releases, reports and approvals are compared with the plain model in src/model.tests.
-- That those triggers cover every change, and end an approval even if the two race. That relies on
-  serializable transactions, so use one for a repair by hand while the server is running.
+- That those triggers cover every change, and end an approval even if the two race.
 - Signing in, which role each route asks for, and that only its own scientist reweighs a payload.
   Every route is tried with every role, and every write with a token that's revoked or replaced
   while the request is being sent.
@@ -135,5 +136,5 @@ Only tested:
   that person registers a payload or approves a plan.
 
 `test/largest.py` fills a dive to every limit through two copies of the built server, and needs
-`psql` for one of its races. That dive's report takes about 0.2 s. No check can know of a cable that
+`psql` for its races with repairs by hand. That dive's report takes about 0.2 s. No check can know of a cable that
 nobody recorded.

@@ -206,5 +206,29 @@ pub Migrations is db.Schema {
           check (name <> 'admin' or token_hash is null)
         """,
     ),
+    // A reweighing revises only the dives that it sees carrying the payload. Postgres notices that
+    // it has missed one only if the reweighing and the mounting are both serializable.
+    db.step(
+      "reweighing_is_serializable",
+      """
+        create function check_serializable() returns trigger language plpgsql as $$
+        begin
+          if current_setting('transaction_isolation') <> 'serializable' then
+            raise exception 'a payload is reweighed or mounted only in a serializable transaction'
+              using errcode = 'check_violation', hint = 'Use "begin isolation level serializable".';
+          end if;
+          return null;
+        end $$;
+        create trigger is_serializable after update of grams on payload
+          for each row execute function check_serializable()
+        """,
+    ),
+    db.step(
+      "mounting_is_serializable",
+      """
+        create trigger is_serializable after insert or update of dive, payload on item
+          for each row when (new.payload is not null) execute function check_serializable()
+        """,
+    ),
   ]
 }

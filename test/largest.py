@@ -231,6 +231,7 @@ def reweigh_while_mounting(pool, name, level, scientist, technician, supervisor)
             time.sleep(0.01)
 
         if not (level and late.mount_by_hand(level)):
+            assert level != "serializable", "that's the level at which a repair has to work"
             late.mount()
         late.tie_and_approve()
 
@@ -273,6 +274,12 @@ def race_reweighings(pool, *crew):
         if outcome != (99, "lapsed"):
             wrong.append(("mounted", level, outcome))
     assert not wrong, wrong
+
+    # With no race, a reweighing by hand works if it's serializable.
+    with psql() as ask:
+        assert ask("begin isolation level serializable; "
+                   "update payload set grams = 5 where name = 'late'; commit; "
+                   "select grams from payload where name = 'late';") == "5"
 
 
 def main():
