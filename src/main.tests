@@ -742,6 +742,15 @@ test "a change by hand that no route can make raises the revision too" {
   })
 }
 
+test "a plan isn't still approved once its releases open nothing" {
+  with_server(() => {
+    crew = ready_crew()
+    expect crew.approve(crew.revision()).status() == 200
+    by_hand("truncate opening")
+    expect crew.report("up").json_at("can_be_approved") == "false" and crew.status() == "lapsed"
+  })
+}
+
 // If this fails, does a review read the new table or column? Then changing it has to raise the
 // revision, so give it a trigger and a case in the tests above before you list it here.
 test "no table or column has been added without thought for the revision" {
