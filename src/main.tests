@@ -751,6 +751,41 @@ test "a plan isn't still approved once its releases open nothing" {
   })
 }
 
+// This finds each table by itself, including any that's added later.
+test "no approval stands once any table has been emptied" {
+  with_server(() => {
+    crew = ready_crew()
+    expect crew.approve(crew.revision()).status() == 200
+
+    // Each is undone by the error that's raised after it. The other error is from db_rules, which
+    // refuses to empty a table that a rule reads.
+    by_hand("""
+      do $$
+      declare
+        emptied text;
+        missed text[] := array[]::text[];
+      begin
+        for emptied in select tablename from pg_tables
+          where schemaname = 'public' and not starts_with(tablename, 'st_') order by tablename
+        loop
+          begin
+            execute format('truncate %I cascade', emptied);
+            if exists (select 1 from approval join dive
+              on dive.name = approval.dive and dive.revision = approval.revision)
+            then
+              missed := missed || emptied;
+            end if;
+            raise check_violation;
+          exception when check_violation or object_not_in_prerequisite_state then null;
+          end;
+        end loop;
+        create table missed as select unnest(missed) as name;
+      end $$
+      """)
+    expect test_db.rows("select name from missed").map(row => row[0] else "") == []
+  })
+}
+
 // If this fails, does a review read the new table or column? Then changing it has to raise the
 // revision, so give it a trigger and a case in the tests above before you list it here.
 test "no table or column has been added without thought for the revision" {
