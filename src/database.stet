@@ -230,5 +230,17 @@ pub Migrations is db.Schema {
           for each row when (new.payload is not null) execute function check_serializable()
         """,
     ),
+    // A truncate runs no row's trigger. db_rules refuses one of the rig's other tables.
+    db.step(
+      "truncating_openings_revises",
+      """
+        create function revise_all() returns trigger language plpgsql as $$
+        begin
+          update dive set revision = revision + 1;
+          return null;
+        end $$;
+        create trigger revises_all after truncate on opening execute function revise_all()
+        """,
+    ),
   ]
 }
