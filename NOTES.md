@@ -9,7 +9,19 @@
 - **Is the required lift needed between releases?** It's taken to be needed only once the whole plan
   has been fired, since the craft starts out too heavy. Each step's lift is reported.
 - **Can a release fail by opening early, or halfway?** A failed release is taken to stay shut, and
-  to open none of its attachments.
+  to open none of its attachments. So a plan can be approved whose one release frees a weight and a
+  float together, though the craft would sink if it freed only the float.
+- **Should an attachment that a release opens be removable?** It is, and the release then no longer
+  opens it, with no warning. That's also the only way to correct one. So if a float's line is
+  recorded again as a cable, the report keeps a float that the real cutter would lose, and the plan
+  can be approved. The alternative is to refuse until the release has been removed.
+- **Should a finished dive be frozen?** The spec has no end to a dive. So weighing a payload for the
+  next one rewrites the reports of past dives that carried it, and lapses their approvals.
+- **Should a withdrawal hold?** It leaves no record. A late or repeated request to approve the same
+  revision brings the approval back, even if another supervisor withdrew it.
+- **Is an admin trusted to act as anyone?** An admin can issue a token for a supervisor, and approve
+  in their name. No route lists the accounts, so one that an admin added is found only in the
+  database.
 
 ## Rules that must always hold
 1. An item falls away when no chain of attachments joins it to the hull, and only then. One
@@ -32,6 +44,7 @@
   jobs has two accounts. An admin only manages accounts, and reads.
 - The account `admin` has ADMIN_TOKEN and no other token. Revoking or replacing it by a request gets
   409 `token_is_setting`: change the setting, and restart every copy of the server.
+- A read that had been opened when its token was revoked may still be answered.
 - A weight is at most 100 tonnes either way, and a position at most 50 m. The required lift is at
   least 1 gram.
 - A dive has at most 500 items (with the hull), 2,000 attachments and 200 releases. A release opens

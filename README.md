@@ -114,14 +114,17 @@ Proved, for every rig and plan:
 - A caller is let in to write as a scientist, a technician, a supervisor or an admin exactly when
   signing in gave them that role, and a second look at their token finds that it still stands.
 
-Checked by the database at each write, whoever makes it:
+Checked by the database at each write, even one that's made by hand:
 - A change to the rig, to a payload's weight or to the required lift raises the dive's revision,
   which ends its approvals. A revision never falls.
 - A payload is reweighed or mounted only in a serializable transaction, since otherwise a race could
   leave an approval standing. So start a repair by hand with `begin isolation level serializable`.
 - An approval is a supervisor's, and is for the dive's current revision. A plan is never edited.
-- Names are unique, an attachment joins two items of its own dive, and a dive has a hull and stays
-  within its limits.
+- Names are unique, an attachment joins two items of its own dive, and a dive has a hull and not
+  too many items, attachments or releases.
+
+Those catch slips, and not someone who sets out to get around them, as by deleting a payload and
+adding it again in one statement. Only the server checks that a weight or a position is in range.
 
 Only tested:
 - That the statements read and write the right rows and columns, the JSON, and the order of a
