@@ -132,12 +132,12 @@ Only tested:
   histories of adding, correcting, removing and approving. After each step their items, attachments,
   releases, reports and approvals are compared with the plain model in src/model.tests.
 - That those triggers cover every change, and end an approval even if the two race.
-- Signing in, which role each route asks for, and that only its own scientist reweighs a payload.
-  Every route is tried with every role, and every write with a token that's revoked or replaced
-  while the request is being sent.
+- Looking a token up, which role each route asks for, and that only its own scientist reweighs a
+  payload. Every route is tried with every role, and every write with a token that's revoked or
+  replaced while the request is being sent.
 - That a supervisor or a stranger can't tell from a reply whether someone else has an account, until
   that person registers a payload or approves a plan.
 
 `test/largest.py` fills a dive to every limit through two copies of the built server, and needs
-`psql` for its races with repairs by hand. That dive's report takes about 0.2 s. No check can know of a cable that
-nobody recorded.
+`psql` for its races with repairs by hand. That dive's report takes about 0.2 s, or up to 2 s until
+Postgres has analyzed the new rows. No check can know of a cable that nobody recorded.
