@@ -1,27 +1,12 @@
 # Notes
 
 ## Open questions about the spec
-- **Must snagged gear still fall when a release fails?** The spec only asks for lift then. So an
-  item that the plan is meant to shed has to fall when every release works. If a failure would keep
-  it aboard, the report says so, but only the lift decides approval.
-- **Does balance limit approval?** The spec says only that the supervisor sees it, and gives no
-  limit. It's reported, and never refuses a plan.
-- **Is the required lift needed between releases?** It's taken to be needed only once the whole plan
-  has been fired, since the craft starts out too heavy. Each step's lift is reported.
-- **Can a release fail by opening early, or halfway?** A failed release is taken to stay shut, and
-  to open none of its attachments. So a plan can be approved whose one release frees a weight and a
-  float together, though the craft would sink if it freed only the float.
 - **Should an attachment that a release opens be removable?** It is, and the release then no longer
   opens it, with no warning. That's also the only way to correct one. So if a float's line is
   recorded again as a cable, the report keeps a float that the real cutter would lose, and the plan
   can be approved. The alternative is to refuse until the release has been removed.
-- **Should a finished dive be frozen?** The spec has no end to a dive. So weighing a payload for the
-  next one rewrites the reports of past dives that carried it, and lapses their approvals.
 - **Should a withdrawal hold?** It leaves no record. A late or repeated request to approve the same
   revision brings the approval back, even if another supervisor withdrew it.
-- **Is an admin trusted to act as anyone?** An admin can issue a token for a supervisor, and approve
-  in their name. No route lists the accounts, so one that an admin added is found only in the
-  database.
 
 ## Rules that must always hold
 1. An item falls away when no chain of attachments joins it to the hull, and only then. One
@@ -42,6 +27,8 @@
 ## Other rules
 - One server is for one team. Roles don't include each other and never change, so someone with two
   jobs has two accounts. An admin only manages accounts, and reads.
+- An admin is trusted with every account's token.
+- Only an admin lists the accounts. `admin` always has a token, and no token or hash is listed.
 - The account `admin` has ADMIN_TOKEN and no other token. Revoking or replacing it by a request gets
   409 `token_is_setting`: change the setting, and restart every copy of the server.
 - A read that had been opened when its token was revoked may still be answered.
@@ -55,12 +42,18 @@
   attachments side by side.
 - Creating something under a name that's taken gets 409 `name_taken`, and overwrites nothing. So it
   can't be added twice by a retry, and the `idempotency-key` header is ignored.
-- A payload can be on many dives, but on each only once. They all use its latest weight, so changing
-  that also lapses the approvals of past dives that carried it.
+- A payload can be on many dives, but on each only once. A dive is never frozen, and uses its
+  payloads' latest weights. So changing one also rewrites the reports, and lapses the approvals, of
+  past dives that carried it.
 - The hull starts at the reference point. A technician can move or reweigh it, but not remove it.
 - An item can't be removed while it has attachments. Removing an attachment takes it out of the
   releases that opened it, and adding it again doesn't put it back.
 - An item that's unattached at the start counts as dropped from the start, and blocks approval.
+- A release that fails stays wholly shut.
+- An item of `sheds` has to fall only when every release works. If a failure would keep it aboard,
+  the report says so, but then only the lift decides approval.
+- The required lift is needed only at the plan's end, and not between its releases.
+- Balance is reported, and never refuses a plan.
 - A plan names each release once, and can't shed the hull. Plans, dives and payloads are never
   deleted, and a plan is never edited.
 - If a release or an item that a plan names has been removed, its report and any attempt to approve

@@ -66,6 +66,8 @@ dive has an item called `hull`. A name is 1 to 64 of `a-z`, `0-9`, `-` and `_`.
 | supervisor | `PUT /dives/:dive/plans/:plan/approval` | `revision` |
 | supervisor | `DELETE /dives/:dive/plans/:plan/approval` | |
 
+An admin is trusted with every account's token, and could therefore act as a supervisor.
+
 Anyone with a token can `GET` the lists of payloads, dives, and a dive's items, attachments, releases
 and plans, as well as one payload, dive or plan, and a plan's `/report` and `/approval`. Payloads,
 dives and plans come 100 at a time: pass a page's `next` as `?after=`. An error has an `error`, and
@@ -82,6 +84,9 @@ A report has:
   others.
 - `failures`: for each release, if it alone stays shut, what `stays` that would have fallen, the
   final load, and whether the plan `survives` with the required lift.
+
+A failed release is taken to stay wholly shut. One that opens early or halfway isn't covered, so an
+approved plan could still sink if a release freed a float and not the weight that goes with it.
 
 ## What's proved, and what's tested
 The proofs begin with the rows that the queries return, and end with the record that's sent as JSON
