@@ -429,6 +429,74 @@ test "a plan whose release has been removed has no report" {
   })
 }
 
+// ## Correcting an attachment
+
+// The hull weighs 5 kg, and needs 10 of lift. The cutter drops the ballast, and with it the float.
+fn tethered_crew() -> Crew {
+  crew = new_crew()
+  replies = [
+    crew.technician.patch("/dives/d1/items/hull", `{"grams":5000}`),
+    crew.add_item("float", -30_000),
+    crew.add_item("ballast", 40_000),
+    crew.attach("tether", "line", "hull", "float"),
+    crew.attach("hook", "bracket", "hull", "ballast"),
+    crew.add_release("cutter", ["hook", "tether"]),
+    crew.add_release("spare", ["hook"]),
+    crew.add_plan("up", ["cutter", "spare"]),
+  ]
+
+  expect replies.all(reply => reply.status() < 300)
+  crew
+}
+
+fn Crew.detach(self, name: Str) -> Reply { @technician.delete("/dives/d1/attachments/{name}") }
+fn Crew.remove_release(self, name: Str) -> Reply { @technician.delete("/dives/d1/releases/{name}") }
+
+fn is_in_use(reply: Reply, releases: Str) -> Bool {
+  reply.status() == 409
+    and reply.text_at("code") == "attachment_in_use"
+    and reply.text_at("error") == "First remove each release that opens it: {releases}."
+}
+
+fn Crew.expect_float_lost(self) {
+  report = @report("up")
+  expect report.json_at("steps.0.floats_lost") == `["float"]`
+  expect report.int_at("steps.1.lift_grams") == -5_000
+  expect report.json_at("objections")
+    == `[{"code":"too_little_lift"},{"code":"too_little_lift_if_fails","release":"spare"}]`
+  expect @approve(@revision()).text_at("code") == "plan_unsafe"
+}
+
+test "removing and adding a float's tether doesn't hide that the cutter loses the float" {
+  with_server(() => {
+    crew = tethered_crew()
+    before = crew.revision()
+    (removal, _) = (crew.detach("tether"), crew.attach("tether", "cable", "hull", "float"))
+    crew.expect_float_lost()
+    expect is_in_use(removal, "cutter") and crew.revision() == before
+
+    expect is_in_use(crew.detach("hook"), "cutter, spare")
+    expect crew.detach("nothing").status() == 404
+  })
+}
+
+test "an attachment is corrected by removing its releases first, and recording them again" {
+  with_server(() => {
+    crew = tethered_crew()
+    before = crew.report("up")
+    expect crew.remove_release("cutter").status() == 204
+    expect crew.report("up").text_at("code") == "plan_outdated"
+    expect crew.detach("tether").status() == 204
+    expect crew.attach("tether", "cable", "hull", "float").status() == 201
+    expect crew.add_release("cutter", ["hook", "tether"]).status() == 201
+
+    after = crew.report("up")
+    expect json.decode<Report>(after.body) == json.decode<Report>(before.body)
+    expect after.int_at("revision") > before.int_at("revision")
+    crew.expect_float_lost()
+  })
+}
+
 // ## Revisions
 
 fn Crew.revision(self, dive: Str = "d1") -> Int {
