@@ -206,6 +206,7 @@ test "the histories meet every refusal and objection, and approvals lapse in the
     "already_aboard",
     "is_hull",
     "still_attached",
+    "attachment_in_use",
     "plan_outdated",
     "dive_changed",
     "plan_unsafe",

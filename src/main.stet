@@ -30,6 +30,9 @@ claim before approvals.save(_, _, dive, plan, proposal) inside db.change {
 
 claim never uses access.approvals_to_change except [approvals.save, approvals.withdraw]
 
+// What a release opens is written only when it's recorded.
+claim never uses access.openings_to_change except [releases.add_release]
+
 fn add_routes(edit router: http.Router<Bearer>) {
   // Whatever is created has a unique name, so a request that's sent again can't add it twice.
   router.ignore_idempotency_keys()

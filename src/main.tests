@@ -276,7 +276,7 @@ fn Crew.add_release(self, name: Str, opens: [Str]) -> Reply {
   @technician.post("/dives/d1/releases", body.finish())
 }
 
-test "a release opens recorded attachments, and not a later one that takes the same name" {
+test "a release opens recorded attachments, and goes on opening them" {
   with_server(() => {
     crew = new_crew()
     _ = crew.add_item("lamp", 900)
@@ -291,10 +291,10 @@ test "a release opens recorded attachments, and not a later one that takes the s
     expect crew.add_release("cutter", ["power"]).text_at("code") == "name_taken"
     expect crew.add_release("burn", ["power"]).status() == 201
 
-    _ = crew.technician.delete("/dives/d1/attachments/power")
+    _ = crew.detach("power")
     _ = crew.attach("power", "cable", "hull", "lamp")
     expect crew.scientist.get("/dives/d1/releases").json_at("items")
-      == `[{"name":"burn","opens":[]},{"name":"cutter","opens":["mount"]}]`
+      == `[{"name":"burn","opens":["power"]},{"name":"cutter","opens":["mount","power"]}]`
     expect crew.technician.delete("/dives/d1/releases/cutter").status() == 204
     expect crew.technician.delete("/dives/d1/releases/cutter").status() == 404
   })
@@ -494,6 +494,28 @@ test "an attachment is corrected by removing its releases first, and recording t
     expect json.decode<Report>(after.body) == json.decode<Report>(before.body)
     expect after.int_at("revision") > before.int_at("revision")
     crew.expect_float_lost()
+  })
+}
+
+test "a release that's recorded while its attachment is removed is whole, or isn't there" {
+  set_time_limit(120s)
+  remover = each(0, 1)  // which of the two tasks starts first
+  with_server(() => {
+    crew = new_crew()
+    _ = crew.add_item("lamp", 900)
+    for name in ["mount", "power"] { _ = crew.attach(name, "cable", "hull", "lamp") }
+    replies = simulate(only: [], () => tasks.map_index(2, i => {
+      if i == remover { crew.detach("power") } else { crew.add_release("cut", ["mount", "power"]) }
+    }))
+
+    stored = crew.scientist.get("/dives/d1/releases").json_at("items")
+    if replies[1 - remover].status() == 201 {
+      expect stored == `[{"name":"cut","opens":["mount","power"]}]`
+      expect is_in_use(replies[remover], "cut")
+    } else {
+      expect stored == "[]" and replies[1 - remover].text_at("field") == "opens[1]"
+      expect replies[remover].status() == 204
+    }
   })
 }
 
@@ -854,6 +876,19 @@ test "no approval stands once any table has been emptied" {
   })
 }
 
+// A cascade would change what a technician recorded, with nobody having asked for that.
+test "no foreign key changes a row, except to remove a release's openings along with it" {
+  with_server(() => {
+    cascades = test_db.rows("""
+      select conrelid::regclass || ' follows ' || confrelid::regclass from pg_constraint
+      where contype = 'f' and not starts_with(conrelid::regclass::text, 'st_')
+        and (confdeltype not in ('a', 'r') or confupdtype not in ('a', 'r'))
+      order by 1
+      """)
+    expect cascades.map(row => row[0] else "") == ["opening follows release"]
+  })
+}
+
 // If this fails, does a review read the new table or column? Then changing it has to raise the
 // revision, so give it a trigger and a case in the tests above before you list it here.
 test "no table or column has been added without thought for the revision" {
@@ -924,6 +959,10 @@ fn Crew.act(self, edit world: World, dive: Size, action: Action) {
     expect refusals.has(
       if reply.status() == 409 { reply.text_at("code") } else { "{reply.status()}" }
     )
+  }
+
+  if action is :detach(name) and refusals.has("attachment_in_use") {
+    expect is_in_use(reply, world.dives[dive].craft.openers(name).join(", "))
   }
 }
 

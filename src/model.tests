@@ -141,6 +141,12 @@ fn Craft.has_attachment(self, name: Str) -> Bool { @attachments.any(link => link
 fn Craft.has_release(self, name: Str) -> Bool { @releases.any(release => release.name == name) }
 fn Dive.plan(self, name: Str) -> (Plan, Status)? { @plans.first_where(each => each.0.name == name) }
 
+pub fn Craft.openers(self, attachment: Str) -> List<Text> {
+  @releases
+    .filter(release => release.opens.any(name => name == attachment))
+    .map(release => Text(release.name))
+}
+
 // Returns each reason to refuse the action, as an error's code or else its status.
 pub fn Dive.refusals(self, action: Action) -> List<Text> {
   craft = @craft
@@ -165,7 +171,10 @@ pub fn Dive.refusals(self, action: Action) -> List<Text> {
       ("name_taken", craft.has_attachment(new.name)),
       ("400", new.from == new.to or craft.item(new.from) is none or craft.item(new.to) is none),
     ]
-    :detach(name) => [("404", not craft.has_attachment(name))]
+    :detach(name) => [
+      ("404", not craft.has_attachment(name)),
+      ("attachment_in_use", not craft.openers(name).is_empty()),
+    ]
     :add_release(new) => [
       ("name_taken", craft.has_release(new.name)),
       ("400", new.opens.is_empty() or not new.opens.all(name => craft.has_attachment(name))),
@@ -210,6 +219,7 @@ pub fn World.act(edit self, dive: Size, action: Action) -> List<Text> {
   []
 }
 
+// A release is only ever added or removed whole, so each opens just what it was recorded with.
 fn Dive.apply(edit self, action: Action) {
   match action {
     :add_item(new) => @craft.items.push(new)
@@ -221,10 +231,7 @@ fn Dive.apply(edit self, action: Action) {
     }
     :remove_item(name) => @craft.items.retain(item => item.name != name)
     :attach(new) => @craft.attachments.push(new)
-    :detach(name) => {
-      @craft.attachments.retain(link => link.name != name)
-      for edit release in @craft.releases { release.opens.retain(opened => opened != name) }
-    }
+    :detach(name) => @craft.attachments.retain(link => link.name != name)
     :add_release(new) => @craft.releases.push(Release { ..new, opens: new.opens.sorted() })
     :remove_release(name) => @craft.releases.retain(release => release.name != name)
     :reweigh_payload(_, _) => {}
