@@ -1,10 +1,6 @@
 # Notes
 
 ## Open questions about the spec
-- **Should an attachment that a release opens be removable?** It is, and the release then no longer
-  opens it, with no warning. That's also the only way to correct one. So if a float's line is
-  recorded again as a cable, the report keeps a float that the real cutter would lose, and the plan
-  can be approved. The alternative is to refuse until the release has been removed.
 - **Should a withdrawal hold?** It leaves no record. A late or repeated request to approve the same
   revision brings the approval back, even if another supervisor withdrew it.
 
@@ -23,6 +19,8 @@
 7. Only an admin can learn of an account that has registered and approved nothing.
 8. A write is saved only if its caller's token still stands when its transaction begins, however
    long before that the request was opened. Otherwise it's refused.
+9. A release opens just the attachments that it was recorded with, for as long as it's there,
+   whatever requests come and in whatever order.
 
 ## Other rules
 - One server is for one team. Roles don't include each other and never change, so someone with two
@@ -46,8 +44,8 @@
   payloads' latest weights. So changing one also rewrites the reports, and lapses the approvals, of
   past dives that carried it.
 - The hull starts at the reference point. A technician can move or reweigh it, but not remove it.
-- An item can't be removed while it has attachments. Removing an attachment takes it out of the
-  releases that opened it, and adding it again doesn't put it back.
+- An item can't be removed while it has attachments.
+- A release that lost attachments under an earlier build stays as it is, even if it opens nothing.
 - An item that's unattached at the start counts as dropped from the start, and blocks approval.
 - A release that fails stays wholly shut.
 - An item of `sheds` has to fall only when every release works. If a failure would keep it aboard,

@@ -66,6 +66,9 @@ dive has an item called `hull`. A name is 1 to 64 of `a-z`, `0-9`, `-` and `_`.
 | supervisor | `PUT /dives/:dive/plans/:plan/approval` | `revision` |
 | supervisor | `DELETE /dives/:dive/plans/:plan/approval` | |
 
+Removing an attachment that a release opens gets 409 `attachment_in_use`, whose `error` names every
+such release. To correct the attachment, remove those releases first, and then record them again.
+
 An admin is trusted with every account's token, and could therefore act as a supervisor.
 
 Anyone with a token can `GET` the lists of payloads, dives, and a dive's items, attachments, releases
@@ -125,6 +128,7 @@ Checked by the database at each write, even one that's made by hand:
 - A payload is reweighed or mounted only in a serializable transaction, since otherwise a race could
   leave an approval standing. So start a repair by hand with `begin isolation level serializable`.
 - An approval is a supervisor's, and is for the dive's current revision. A plan is never edited.
+- An attachment can't be removed while a release opens it.
 - Names are unique, an attachment joins two items of its own dive, and a dive has a hull and not
   too many items, attachments or releases.
 
@@ -136,6 +140,7 @@ Only tested:
   report's objections. Two dives with the same names and payloads are taken through 32 drawn
   histories of adding, correcting, removing and approving. After each step their items, attachments,
   releases, reports and approvals are compared with the plain model in src/model.tests.
+- That a release goes on opening just what it was recorded with, even if requests race.
 - That those triggers cover every change, and end an approval even if the two race.
 - Looking a token up, which role each route asks for, and that only its own scientist reweighs a
   payload. Every route is tried with every role, and every write with a token that's revoked or

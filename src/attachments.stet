@@ -13,7 +13,10 @@ import ./names { Name }
 pub fn add_routes(edit router: http.Router<Bearer>) {
   router.query("GET /dives/:dive/attachments", list_attachments)
   router.change("POST /dives/:dive/attachments", add_attachment)
-  router.change("DELETE /dives/:dive/attachments/:name", remove_attachment)
+  router.with_errors(
+    name_releases,
+    group => group.change("DELETE /dives/:dive/attachments/:name", remove_attachment),
+  )
 }
 
 // This is for people to read. Every kind holds alike, however thin it is.
@@ -64,5 +67,27 @@ fn add_attachment(
 }
 
 fn remove_attachment(technician: Technician, edit tx: Tx, dive: Name, name: Name) {
+  openers = tx.all<Text>(
+    "select release from {access.openings(dive)} where attachment = {name} order by release"
+  )
+  if not openers.is_empty() {
+    fail error.with_sentence(
+      error.conflict("A release opens it.", code: "attachment_in_use"),
+      `First remove each release that opens it: {releases}.`,
+      [("releases", openers.join(", "))],
+    )
+  }
+
   tx.must_change("delete from {access.attachments_to_change(technician, dive)} where name = {name}")
+}
+
+// An error's own message is logged, so it can't have names in it. This sends its sentence instead.
+fn name_releases(_: http.Request, failure: error.Error) -> http.Response {
+  (sentence, values) = failure.sentence() else fail failure
+  var message = sentence
+  for (name, value) in values { message = message.replace("\{{name}}", value) }
+  http.json(
+    failure.status,
+    json.object().text("error", message).text("code", failure.code).finish(),
+  )
 }

@@ -242,5 +242,14 @@ pub Migrations is db.Schema {
         create trigger revises_all after truncate on opening execute function revise_all()
         """,
     ),
+    // This takes the cascade away, so an attachment can't be removed from under a release.
+    db.step(
+      "opening_keeps_attachment",
+      """
+        alter table opening drop constraint opening_dive_attachment_fkey,
+          add constraint opening_dive_attachment_fkey
+            foreign key (dive, attachment) references attachment
+        """,
+    ),
   ]
 }

@@ -796,6 +796,47 @@ test "a token that an earlier build stored for admin ends, and nobody else's doe
   })
 }
 
+// As an earlier build could leave it: one release opens nothing, and the plan is approved.
+const old_dive: Sql = """
+  insert into account values ('sue', 'supervisor', null), ('tess', 'technician', null);
+  with opened as (insert into dive values ('d1', 1))
+    insert into item values ('d1', 'hull', null, -9, 0, 0), ('d1', 'lamp', null, 1, 0, 0);
+  insert into attachment values ('d1', 'mount', 'bracket', 'hull', 'lamp');
+  insert into release values ('d1', 'burn'), ('d1', 'cutter');
+  insert into opening values ('d1', 'cutter', 'mount');
+  insert into plan values ('d1', 'up', array['burn', 'cutter'], array['lamp']);
+  insert into approval select name, 'up', revision, 'sue', now() from dive
+  """
+
+fn with_old_dive(scene: fn(Crew)) {
+  test_db.run(main, database.Migrations.steps[..20], inserts: [old_dive], () => {
+    scene(Crew {
+      scientist: add_person("sam", :scientist),
+      technician: with_new_token("tess"),
+      supervisor: with_new_token("sue"),
+    })
+  })
+}
+
+test "releases that an earlier build stored stay as they are, even one that opens nothing" {
+  with_old_dive(crew => {
+    expect is_in_use(crew.detach("mount"), "cutter")
+    expect crew.scientist.get("/dives/d1/releases").json_at("items")
+      == `[{"name":"burn","opens":[]},{"name":"cutter","opens":["mount"]}]`
+    expect crew.report("up").json_at("steps.0.falls") == "[]" and crew.status() == "approved"
+  })
+}
+
+test "the database keeps an attachment that a release opens" {
+  with_server(() => {
+    _ = tethered_crew()
+    expect by_hand("delete from attachment where name = 'tether'") fails error.Error {
+      cause: :foreign_key(_),
+      ..,
+    }
+  })
+}
+
 test "the database keeps a plan as it was written, and never takes a revision back" {
   with_server(() => {
     crew = ready_crew()

@@ -15,7 +15,7 @@ pub fn add_routes(edit router: http.Router<Bearer>) {
   router.change("DELETE /dives/:dive/releases/:name", remove_release)
 }
 
-// `opens` is empty if its attachments have all been removed since.
+// `opens` can be empty, if an earlier build let its attachments be removed.
 pub data Release { name: Name, opens: List<Name> }
 pub Release is Json
 pub Release is Row

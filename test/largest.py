@@ -51,7 +51,8 @@ def name(kind, number):
 
 def largest_rig():
     """Returns one long string of items, which makes the longest chains. Most links are fourfold.
-    Each release opens 100 attachments, and only the last 60 cut right through the string."""
+    Each release opens 100 attachments, and only the last 60 cut right through the string. They all
+    open the last attachment."""
     rng = random.Random(1)
     items = [{"name": "hull", "grams": -100_000_000, "forward_mm": 0, "starboard_mm": 0}]
     for n in range(1, 500):
@@ -68,8 +69,8 @@ def largest_rig():
     releases = []
     for n in range(200):
         cut = list(range(638 - n, 2000, 499)) if n >= 140 else []
-        spare = [at for at in rng.sample(range(499, 2000), 110) if at not in cut]
-        opens = [name("line", at) for at in (cut + spare)[:100]]
+        spare = [at for at in rng.sample(range(499, 1999), 110) if at not in cut]
+        opens = [name("line", at) for at in (cut + [1999] + spare)[:100]]
         releases.append({"name": name("release", n), "opens": opens})
     return items, attachments, releases
 
@@ -146,6 +147,10 @@ def fill_a_dive(pool, technician, supervisor):
     refusal = timed("refusing it", supervisor, "PUT", f"{DIVE}/plans/all/approval",
                     {"revision": report["revision"]}, [409])
     assert refusal["code"] == "plan_unsafe"
+
+    refusal = timed("keeping an attachment", technician, "DELETE",
+                    f"{DIVE}/attachments/{attachments[-1]['name']}", expect=[409])
+    assert refusal["error"].endswith(": " + ", ".join(plan["releases"]) + "."), refusal
     timed("removing a release", technician, "DELETE", f"{DIVE}/releases/{releases[0]['name']}")
 
 
@@ -162,6 +167,27 @@ def race_approvals(pool, technician, supervisor):
         reply = approving.result()
         assert reply.get("status") == "approved" or reply["code"] == "dive_changed", reply
         assert call(supervisor, "GET", approval)["status"] != "approved"
+
+
+def race_removals(pool, technician):
+    """Each round, an attachment is removed while a release that opens it is being recorded."""
+    dive = "/dives/race"
+    call(technician, "POST", f"{dive}/items",
+         {"name": "lamp", "grams": 0, "forward_mm": 0, "starboard_mm": 0})
+    recorded = []
+    for n in range(20):
+        line, release = name("line", n), {"name": name("release", n), "opens": [name("line", n)]}
+        call(technician, "POST", f"{dive}/attachments",
+             {"name": line, "kind": "line", "from": "hull", "to": "lamp"})
+        recording = pool.submit(call, technician, "POST", f"{dive}/releases", release, [201, 400])
+        time.sleep(n / 4000)
+        refusal = call(technician, "DELETE", f"{dive}/attachments/{line}", expect=[204, 409])
+        if recording.result() == release:
+            assert refusal and refusal["code"] == "attachment_in_use", refusal
+            recorded.append(release)
+        else:
+            assert refusal is None, refusal
+        assert call(technician, "GET", f"{dive}/releases")["items"] == recorded
 
 
 @contextmanager
@@ -296,6 +322,7 @@ def main():
         with ThreadPoolExecutor(8) as pool:
             fill_a_dive(pool, *crew)
             race_approvals(pool, *crew)
+            race_removals(pool, crew[0])
             race_reweighings(pool, add_person("scientist"), *crew)
     finally:
         for server in servers:
