@@ -743,6 +743,84 @@ test "of two attachments recorded at once under one name, one is refused" {
   })
 }
 
+// ## Withdrawals
+
+const other_path: Str = "/dives/d1/plans/other/approval"
+
+// Sue has approved the plans up and other, and Sid has withdrawn her approval of up.
+fn withdrawn_crew() -> (Crew, TestClient) {
+  (crew, sid) = (tethered_crew(), add_person("sid", :supervisor))
+  expect crew.remove_release("cutter").status() == 204
+  expect crew.add_release("cutter", ["hook"]).status() == 201
+  expect crew.add_plan("other", ["spare", "cutter"]).status() == 201
+  for plan in ["up", "other"] {
+    for at in 0..2 {
+      expect crew.report(plan).int_at("failures.{at}.lift_grams") == 25_000
+    }
+
+    expect crew.send("d1", :approve(plan, 0)).status() == 200
+  }
+
+  (revision, report) = (crew.revision(), crew.report("up"))
+  wait(1m)
+  expect sid.delete(approval_path).status() == 204
+  expect crew.revision() == revision and crew.report("up").body == report.body
+  (crew, sid)
+}
+
+test "an approval that's sent again doesn't undo its withdrawal" {
+  with_server(() => {
+    (crew, _) = withdrawn_crew()
+    revision = crew.revision()
+    again = crew.approve(revision)
+    expect again.status() == 409 and again.text_at("code") == "approval_withdrawn"
+
+    shown = crew.scientist.get(approval_path)
+    expect shown.text_at("status") == "withdrawn" and shown.int_at("approval.revision") == revision
+    expect shown.text_at("approval.approved_by") == "sue"
+    expect shown.text_at("withdrawal.withdrawn_by") == "sid"
+    expect shown.text_at("approval.approved_at").starts_with("2027-03-01T09:00:")
+    expect shown.text_at("withdrawal.withdrawn_at").starts_with("2027-03-01T09:01:")
+
+    other = crew.scientist.get(other_path)
+    expect other.text_at("status") == "approved" and not other.contains("withdrawal")
+    expect crew.revision() == revision
+  })
+}
+
+test "a withdrawal stays as it was made, until a later revision is approved" {
+  with_server(() => {
+    (crew, sid) = withdrawn_crew()
+    (revision, shown) = (crew.revision(), crew.scientist.get(approval_path).body)
+    expect crew.supervisor.delete(approval_path).status() == 404
+    expect crew.supervisor.patch("/dives/d1", `{"required_lift_grams":25000}`).status() == 200
+    expect crew.scientist.get(approval_path).body == shown and crew.status() == "withdrawn"
+
+    expect crew.approve(revision).text_at("code") == "dive_changed"
+    for reply in [crew.approve(crew.revision()), crew.scientist.get(approval_path)] {
+      expect reply.text_at("status") == "approved" and not reply.contains("withdrawal")
+    }
+
+    // A lapsed approval can be withdrawn too, which only holds for its own revision.
+    expect sid.get(other_path).text_at("status") == "lapsed"
+    expect sid.delete(other_path).status() == 204
+    expect sid.get(other_path).text_at("status") == "withdrawn"
+    expect crew.send("d1", :approve("other", 0)).text_at("status") == "approved"
+  })
+}
+
+test "a withdrawal holds against whoever made it, but not against a new plan" {
+  with_server(() => {
+    (crew, sid) = withdrawn_crew()
+    expect sid.put(approval_path, one_field("revision", crew.revision())).text_at("code")
+      == "approval_withdrawn"
+
+    expect crew.add_plan("copy", ["cutter", "spare"]).status() == 201
+    expect crew.send("d1", :withdraw("copy")).status() == 404
+    expect crew.send("d1", :approve("copy", 0)).text_at("status") == "approved"
+  })
+}
+
 // ## The database's own rules
 // These go around the routes, as a repair by hand or a mistake in a new route would.
 
