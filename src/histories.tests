@@ -44,8 +44,14 @@ pub fn of(seed: Seed) -> History {
   for _ in 0..60 {
     dive = rng.below(2)
     action = next(edit rng, world.dives[dive])
-    history.steps.push((dive, action))
-    _ = world.act(dive, action)
+    var actions: List<Action> = [action]
+
+    // An approval is often sent again just after it's withdrawn, which chance would seldom do.
+    if action is :withdraw(name) and rng.below(2) == 0 { actions.push(:approve(name, 0)) }
+    for step in actions {
+      history.steps.push((dive, step))
+      _ = world.act(dive, step)
+    }
   }
 
   history
@@ -175,6 +181,11 @@ fn events(before: World, after: World) -> List<Text> {
 
     for (plan, status) in dive.plans {
       if status is :approved and was.has((plan, :lapsed)) { found.push("approved again") }
+      if status is :withdrawn and was.has((plan, :lapsed)) { found.push("withdrawn once lapsed") }
+      if status is :approved and was.has((plan, :withdrawn)) {
+        found.push("approved after a withdrawal")
+      }
+
       if not dive.craft.fits(plan) { continue }
       report = dive.craft.report(plan)
       for objection in report.objections { found.push(objection.code) }
@@ -210,6 +221,7 @@ test "the histories meet every refusal and objection, and approvals lapse in the
     "plan_outdated",
     "dive_changed",
     "plan_unsafe",
+    "approval_withdrawn",
     "unattached",
     "not_shed",
     "too_little_lift",
@@ -218,6 +230,8 @@ test "the histories meet every refusal and objection, and approvals lapse in the
     "lapse",
     "lapse on both dives",
     "approved again",
+    "withdrawn once lapsed",
+    "approved after a withdrawal",
   ]
   expect wanted.filter(event => not seen.has(event)).is_empty()
 }

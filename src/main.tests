@@ -613,7 +613,7 @@ test "a supervisor approves a safe plan, which outlasts a restart, and can withd
     kill()
     start([])
     expect crew.status() == "approved"
-    expect crew.supervisor.delete(approval_path).status() == 204 and crew.status() == "unapproved"
+    expect crew.supervisor.delete(approval_path).status() == 204 and crew.status() == "withdrawn"
   })
 }
 
@@ -818,6 +818,63 @@ test "a withdrawal holds against whoever made it, but not against a new plan" {
     expect crew.add_plan("copy", ["cutter", "spare"]).status() == 201
     expect crew.send("d1", :withdraw("copy")).status() == 404
     expect crew.send("d1", :approve("copy", 0)).text_at("status") == "approved"
+  })
+}
+
+// Sue has approved the plan called up. Returns her request, and Sid's to withdraw that.
+fn approval_and_withdrawal() -> (Crew, List<Call>) {
+  crew = new_crew()
+  expect crew.add_plan("up", []).status() == 201 and crew.approve(crew.revision()).status() == 200
+  calls: List<Call> = [
+    crew.supervisor.new_request("PUT", approval_path, one_field("revision", crew.revision())),
+    add_person("sid", :supervisor).new_request("DELETE", approval_path, ""),
+  ]
+
+  (crew, calls)
+}
+
+test "whichever wins a race with a repeated approval, the withdrawal is what stands" {
+  set_time_limit(120s)
+  approver = each(0, 1)  // which of the two tasks starts first
+  with_server(() => {
+    (crew, calls) = approval_and_withdrawal()
+    replies = simulate(only: [], () => tasks.map_index(2, i => {
+      calls[if i == approver { 0 } else { 1 }].send()
+    }))
+
+    expect replies[1 - approver].status() == 204 and crew.status() == "withdrawn"
+    if replies[approver].status() != 200 {
+      expect replies[approver].text_at("code") == "approval_withdrawn"
+    }
+  })
+}
+
+test "of two supervisors who withdraw at once, the one who's told so is the one who's shown" {
+  set_time_limit(120s)
+  with_server(() => {
+    (crew, calls) = approval_and_withdrawal()
+    statuses = simulate(only: [], () => tasks.map_index(2, i => {
+      if i == 0 { crew.supervisor.delete(approval_path) } else { calls[1].send() }
+    })).map(reply => reply.status())
+
+    expect statuses.sorted() == [204, 404]
+    expect crew.scientist.get(approval_path).text_at("withdrawal.withdrawn_by")
+      == if statuses[0] == 204 { "sue" } else { "sid" }
+  })
+}
+
+test "whatever fails, a withdrawn approval doesn't come back, even after a restart" {
+  set_time_limit(5m)
+  with_server(() => {
+    (crew, calls) = approval_and_withdrawal()
+    first = simulate(() => calls[1].send())
+
+    // With no answer, it may or may not have been saved, so Sid sends it again.
+    if first.end is not :status(204) { expect calls[1].send().status() is 204 | 404 }
+
+    kill()
+    start([])
+    expect calls[0].send().text_at("code") == "approval_withdrawn" and crew.status() == "withdrawn"
   })
 }
 
@@ -1093,7 +1150,10 @@ fn Crew.compare(self, dive: model.Dive) -> Int {
   expect @scientist.get("{path}/releases").json_at("items") == json.encode(craft.releases)
 
   for (plan, status) in dive.plans {
-    expect @scientist.get("{path}/plans/{plan.name}/approval").text_at("status") == status.name
+    standing = @scientist.get("{path}/plans/{plan.name}/approval")
+    expect standing.text_at("status") == status.name
+    expect standing.contains("withdrawal") == (status is :withdrawn)
+
     reply = @scientist.get("{path}/plans/{plan.name}/report")
     if not craft.fits(plan) {
       expect reply.text_at("code") == "plan_outdated" and status is not :approved
@@ -1188,11 +1248,11 @@ fn set_up_crew(name: Str) -> Customer {
   ]
   expect replies.all(reply => reply.status() < 300)
 
-  seen = json.object().int("revision", supervisor.get(dive).int_at("revision")).finish()
-  approval = "{dive}/plans/up/approval"
-  expect supervisor.put(approval, seen).status() == 200
+  (crew, approval) = (Crew { scientist, technician, supervisor }, "{dive}/plans/up/approval")
+  expect crew.send(name, :approve("up", 0)).status() == 200
   expect supervisor.delete(approval).status() == 204
-  expect supervisor.put(approval, seen).status() == 200
+  expect crew.send(name, :require_lift(2)).status() == 200
+  expect crew.send(name, :approve("up", 0)).status() == 200
 
   rigging = "/dives/:dive/items/* /dives/:dive/attachments/* /dives/:dive/releases/*"
   Customer {

@@ -132,8 +132,16 @@ pub type Action =
   | approve(Text, Int)
   | withdraw(Text)
 
-pub type Status = unapproved | approved | lapsed
-pub data Dive { name: Text, craft: Craft, plans: List<(Plan, Status)> = [] }
+pub type Status = unapproved | approved | lapsed | withdrawn
+
+// `barred` has the plans whose approval of the craft as it is now has been withdrawn.
+pub data Dive {
+  name: Text,
+  craft: Craft,
+  plans: List<(Plan, Status)> = [],
+  barred: List<Text> = [],
+}
+
 pub data World { payloads: Map<Text, Int>, dives: List<Dive> }
 
 fn Craft.item(self, name: Str) -> Item? { @items.first_where(item => item.name == name) }
@@ -188,9 +196,14 @@ pub fn Dive.refusals(self, action: Action) -> List<Text> {
     :approve(name, offset) => {
       (plan, _) = @plan(name) else return ["404"]
       if not craft.fits(plan) { return ["plan_outdated"] }
-      [("dive_changed", offset != 0), ("plan_unsafe", not craft.report(plan).can_be_approved)]
+      is_safe = craft.report(plan).can_be_approved
+      [
+        ("dive_changed", offset != 0),
+        ("plan_unsafe", not is_safe),
+        ("approval_withdrawn", offset == 0 and is_safe and @barred.has(name)),
+      ]
     }
-    :withdraw(name) => [("404", @plan(name) is none | some((_, :unapproved)))]
+    :withdraw(name) => [("404", @plan(name) is none | some((_, :unapproved | :withdrawn)))]
   }
 
   reasons.filter(reason => reason.1).map(reason => reason.0)
@@ -211,8 +224,10 @@ pub fn World.act(edit self, dive: Size, action: Action) -> List<Text> {
       if item.payload is some(name) { item.grams = @payloads.get(name) else panic("unregistered") }
     }
 
+    if each.craft == before[at] { continue }
+    each.barred.clear()
     for edit plan in each.plans {
-      if plan.1 is :approved and each.craft != before[at] { plan.1 = :lapsed }
+      if plan.1 is :approved { plan.1 = :lapsed }
     }
   }
 
@@ -238,7 +253,10 @@ fn Dive.apply(edit self, action: Action) {
     :require_lift(grams) => @craft.required_lift_grams = grams
     :add_plan(new) => @plans.push((new, :unapproved))
     :approve(name, _) => @set_status(name, :approved)
-    :withdraw(name) => @set_status(name, :unapproved)
+    :withdraw(name) => {
+      if @plan(name) is some((_, :approved)) { @barred.push(name) }
+      @set_status(name, :withdrawn)
+    }
   }
 
   @craft.items.sort_by(item => (item.name != "hull", item.name[..]))
