@@ -1,8 +1,7 @@
 # Notes
 
 ## Open questions about the spec
-- **Should a withdrawal hold?** It leaves no record. A late or repeated request to approve the same
-  revision brings the approval back, even if another supervisor withdrew it.
+None.
 
 ## Rules that must always hold
 1. An item falls away when no chain of attachments joins it to the hull, and only then. One
@@ -16,11 +15,13 @@
 5. Only a supervisor approves a plan, only a technician records the rigging, and only the scientist
    who registered a payload changes its weight.
 6. A report agrees with rules 1 to 3 in all that it says falls, stays or survives.
-7. Only an admin can learn of an account that has registered and approved nothing.
+7. Only an admin can learn of an account that has registered, approved and withdrawn nothing.
 8. A write is saved only if its caller's token still stands when its transaction begins, however
    long before that the request was opened. Otherwise it's refused.
 9. A release opens just the attachments that it was recorded with, for as long as it's there,
    whatever requests come and in whatever order.
+10. Once an approval is withdrawn, that plan is never again approved for that revision, even if the
+    requests race or the server restarts.
 
 ## Other rules
 - One server is for one team. Roles don't include each other and never change, so someone with two
@@ -56,7 +57,12 @@
   deleted, and a plan is never edited.
 - If a release or an item that a plan names has been removed, its report and any attempt to approve
   it get 409 `plan_outdated`, until something of that name is recorded again.
-- Approving gets 409 `dive_changed` if the revision isn't the current one, and 409 `plan_unsafe` if
-  the report has objections. Revisions rise, but not one at a time.
-- An approval's `status` is `unapproved`, `approved` or `lapsed`. Undoing a change doesn't bring one
-  back. Only a plan's latest approval is kept, and several plans of a dive may be approved at once.
+- Approving gets 409 `dive_changed` if the revision isn't the current one, or else `plan_unsafe` if
+  the report has objections, or else `approval_withdrawn`. Revisions rise, but not one at a time.
+- Undoing a change doesn't bring an approval back. Only a plan's latest approval is kept, and
+  several plans of a dive may be approved at once.
+- A lapsed approval can be withdrawn, which bars only the revision that it was for. Withdrawing one
+  that's already withdrawn, or was never given, gets 404 and changes nothing.
+- A withdrawal doesn't change the dive's revision, any report, or another plan's approval.
+- Whoever withdraws an approval becomes known to the crew by it, as whoever approves does.
+- An earlier build kept no record of a withdrawal, so such a plan is `unapproved`, and isn't barred.

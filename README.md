@@ -13,6 +13,9 @@ Build it with `stet build`, and give it a Postgres database (14 or later). It ma
 `kit/bin/with-database tmp/main` starts it on a development database instead. It listens on
 127.0.0.1:8080, unless you set HOST and PORT. Set HOSTS to the names that it's reached by.
 
+When you upgrade, stop every copy of a build that doesn't keep withdrawals first. One that's still
+serving would show a withdrawn approval as standing. It can't be started again afterward.
+
 ## A forgotten cable
 In another shell, with the same ADMIN_TOKEN:
 
@@ -69,6 +72,11 @@ dive has an item called `hull`. A name is 1 to 64 of `a-z`, `0-9`, `-` and `_`.
 Removing an attachment that a release opens gets 409 `attachment_in_use`, whose `error` names every
 such release. To correct the attachment, remove those releases first, and then record them again.
 
+An approval's `status` is `unapproved`, `approved`, `lapsed` or `withdrawn`. It stays `withdrawn`
+until the plan is approved again, even if the rig changes. Until then `approval` shows the one that
+was withdrawn, and `withdrawal` has `withdrawn_by` and `withdrawn_at`. Approving that plan for that
+revision gets 409 `approval_withdrawn`, whoever asks. A later revision or a new plan can be approved.
+
 An admin is trusted with every account's token, and could therefore act as a supervisor.
 
 Anyone with a token can `GET` the lists of payloads, dives, and a dive's items, attachments, releases
@@ -117,8 +125,11 @@ Proved, for every rig and plan:
 - The one function that saves an approval is only ever given such a plan, together with the dive,
   the revision and the plan's name that it was read for in the same transaction.
 - Approving passes it the dive and the plan that were asked for, and the caller. Once the plan and
-  its rig have been read, it does so exactly when the plan is safe and the revision that was sent is
-  the dive's. A report's revision is that of the dive's row that it was made from.
+  its rig have been read, it does so exactly when the plan is safe, the revision that was sent is
+  the dive's, and a look for its withdrawal finds none. A report's revision is that of the dive's
+  row that it was made from.
+- An approval is saved, or read back as `approved`, only after a look for a withdrawal of that plan
+  and revision has found none. Recording a withdrawal, and finding it, are only tested.
 - A caller is let in to write as a scientist, a technician, a supervisor or an admin exactly when
   signing in gave them that role, and a second look at their token finds that it still stands.
 
@@ -128,6 +139,7 @@ Checked by the database at each write, even one that's made by hand:
 - A payload is reweighed or mounted only in a serializable transaction, since otherwise a race could
   leave an approval standing. So start a repair by hand with `begin isolation level serializable`.
 - An approval is a supervisor's, and is for the dive's current revision. A plan is never edited.
+- A withdrawal is never edited or deleted, and no approval is saved for its plan and revision.
 - An attachment can't be removed while a release opens it.
 - Names are unique, an attachment joins two items of its own dive, and a dive has a hull and not
   too many items, attachments or releases.
@@ -138,15 +150,16 @@ adding it again in one statement. Only the server checks that a weight or a posi
 Only tested:
 - That the statements read and write the right rows and columns, the JSON, and the order of a
   report's objections. Two dives with the same names and payloads are taken through 32 drawn
-  histories of adding, correcting, removing and approving. After each step their items, attachments,
-  releases, reports and approvals are compared with the plain model in src/model.tests.
+  histories of adding, correcting, removing, approving and withdrawing. After each step their items,
+  attachments, releases, reports and approvals are compared with the plain model in src/model.tests.
 - That a release goes on opening just what it was recorded with, even if requests race.
+- That a withdrawal holds through races, crashes and restarts.
 - That those triggers cover every change, and end an approval even if the two race.
 - Looking a token up, which role each route asks for, and that only its own scientist reweighs a
   payload. Every route is tried with every role, and every write with a token that's revoked or
   replaced while the request is being sent.
 - That a supervisor or a stranger can't tell from a reply whether someone else has an account, until
-  that person registers a payload or approves a plan.
+  that person registers a payload, approves a plan or withdraws an approval.
 
 `test/largest.py` fills a dive to every limit through two copies of the built server, and needs
 `psql` for its races with repairs by hand. That dive's report takes about 0.2 s, or up to 2 s until

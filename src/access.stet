@@ -254,3 +254,18 @@ pub fn approvals(dive: Name) -> sql.Rows<Approvals> {
 pub fn approvals_to_change(_: Supervisor, dive: Name) -> sql.Writable<Approvals, sql.Everyone> {
   Approvals.rows().restrict_to("dive = {dive}")
 }
+
+pub type Withdrawals {}
+
+Withdrawals is tables.Shared {
+  name = "withdrawal"
+  fixed = ["dive", "plan", "revision", "withdrawn_by", "withdrawn_at"]
+}
+
+pub fn withdrawals(dive: Name) -> sql.Rows<Withdrawals> {
+  Withdrawals.rows().where("dive = {dive}").read_only()
+}
+
+pub fn withdrawals_to_change(_: Supervisor, dive: Name) -> sql.Writable<Withdrawals, sql.Everyone> {
+  Withdrawals.rows().restrict_to("dive = {dive}")
+}

@@ -1,5 +1,5 @@
 // A supervisor approves a plan for one revision of its dive. The approval lapses with that
-// revision.
+// revision. A withdrawal is for one revision too, and is kept for good.
 import error
 import json { Json }
 import sql { Row }
@@ -23,25 +23,43 @@ pub fn add_routes(edit router: http.Router<Bearer>) {
 }
 
 data Approval is Row { revision: Int, approved_by: Name, approved_at: Moment }
+data Withdrawal is Row { withdrawn_by: Name, withdrawn_at: Moment }
 
-type Status = unapproved | approved | lapsed
-data Standing is Json { status: Status, approval: Approval? }
+fn latest(edit tx: Tx, dive: Name, plan: Name) -> Approval? {
+  tx.one<Approval>("select * from {access.approvals(dive)} where plan = {plan}")
+}
 
-fn standing(dive: Dive, take approval: Approval?) -> Standing {
+fn withdrawal_of(edit tx: Tx, dive: Name, plan: Name, revision: Int) -> Withdrawal? {
+  tx.one<Withdrawal>(
+    "select * from {access.withdrawals(dive)} where plan = {plan} and revision = {revision}"
+  )
+}
+
+type Status = unapproved | approved | lapsed | withdrawn
+data Standing is Json { status: Status, approval: Approval? = none, withdrawal: Withdrawal? = none }
+
+fn standing(dive: Dive, take approval: Approval, take withdrawal: Withdrawal?) -> Standing {
   claim (result.status is :approved)
-    == (old approval is some(given) and given.revision == dive.revision)
+    == (old approval.revision == dive.revision and old withdrawal is none)
 
-  given = approval else return Standing { status: :unapproved, approval: none }
+  if withdrawal is not none { return Standing { status: :withdrawn, approval, withdrawal } }
   Standing {
-    status: if given.revision == dive.revision { :approved } else { :lapsed },
-    approval: given,
+    status: if approval.revision == dive.revision { :approved } else { :lapsed },
+    approval,
   }
 }
 
 fn show_approval(_: SignedIn<Bearer>, edit tx: Tx, dive: Name, plan: Name) -> Standing {
+  // The harm that must never happen: the crew are told that a withdrawn approval stands.
+  claim if succeeds and result.status is :approved {
+    last dives.find(_, dive) returned found
+      and last withdrawal_of(_, dive, plan, found.revision) returned none
+  }
+
   found = dives.find(edit tx, dive)
   _ = plans.find(edit tx, dive, plan)
-  standing(found, tx.one<Approval>("select * from {access.approvals(dive)} where plan = {plan}"))
+  approval = latest(edit tx, dive, plan) else return Standing { status: :unapproved }
+  standing(found, approval, withdrawal_of(edit tx, dive, plan, approval.revision))
 }
 
 // The revision of the report that the supervisor read, so that they never approve a rig unseen.
@@ -57,7 +75,10 @@ fn approve(supervisor: Supervisor, edit tx: Tx, dive: Name, plan: Name, seen: Se
   }
 
   claim every plans.proposal(_, found, _) returned proposal {
-    (save called) == (proposal.is_safe() and found.revision == seen.revision)
+    is_fit = proposal.is_safe() and found.revision == seen.revision
+    (withdrawal_of called) == is_fit
+      and (save called)
+        == (is_fit and last withdrawal_of(_, found.name, plan, found.revision) returned none)
   }
 
   found = dives.find(edit tx, dive)
@@ -70,7 +91,11 @@ fn approve(supervisor: Supervisor, edit tx: Tx, dive: Name, plan: Name, seen: Se
     fail error.conflict("The plan's report has objections.", code: "plan_unsafe")
   }
 
-  standing(found, save(edit tx, supervisor, found, plan, proposal))
+  if withdrawal_of(edit tx, found.name, plan, found.revision) is not none {
+    fail error.conflict("That revision's approval was withdrawn.", code: "approval_withdrawn")
+  }
+
+  standing(found, save(edit tx, supervisor, found, plan, proposal), none)
 }
 
 // This is the only place where an approval is written.
@@ -93,6 +118,13 @@ fn save(
     """))
 }
 
+// Fails with 404 if there's no approval, or if it has been withdrawn already.
 fn withdraw(supervisor: Supervisor, edit tx: Tx, dive: Name, plan: Name) {
-  tx.must_change("delete from {access.approvals_to_change(supervisor, dive)} where plan = {plan}")
+  approval = error.found(latest(edit tx, dive, plan))
+  tx.must_change("""
+    insert into {access.withdrawals_to_change(supervisor, dive)}
+      (dive, plan, revision, withdrawn_by, withdrawn_at)
+    values ({dive}, {plan}, {approval.revision}, {supervisor.name}, now())
+    on conflict (dive, plan, revision) do nothing
+    """)
 }

@@ -4,6 +4,12 @@ import server/db_rules
 
 pub type Migrations {}
 
+// Two of the steps below have this in them, so it can't be edited either.
+const is_not_withdrawn: Literal = """
+  not exists (select 1 from withdrawal where withdrawal.dive = new.dive
+    and withdrawal.plan = new.plan and withdrawal.revision = new.revision)
+  """
+
 // At startup the server runs any of these that it hasn't run before. To change a table, add a step
 // at the end, and never edit one that has run.
 pub Migrations is db.Schema {
@@ -251,5 +257,23 @@ pub Migrations is db.Schema {
             foreign key (dive, attachment) references attachment
         """,
     ),
+    // An older build would show a withdrawn approval as standing, so it must not start.
+    db.step(
+      "create_withdrawal",
+      """
+        create table withdrawal (
+          dive text not null,
+          plan text not null,
+          revision bigint not null,
+          withdrawn_by text not null references account,
+          withdrawn_at timestamptz not null,
+          primary key (dive, plan, revision),
+          foreign key (dive, plan) references plan)
+        """,
+    ).block_rollback(),
+    db_rules.on_update("withdrawal_is_final", "withdrawal", "false"),
+    db_rules.on_delete("withdrawal_is_kept", "withdrawal", "false"),
+    db_rules.on_insert("new_approval_not_withdrawn", "approval", is_not_withdrawn),
+    db_rules.on_update("changed_approval_not_withdrawn", "approval", is_not_withdrawn),
   ]
 }

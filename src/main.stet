@@ -28,7 +28,14 @@ claim before approvals.save(_, _, dive, plan, proposal) inside db.change {
     }
 }
 
-claim never uses access.approvals_to_change except [approvals.save, approvals.withdraw]
+// Nor is it saved unless that transaction has looked for its withdrawal, and found none.
+claim before approvals.save(_, _, dive, plan, _) inside db.change {
+  any approvals.withdrawal_of(_, of, name, revision) returned found {
+    of == dive.name and name == plan and revision == dive.revision and found is none
+  }
+}
+
+claim never uses access.approvals_to_change except [approvals.save]
 
 // What a release opens is written only when it's recorded.
 claim never uses access.openings_to_change except [releases.add_release]

@@ -972,6 +972,28 @@ test "the database keeps an attachment that a release opens" {
   })
 }
 
+test "an approval that an earlier build stored can be withdrawn, for good" {
+  with_old_dive(crew => {
+    expect crew.supervisor.delete(approval_path).status() == 204 and crew.status() == "withdrawn"
+    expect crew.approve(crew.revision()).text_at("code") == "approval_withdrawn"
+  })
+}
+
+test "the database keeps a withdrawal, and takes no approval of its revision" {
+  with_server(() => {
+    (crew, _) = withdrawn_crew()
+    expect is_refused("update withdrawal set revision = 0")
+    expect is_refused("delete from withdrawal")
+    expect by_hand("truncate withdrawal") fails error.Error { code: "55000", .. }
+    expect is_refused("update approval set approved_at = now() where plan = 'up'")
+    expect crew.status() == "withdrawn"
+
+    by_hand("delete from approval where plan = 'up'")
+    expect is_refused("insert into approval select name, 'up', revision, 'sue', now() from dive")
+    expect crew.approve(crew.revision()).text_at("code") == "approval_withdrawn"
+  })
+}
+
 test "the database keeps a plan as it was written, and never takes a revision back" {
   with_server(() => {
     crew = ready_crew()
@@ -1085,6 +1107,7 @@ test "no table or column has been added without thought for the revision" {
       "payload: name grams registered_by",
       "plan: dive name releases sheds",
       "release: dive name",
+      "withdrawal: dive plan revision withdrawn_by withdrawn_at",
     ]
   })
 }

@@ -169,6 +169,23 @@ def race_approvals(pool, technician, supervisor):
         assert call(supervisor, "GET", approval)["status"] != "approved"
 
 
+def race_withdrawals(pool, supervisor):
+    """Each round, an approval is withdrawn while its request is being sent again, three times."""
+    call(supervisor, "POST", "/dives", {"name": "veto", "hull_grams": -99, "required_lift_grams": 1})
+    call(supervisor, "POST", "/dives/veto/plans", {"name": "up", "releases": []})
+    approval = "/dives/veto/plans/up/approval"
+    for lift in range(2, 52):
+        dive = call(supervisor, "PATCH", "/dives/veto", {"required_lift_grams": lift})
+        seen = {"revision": dive["revision"]}
+        assert call(supervisor, "PUT", approval, seen)["status"] == "approved"
+        repeats = [pool.submit(call, supervisor, "PUT", approval, seen, [200, 409]) for _ in range(3)]
+        call(supervisor, "DELETE", approval)
+        shown = call(supervisor, "GET", approval)
+        for reply in [repeat.result() for repeat in repeats]:
+            assert reply.get("status") == "approved" or reply["code"] == "approval_withdrawn", reply
+        assert shown["status"] == "withdrawn" and call(supervisor, "GET", approval) == shown
+
+
 def race_removals(pool, technician):
     """Each round, an attachment is removed while a release that opens it is being recorded."""
     dive = "/dives/race"
@@ -322,6 +339,7 @@ def main():
         with ThreadPoolExecutor(8) as pool:
             fill_a_dive(pool, *crew)
             race_approvals(pool, *crew)
+            race_withdrawals(pool, crew[1])
             race_removals(pool, crew[0])
             race_reweighings(pool, add_person("scientist"), *crew)
     finally:
