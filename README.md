@@ -54,6 +54,7 @@ dive has an item called `hull`. A name is 1 to 64 of `a-z`, `0-9`, `-` and `_`.
 
 | Who | Request | Body |
 |-|-|-|
+| admin | `GET /accounts`, which gives each one's `name`, `role` and `has_token` | |
 | admin | `POST /accounts` | `name`, `role` |
 | admin | `POST` or `DELETE /accounts/:name/token` | |
 | scientist | `POST /payloads` | `name`, `grams` |
@@ -80,9 +81,9 @@ revision gets 409 `approval_withdrawn`, whoever asks. A later revision or a new 
 An admin is trusted with every account's token, and could therefore act as a supervisor.
 
 Anyone with a token can `GET` the lists of payloads, dives, and a dive's items, attachments, releases
-and plans, as well as one payload, dive or plan, and a plan's `/report` and `/approval`. Payloads,
-dives and plans come 100 at a time: pass a page's `next` as `?after=`. An error has an `error`, and
-may have a `code` or the `field` at fault.
+and plans, as well as one payload, dive or plan, and a plan's `/report` and `/approval`. Accounts,
+payloads, dives and plans come by name, 100 at a time: pass a page's `next` as `?after=`. An error
+has an `error`, and may have a `code` or the `field` at fault.
 
 A report has:
 - `can_be_approved`, and the `objections` if it can't: `unattached` (an item has no chain to the hull

@@ -1,18 +1,31 @@
-// An admin adds accounts, and hands out their tokens.
+// An admin lists and adds accounts, and hands out their tokens.
 import error
 import json { Json }
 import sql { Row }
 import server/auth
-import server/db { Tx }
+import server/db { Page, Tx }
 import server/http { Created }
+import server/owned
 import server/verbs { Verbs }
 import ./access { Admin, Bearer, Role }
 import ./names { Name }
 
 pub fn add_routes(edit router: http.Router<Bearer>) {
+  router.query("GET /accounts", list_accounts)
   router.change("POST /accounts", add_account)
   router.change("POST /accounts/:name/token", replace_token)
   router.change("DELETE /accounts/:name/token", revoke_token)
+}
+
+data Listed is Json, Row { name: Name, role: Role, has_token: Bool }
+
+fn list_accounts(admin: Admin, edit tx: Tx, paging: owned.Wanted<100>) -> Page<Listed> {
+  // The first admin's token is a setting, which the server can't start without.
+  listed: sql.Rows<Listed> = """
+    select name, role, (token_hash is not null or name = {access.admin_name}) as has_token
+    from {access.accounts(admin)}
+    """
+  tx.page<Listed>(listed, "name", paging.page())
 }
 
 data Account is Json, Row { name: Name, role: Role }

@@ -83,6 +83,53 @@ test "ADMIN_TOKEN can't be revoked or replaced by a request" {
   })
 }
 
+test "an admin finds each account, and sees whether it has a token and no more" {
+  with_server(() => {
+    first = `{"name":"admin","role":"admin","has_token":true}`
+    without = `{"items":[` + first + `,{"name":"ann","role":"admin","has_token":false}]}`
+    expect admin().post("/accounts", `{"name":"ann","role":"admin"}`).status() == 201
+    expect admin().get("/accounts").body == without
+
+    ann = with_new_token("ann")
+    for asker in [admin(), ann] {
+      expect asker.get("/accounts").body == without.replace("false", "true")
+    }
+
+    expect admin().delete("/accounts/ann/token").status() == 204
+    expect admin().get("/accounts").body == without and ann.get("/accounts").status() == 401
+  })
+}
+
+test "only an admin lists the accounts" {
+  with_server(() => {
+    crew = new_crew()
+    for path in ["/accounts", "/accounts?after=nonsense"] {
+      expect anonymous().get(path).status() == 401
+      for person in [crew.scientist, crew.technician, crew.supervisor] {
+        expect person.get(path).status() == 403
+      }
+    }
+
+    expect admin().get("/accounts").json_at("items.2")
+      == `{"name":"sue","role":"supervisor","has_token":true}`
+  })
+}
+
+test "the accounts come 100 at a time, by name" {
+  with_server(() => {
+    for n in reverse 1..=100 {
+      body = json.object().text("name", "p{n.zero_pad(3)}").text("role", "scientist").finish()
+      expect admin().post("/accounts", body).status() == 201
+    }
+
+    page = admin().get("/accounts")
+    expect page.int_at("items.size") == 100 and page.text_at("items.0.name") == "admin"
+    for n in 1..100 { expect page.text_at("items.{n}.name") == "p{n.zero_pad(3)}" }
+    expect admin().get("/accounts?after={page.text_at("next")}").body
+      == `{"items":[{"name":"p100","role":"scientist","has_token":false}]}`
+  })
+}
+
 // Sends the request so slowly that `meanwhile` runs after its headers, and before its body ends.
 fn send_around(take call: Call, meanwhile: concurrent fn() -> Reply) -> Reply {
   call.send_duration = 1s
@@ -1353,13 +1400,13 @@ test "the crew can't tell who else has an account and a token" {
     sue = add_person("sue", :supervisor)
     _ = sue.post("/dives", `{"name":"d1","hull_grams":-9,"required_lift_grams":1}`)
     _ = sue.post("/dives/d1/plans", `{"name":"up","releases":[]}`)
+    expect sue.put(approval_path, one_field("revision", sue.get("/dives/d1").int_at("revision")))
+        .status()
+      == 200
     _ = worlds.secretly(owner: admin(), outsiders: [sue, anonymous()], () => {
       _ = admin().post("/accounts", `{"name":"sal","role":"supervisor"}`)
       admin().post("/accounts/sal/token", "")
     })
-
-    // No route lists the accounts, so this is how the admin sees that there is one.
-    _ = admin().post("/accounts/sal/token", "")
   })
 }
 
@@ -1372,6 +1419,11 @@ test "no run of requests breaks a rule of the database, or gets a 500" (seed: Fe
   set_time_limit(5m)
 
   // The admin is left out, or the search soon revokes the crew's tokens and gets no further.
-  admin_routes = ["POST /accounts", "POST /accounts/:name/token", "DELETE /accounts/:name/token"]
+  admin_routes = [
+    "GET /accounts",
+    "POST /accounts",
+    "POST /accounts/:name/token",
+    "DELETE /accounts/:name/token",
+  ]
   request_search.run(with_server, seed, crew_alone, except: admin_routes, requests: 300)
 }
