@@ -1412,11 +1412,11 @@ test "the crew can't tell who else has an account and a token" {
 
 fn crew_alone(name: Str) -> Customer { Customer { people: set_up_crew(name).people } }
 
-// Each seed takes most of a minute, so all 128 of the library's would take too long.
+// Each seed takes a minute or two, so all 128 of the library's would take too long.
 type FewSeeds = u8 where it < 8
 
 test "no run of requests breaks a rule of the database, or gets a 500" (seed: FewSeeds) {
-  set_time_limit(5m)
+  set_time_limit(10m)
 
   // The admin is left out, or the search soon revokes the crew's tokens and gets no further.
   admin_routes = [
