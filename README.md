@@ -13,8 +13,8 @@ Build it with `stet build`, and give it a Postgres database (14 or later). It ma
 `kit/bin/with-database tmp/main` starts it on a development database instead. It listens on
 127.0.0.1:8080, unless you set HOST and PORT. Set HOSTS to the names that it's reached by.
 
-When you upgrade, stop every copy of a build that doesn't keep withdrawals first. One that's still
-serving would show a withdrawn approval as standing. It can't be started again afterward.
+Before you upgrade from a build that doesn't keep withdrawals, stop every copy of it, since it would
+show a withdrawn approval as standing. It refuses to start on the upgraded database.
 
 ## A forgotten cable
 In another shell, with the same ADMIN_TOKEN:
@@ -76,7 +76,8 @@ such release. To correct the attachment, remove those releases first, and then r
 An approval's `status` is `unapproved`, `approved`, `lapsed` or `withdrawn`. It stays `withdrawn`
 until the plan is approved again, even if the rig changes. Until then `approval` shows the one that
 was withdrawn, and `withdrawal` has `withdrawn_by` and `withdrawn_at`. Approving that plan for that
-revision gets 409 `approval_withdrawn`, whoever asks. A later revision or a new plan can be approved.
+revision gets 409 `approval_withdrawn`, whoever asks. A later revision can be approved as usual, and
+so can a new plan with the same releases.
 
 An admin is trusted with every account's token, and could therefore act as a supervisor.
 
