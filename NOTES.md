@@ -14,7 +14,7 @@ None.
    dive that carries that payload.
 5. Only a supervisor approves a plan, only a technician records the rigging, and only the scientist
    who registered a payload changes its weight.
-6. A report agrees with rules 1 to 3 in all that it says falls, stays or survives.
+6. A report agrees with rules 1 to 3 and 11 in all that it says falls, stays or survives.
 7. Only an admin can learn of an account that has registered, approved and withdrawn nothing.
 8. A write is saved only if its caller's token still stands when its transaction begins, however
    long before that the request was opened. Otherwise it's refused.
@@ -22,6 +22,10 @@ None.
    whatever requests come and in whatever order.
 10. Once an approval is withdrawn, that plan is never again approved for that revision, even if the
     requests race or the server restarts.
+11. A plan is never approved unless every snagged item comes free and the required lift is left,
+    both when all its releases work and when any one fails.
+12. Opening the attachments of `to_cut` as well frees every snagged item, and no shorter list would.
+13. The list of snags never offers a plan whose approval has lapsed or been withdrawn.
 
 ## Other rules
 - One server is for one team. Roles don't include each other and never change, so someone with two
@@ -50,11 +54,14 @@ None.
 - An item that's unattached at the start counts as dropped from the start, and blocks approval.
 - A release that fails stays wholly shut.
 - An item of `sheds` has to fall only when every release works. If a failure would keep it aboard,
-  the report says so, but then only the lift decides approval.
+  the report says so, but that's no objection unless the item is in `snagged` too.
+- Being snagged changes no weight, lift or moment, nor what falls.
+- A plan that an earlier build stored has nothing snagged.
 - The required lift is needed only at the plan's end, and not between its releases.
 - Balance is reported, and never refuses a plan.
-- A plan names each release once, and can't shed the hull. Plans, dives and payloads are never
-  deleted, and a plan is never edited.
+- A plan names each release once, and each item once in a list. The hull can't be shed or snagged.
+- Plans, dives and payloads are never deleted, and a plan is never edited.
+- The order of names is the database's, in every list. Its locale decides where `-` and `_` go.
 - If a release or an item that a plan names has been removed, its report and any attempt to approve
   it get 409 `plan_outdated`, until something of that name is recorded again.
 - Approving gets 409 `dive_changed` if the revision isn't the current one, or else `plan_unsafe` if
