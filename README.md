@@ -13,8 +13,9 @@ Build it with `stet build`, and give it a Postgres database (14 or later). It ma
 `kit/bin/with-database tmp/main` starts it on a development database instead. It listens on
 127.0.0.1:8080, unless you set HOST and PORT. Set HOSTS to the names that it's reached by.
 
-Before you upgrade from a build that doesn't keep withdrawals, stop every copy of it, since it would
-show a withdrawn approval as standing. It refuses to start on the upgraded database.
+Before you upgrade from a build that doesn't know of snags or withdrawals, stop every copy of it. It
+could approve a plan that leaves the craft snagged, or show a withdrawn approval as standing. It
+refuses to start on the upgraded database.
 
 ## A forgotten cable
 In another shell, with the same ADMIN_TOKEN:
@@ -66,7 +67,7 @@ dive has an item called `hull`. A name is 1 to 64 of `a-z`, `0-9`, `-` and `_`.
 | technician | `POST /dives/:dive/attachments` | `name`, `kind` (`bracket`, `line` or `cable`), `from`, `to` |
 | technician | `POST /dives/:dive/releases` | `name`, `opens` (attachments) |
 | technician | `DELETE /dives/:dive/items/:name`, and so for attachments and releases | |
-| supervisor | `POST /dives/:dive/plans` | `name`, `releases` (in order), optional `sheds` (items that must fall) |
+| supervisor | `POST /dives/:dive/plans` | `name`, `releases` (in order), optional `sheds` (items that must fall) and `snagged` (items that are caught) |
 | supervisor | `PUT /dives/:dive/plans/:plan/approval` | `revision` |
 | supervisor | `DELETE /dives/:dive/plans/:plan/approval` | |
 

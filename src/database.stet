@@ -275,5 +275,13 @@ pub Migrations is db.Schema {
     db_rules.on_delete("withdrawal_is_kept", "withdrawal", "false"),
     db_rules.on_insert("new_approval_not_withdrawn", "approval", is_not_withdrawn),
     db_rules.on_update("changed_approval_not_withdrawn", "approval", is_not_withdrawn),
+    // An older build would overlook a snag, so it must not start.
+    db.step(
+      "add_plan_snagged",
+      """
+        alter table plan add column snagged text[] not null default array[]::text[],
+          add constraint hull_is_not_snagged check ('hull' <> all(snagged))
+        """,
+    ).block_rollback(),
   ]
 }

@@ -79,7 +79,8 @@ fn attachment(edit rng: Rng, name: Name, one: Name, other: Name) -> Action {
 
 fn plan(edit rng: Rng, name: Name, sheddable: [Name]) -> Action {
   sheds = some_of(edit rng, sheddable, 0, pick(edit rng, [0, 1, 2]))
-  :add_plan(Plan { name, releases: some_of(edit rng, release_names, 0, 3), sheds })
+  snagged = some_of(edit rng, sheddable, 0, pick(edit rng, [0, 1, 2]))
+  :add_plan(Plan { name, releases: some_of(edit rng, release_names, 0, 3), sheds, snagged })
 }
 
 // Rigs a new dive, with the first payload aboard. Each dive gets the same names, joined otherwise.

@@ -389,7 +389,7 @@ test "a plan names the dive's own releases and items, each once" {
     expect crew.add_plan("up", ["port-burn", "latch"], ["basket"]).status() == 201
     expect crew.add_plan("up", []).text_at("code") == "name_taken"
     expect crew.technician.get("/dives/d1/plans/up").body
-      == `{"name":"up","releases":["port-burn","latch"],"sheds":["basket"]}`
+      == `{"name":"up","releases":["port-burn","latch"],"sheds":["basket"],"snagged":[]}`
     expect crew.technician.get("/dives/d1/plans").int_at("items.size") == 1
 
     _ = crew.open_dive("d2")
@@ -925,6 +925,87 @@ test "whatever fails, a withdrawn approval doesn't come back, even after a resta
   })
 }
 
+// ## Snagged gear
+
+// The hull has 100 kg of lift, and needs 20. It carries ballast, and a basket with foam and a
+// camera on it. The camera's two cables lead to the hull.
+fn basket_crew() -> Crew {
+  crew = new_crew()
+  replies = [
+    crew.technician.patch("/dives/d1/items/hull", `{"grams":-100000}`),
+    crew.send("d1", :require_lift(20_000)),
+    crew.add_item("ballast", 60_000),
+    crew.add_item("basket", 30_000),
+    crew.add_item("foam", -10_000),
+    crew.add_item("camera", 2_000),
+    crew.attach("hook", "bracket", "ballast", "hull"),
+    crew.attach("pin", "bracket", "basket", "hull"),
+    crew.attach("strap", "line", "foam", "basket"),
+    crew.attach("clamp", "bracket", "camera", "basket"),
+    crew.attach("power", "cable", "camera", "hull"),
+    crew.attach("video", "cable", "camera", "hull"),
+    crew.add_release("drop", ["hook"]),
+    crew.add_release("latch", ["pin"]),
+    crew.add_release("cutter", ["power", "video"]),
+    crew.add_release("spare", ["pin", "power", "video"]),
+    crew.add_release("knife", ["strap"]),
+  ]
+
+  expect replies.all(reply => reply.status() < 300)
+  crew
+}
+
+fn Crew.add_snag_plan(
+  self,
+  name: Str,
+  releases: [Str],
+  snagged: [Str],
+  sheds: [Str] = [],
+) -> Reply {
+  body = json.object()
+    .text("name", name)
+    .put("releases", releases)
+    .put("sheds", sheds)
+    .put("snagged", snagged)
+  @supervisor.post("/dives/d1/plans", body.finish())
+}
+
+test "a plan names the dive's own items as snagged, each once, and is shown as it was given" {
+  with_server(() => {
+    crew = basket_crew()
+    expect crew.add_snag_plan("up", [], ["hull"]).status() == 400
+    expect crew.add_snag_plan("up", [], ["foam", "foam"]).status() == 400
+    unknown = crew.add_snag_plan("up", [], ["nothing"])
+    expect unknown.status() == 400 and unknown.text_at("field") == "snagged[0]"
+    expect crew.scientist.get("/dives/d1/plans").json_at("items") == "[]"
+
+    shown = `{"name":"up","releases":["knife"],"sheds":["foam"],"snagged":["foam","camera"]}`
+    expect crew.add_snag_plan("up", ["knife"], ["foam", "camera"], sheds: ["foam"]).body == shown
+    expect crew.scientist.get("/dives/d1/plans/up").body == shown
+    expect crew.scientist.get("/dives/d1/plans").json_at("items.0") == shown
+  })
+}
+
+fn Crew.remove_foam(self) {
+  for path in ["releases/knife", "attachments/strap", "items/foam"] {
+    expect @technician.delete("/dives/d1/{path}").status() == 204
+  }
+}
+
+test "a plan is outdated while its snagged item is removed" {
+  with_server(() => {
+    crew = basket_crew()
+    expect crew.add_snag_plan("up", ["latch"], ["foam"]).status() == 201
+    crew.remove_foam()
+    for reply in [crew.report("up"), crew.approve(crew.revision())] {
+      expect reply.status() == 409 and reply.text_at("code") == "plan_outdated"
+      expect reply.text_at("field") == "snagged[0]"
+    }
+
+    expect crew.add_item("foam", -10_000).status() == 201 and crew.report("up").status() == 200
+  })
+}
+
 // ## The database's own rules
 // These go around the routes, as a repair by hand or a mistake in a new route would.
 
@@ -1006,6 +1087,41 @@ test "releases that an earlier build stored stay as they are, even one that open
     expect crew.scientist.get("/dives/d1/releases").json_at("items")
       == `[{"name":"burn","opens":[]},{"name":"cutter","opens":["mount"]}]`
     expect crew.report("up").json_at("steps.0.falls") == "[]" and crew.status() == "approved"
+  })
+}
+
+// Beside the approved plan, one's approval has been withdrawn and another's has lapsed.
+const old_approvals: Sql = """
+  insert into plan values ('d1', 'barred', array['cutter'], array[]::text[]),
+    ('d1', 'stale', array['cutter'], array[]::text[]);
+  insert into approval select name, 'stale', revision, 'sue', now() from dive;
+  update dive set revision = 50;
+  update approval set revision = 50 where plan = 'up';
+  insert into approval values ('d1', 'barred', 50, 'sue', now());
+  insert into withdrawal values ('d1', 'barred', 50, 'sue', now())
+  """
+
+test "plans that an earlier build stored have nothing snagged, and stand as they did" {
+  test_db.run(main, database.Migrations.steps[..26], inserts: [old_dive, old_approvals], () => {
+    sue = with_new_token("sue")
+    expect sue.get("/dives/d1").int_at("revision") == 50
+    for (plan, status) in [("up", "approved"), ("barred", "withdrawn"), ("stale", "lapsed")] {
+      expect sue.get("/dives/d1/plans/{plan}").json_at("snagged") == "[]"
+      expect sue.get("/dives/d1/plans/{plan}/approval").text_at("status") == status
+    }
+
+    // This is what keeps that build from starting again.
+    blocks = test_db.rows("select name from st_step where blocks_rollback")
+    expect blocks.any(row => row[0] == "add_plan_snagged")
+  })
+}
+
+test "the database takes no plan whose hull is snagged" {
+  with_server(() => {
+    _ = new_crew()
+    expect is_refused(
+      "insert into plan values ('d1', 'up', array[]::text[], array[]::text[], array['hull'])"
+    )
   })
 }
 
@@ -1152,7 +1268,7 @@ test "no table or column has been added without thought for the revision" {
       "item: dive name payload grams forward_mm starboard_mm",
       "opening: dive release attachment",
       "payload: name grams registered_by",
-      "plan: dive name releases sheds",
+      "plan: dive name releases sheds snagged",
       "release: dive name",
       "withdrawal: dive plan revision withdrawn_by withdrawn_at",
     ]

@@ -53,7 +53,7 @@ fn Craft.load(self, kept: [Item]) -> Load {
 
 pub fn Craft.fits(self, plan: Plan) -> Bool {
   plan.releases.all(name => @releases.any(release => release.name == name))
-    and plan.sheds.all(name => @items.any(item => item.name == name))
+    and (plan.sheds + plan.snagged).all(name => @items.any(item => item.name == name))
 }
 
 // The chains in `still_held` are left empty, since any one will do. `is_chain` checks those.
@@ -191,7 +191,7 @@ pub fn Dive.refusals(self, action: Action) -> List<Text> {
     :reweigh_payload(_, _) | :require_lift(_) => []
     :add_plan(new) => [
       ("name_taken", @plan(new.name) is not none),
-      ("400", new.sheds.has("hull") or not craft.fits(new)),
+      ("400", new.sheds.has("hull") or new.snagged.has("hull") or not craft.fits(new)),
     ]
     :approve(name, offset) => {
       (plan, _) = @plan(name) else return ["404"]

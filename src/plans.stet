@@ -1,5 +1,6 @@
-// A supervisor writes plans: which releases to fire, in order, and what they're meant to shed. A
-// plan is never edited or deleted, so its name always stands for the one that was reviewed.
+// A supervisor writes plans: which releases to fire, in order, what they're meant to shed, and what
+// they suppose to be snagged. A plan is never edited or deleted, so its name always stands for the
+// one that was reviewed.
 import error
 import format { Flat }
 import json { Json }
@@ -19,10 +20,13 @@ import ./review { Proposal }
 // machine.
 pub const reviewing = http.Options { cpu: 2s }
 
+// The largest plan has 1,198 names, which take 80 KB.
+const long_body = http.Options { max_body: 131_072 }
+
 pub fn add_routes(edit router: http.Router<Bearer>) {
   router.query("GET /dives/:dive/plans", list_plans)
   router.query("GET /dives/:dive/plans/:name", show_plan)
-  router.change("POST /dives/:dive/plans", add_plan)
+  router.with(long_body, group => group.change("POST /dives/:dive/plans", add_plan))
   router.with(reviewing, group => group.query("GET /dives/:dive/plans/:name/report", show_report))
 }
 
@@ -30,7 +34,13 @@ pub type DistinctNames = List<Name> where names.are_distinct(it), "can't have a 
 
 // These names have no foreign keys, since a plan must never stop a technician from recording that a
 // release or an item has gone.
-pub data Plan { name: Name, releases: DistinctNames, sheds: DistinctNames = [] }
+pub data Plan {
+  name: Name,
+  releases: DistinctNames,
+  sheds: DistinctNames = [],
+  snagged: DistinctNames = [],
+}
+
 pub Plan is Json
 pub Plan is Row { keyed_by = ["name"] }
 
@@ -41,19 +51,26 @@ pub fn find(edit tx: Tx, dive: Name, name: Name) -> Plan {
 
 // Returns the plan with the dive's rig as it is now.
 pub fn proposal(edit tx: Tx, dive: Dive, name: Name) -> Proposal {
-  claim before proposals.load(_, of, fired, sheds) {
+  claim before proposals.load(_, of, fired, sheds, snagged) {
     of == dive
       and last find(_, dive.name, name) returned plan
       and fired == plan.releases
       and sheds == plan.sheds
+      and snagged == plan.snagged
   }
 
   claim if succeeds { last proposals.load returned loaded and loaded == result }
   claim after find(_, _, _) returned _ { proposals.load called }
-  claim every proposals.load(_, _, _, _) returned _ { succeeds }
+  claim every proposals.load(_, _, _, _, _) returned _ { succeeds }
 
   plan = find(edit tx, dive.name, name)
-  proposals.load(edit tx, dive, plan.releases, plan.sheds) catch UnknownName { field } {
+  proposals.load(
+    edit tx,
+    dive,
+    plan.releases,
+    plan.sheds,
+    plan.snagged,
+  ) catch UnknownName { field } {
     outdated =
       error.conflict("The plan names something that's been removed.", code: "plan_outdated")
     fail error.with_field(outdated, field)
@@ -77,14 +94,21 @@ fn show_plan(_: SignedIn<Bearer>, edit tx: Tx, dive: Name, name: Name) -> Plan {
 fn add_plan(supervisor: Supervisor, edit tx: Tx, dive: Name, new: Plan) -> Created<Plan> {
   found = dives.find(edit tx, dive)
   error.check(not new.sheds.has(names.hull), "The hull can't be shed.")
-  _ = proposals.load(edit tx, found, new.releases, new.sheds) catch UnknownName { field } {
+  error.check(not new.snagged.has(names.hull), "The hull can't be snagged.")
+  _ = proposals.load(
+    edit tx,
+    found,
+    new.releases,
+    new.sheds,
+    new.snagged,
+  ) catch UnknownName { field } {
     fail error.with_field(error.bad_request("The dive has nothing of that name."), field)
   }
 
   Created(
     tx.execute_one<Plan>("""
-      insert into {access.plans_to_change(supervisor, dive)} (dive, name, releases, sheds)
-      values ({dive}, {new.name}, {new.releases}::text[], {new.sheds}::text[])
+      insert into {access.plans_to_change(supervisor, dive)} (dive, name, releases, sheds, snagged)
+      values ({dive}, {new.name}, {new.releases}::text[], {new.sheds}::text[], {new.snagged}::text[])
       on conflict (dive, name) do nothing returning *
       """)
       else fail names.taken()

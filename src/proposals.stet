@@ -56,11 +56,12 @@ spec fn was_read_for(rig: Rig, dive: Name) -> Bool {
 // ## Reading it
 
 // Reads the rig as it is now. Fails with UnknownName if the plan doesn't fit it.
-pub fn load(edit tx: Tx, dive: Dive, fired: [Name], sheds: [Name]) -> Proposal {
+pub fn load(edit tx: Tx, dive: Dive, fired: [Name], sheds: [Name], snagged: [Name]) -> Proposal {
   claim if succeeds {
     was_read_for(result.rig, dive.name)
       and stand_for(result.plan.releases, fired, result.rig.releases.map(release => release.name))
       and stand_for(result.plan.sheds, sheds, result.rig.items.map(item => item.name))
+      and stand_for(result.plan.snagged, snagged, result.rig.items.map(item => item.name))
       and result.required_lift_grams == dive.required_lift_grams
   }
 
@@ -68,13 +69,16 @@ pub fn load(edit tx: Tx, dive: Dive, fired: [Name], sheds: [Name]) -> Proposal {
   claim every load_rig(_, _) returned rig {
     succeeds
       == (every name in fired { rig.releases.any(release => release.name == name) }
-        and every name in sheds { rig.items.any(item => item.name == name) })
+        and every name in sheds { rig.items.any(item => item.name == name) }
+        and every name in snagged { rig.items.any(item => item.name == name) })
   }
 
   rig = load_rig(edit tx, dive.name)
+  item_numbers = number(rig.items.map(item => item.name))
   plan = Plan {
     releases: look_up("releases", fired, number(rig.releases.map(release => release.name))),
-    sheds: look_up("sheds", sheds, number(rig.items.map(item => item.name))),
+    sheds: look_up("sheds", sheds, item_numbers),
+    snagged: look_up("snagged", snagged, item_numbers),
   }
 
   // allow(slow-guard): it checks the numbering once for each request.

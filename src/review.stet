@@ -1,20 +1,22 @@
 // Plays a plan through, with every release working and then with each one failing in turn, and
 // decides whether it may be approved.
 import ./outcome { Outcome, lift_after }
-import ./rig { Grams, Rig }
+import ./rig { Grams, Rig, hull }
 
 // A craft with no lift to spare doesn't rise, so this can't be zero.
 pub type RequiredLift = Grams where it > 0
 
 pub data Plan {
-  releases: List<Size>,  // in the order that they're fired
-  sheds: List<Size>,     // the items that the plan is meant to be rid of
+  releases: List<Size>,      // in the order that they're fired
+  sheds: List<Size>,         // the items that the plan is meant to be rid of
+  snagged: List<Size> = [],  // the items that it supposes to be caught, all at once
 }
 
 // A plan, with all that it's judged by.
 pub data Proposal { rig: Rig, plan: Plan, required_lift_grams: RequiredLift }
   where every release in plan.releases { release < rig.releases.size },
-    every item in plan.sheds { item < rig.items.size }
+    every item in plan.sheds { item < rig.items.size },
+    every item in plan.snagged { item != hull and item < rig.items.size }
 
 pub type Objection =
   // This item has no recorded fastening, so its weight would wrongly be counted as dropped.

@@ -1,4 +1,4 @@
-import ./rig { Attachment, Item, Release, hull }
+import ./rig { Attachment, Item, Release }
 
 // Each weight hangs from the hull, and release n frees item n + 1.
 fn craft(hull_grams: Grams, weights: [Grams]) -> Rig {
