@@ -89,15 +89,21 @@ has an `error`, and may have a `code` or the `field` at fault.
 
 A report has:
 - `can_be_approved`, and the `objections` if it can't: `unattached` (an item has no chain to the hull
-  to begin with), `not_shed`, `too_little_lift`, or `too_little_lift_if_fails` with the release.
+  to begin with), `not_shed`, `too_little_lift`, `too_little_lift_if_fails` with the release,
+  `still_snagged` with the item, or `still_snagged_if_fails` with a release whose failure keeps a
+  snagged item that would otherwise fall.
 - `starting_grams`, and the load at the `start`. A load is `kept_grams`, `dropped_grams`,
   `lift_grams`, and the moments `pitch_gram_mm` and `roll_gram_mm`, which are positive when they
   press the bow or the starboard side down.
 - `steps`: for each release, what `falls`, the `floats_lost` among those, and the load after it.
 - `still_held`: each item of `sheds` that doesn't fall, with one `chain` that holds it. There may be
   others.
-- `failures`: for each release, if it alone stays shut, what `stays` that would have fallen, the
-  final load, and whether the plan `survives` with the required lift.
+- `failures`: for each release, if it alone stays shut, what `stays` that would have fallen, what's
+  `still_snagged`, the final load, and whether the plan `survives`, which takes the required lift
+  and nothing still snagged.
+
+A plan supposes that all of its `snagged` items are caught at once. One is still snagged if a chain
+joins it to the hull at the plan's end, and then the craft doesn't rise, whatever its lift.
 
 A failed release is taken to stay wholly shut. One that opens early or halfway isn't covered, so an
 approved plan could still sink if a release freed a float and not the weight that goes with it.

@@ -227,6 +227,8 @@ test "the histories meet every refusal and objection, and approvals lapse in the
     "not_shed",
     "too_little_lift",
     "too_little_lift_if_fails",
+    "still_snagged",
+    "still_snagged_if_fails",
     "float lost",
     "lapse",
     "lapse on both dives",

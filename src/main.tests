@@ -442,8 +442,8 @@ test "a report shows what falls at each step, the floats lost, the lift and the 
         + `"pitch_gram_mm":0,"roll_gram_mm":15000000}`
     expect report.json_at("failures.2")
       == `{"release":"starboard-burn","survives":true,`
-        + `"stays":["starboard"],"kept_grams":-20000,"dropped_grams":38000,"lift_grams":20000,`
-        + `"pitch_gram_mm":0,"roll_gram_mm":15000000}`
+        + `"stays":["starboard"],"still_snagged":[],"kept_grams":-20000,"dropped_grams":38000,`
+        + `"lift_grams":20000,"pitch_gram_mm":0,"roll_gram_mm":15000000}`
   })
 }
 
@@ -983,6 +983,73 @@ test "a plan names the dive's own items as snagged, each once, and is shown as i
     expect crew.add_snag_plan("up", ["knife"], ["foam", "camera"], sheds: ["foam"]).body == shown
     expect crew.scientist.get("/dives/d1/plans/up").body == shown
     expect crew.scientist.get("/dives/d1/plans").json_at("items.0") == shown
+  })
+}
+
+// Returns each failure's release, whether it's survived, its lift and what's still snagged.
+fn failures(reply: Reply) -> List<(Text, Bool, Int, List<Text>)> {
+  json.decode<Report>(reply.body).failures.map(shown => {
+    (shown.release, shown.survives, shown.load.value.lift_grams, shown.still_snagged)
+  })
+}
+
+test "a craft whose basket is still snagged doesn't survive, whatever its lift" {
+  with_server(() => {
+    crew = basket_crew()
+    _ = crew.add_snag_plan("one", ["drop", "latch"], ["basket"])
+    report = crew.report("one")
+    expect report.int_at("start.lift_grams") == 18_000
+    expect report.int_at("steps.1.lift_grams") == 78_000 and report.json_at("still_held") == "[]"
+    expect report.json_at("objections")
+      == `[{"code":"too_little_lift_if_fails","release":"drop"},`
+        + `{"code":"still_snagged","item":"basket"}]`
+    expect failures(report)
+      == [("drop", false, 18_000, ["basket"]), ("latch", false, 78_000, ["basket"])]
+  })
+}
+
+test "objections go by the order of snagged, and a failure's items by name" {
+  with_server(() => {
+    crew = basket_crew()
+    _ = crew.add_snag_plan("none", [], ["foam", "camera"])
+    expect crew.report("none").json_at("objections")
+      == `[{"code":"too_little_lift"},`
+        + `{"code":"still_snagged","item":"foam"},{"code":"still_snagged","item":"camera"}]`
+
+    _ = crew.add_snag_plan("mixed", ["drop", "knife"], ["foam", "camera"])
+    mixed = crew.report("mixed")
+    expect mixed.json_at("objections")
+      == `[{"code":"too_little_lift_if_fails","release":"drop"},`
+        + `{"code":"still_snagged","item":"camera"},`
+        + `{"code":"still_snagged_if_fails","release":"knife"}]`
+    expect failures(mixed)
+      == [("drop", false, 8_000, ["camera"]), ("knife", false, 78_000, ["camera", "foam"])]
+  })
+}
+
+test "a plan is refused if one stuck release keeps what's snagged, but not what's only shed" {
+  with_server(() => {
+    (crew, fired) = (basket_crew(), ["drop", "latch", "cutter"])
+    _ = crew.add_snag_plan("two", fired, ["basket"])
+    two = crew.report("two")
+    expect two.int_at("steps.2.lift_grams") == 100_000
+    expect failures(two) == [
+      ("drop", true, 40_000, []),
+      ("latch", false, 78_000, ["basket"]),
+      ("cutter", false, 78_000, ["basket"]),
+    ]
+    expect two.json_at("objections")
+      == `[{"code":"still_snagged_if_fails","release":"latch"},`
+        + `{"code":"still_snagged_if_fails","release":"cutter"}]`
+    refusal = crew.send("d1", :approve("two", 0))
+    expect refusal.status() == 409 and refusal.text_at("code") == "plan_unsafe"
+
+    expect crew.add_plan("shed", fired, ["basket"]).json_at("snagged") == "[]"
+    shed = crew.report("shed")
+    expect failures(shed)
+      == [("drop", true, 40_000, []), ("latch", true, 78_000, []), ("cutter", true, 78_000, [])]
+    expect shed.json_at("steps") == two.json_at("steps")
+    expect crew.send("d1", :approve("shed", 0)).text_at("status") == "approved"
   })
 }
 

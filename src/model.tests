@@ -59,6 +59,7 @@ pub fn Craft.fits(self, plan: Plan) -> Bool {
 // The chains in `still_held` are left empty, since any one will do. `is_chain` checks those.
 pub fn Craft.report(self, plan: Plan) -> Report {
   fired = plan.releases.map(name => Text(name))
+  snagged = plan.snagged.map(name => Text(name))
   (start, end) = (@kept([]), @kept(fired))
   held = plan.sheds.filter(name => names_of(end).has(name))
 
@@ -77,10 +78,24 @@ pub fn Craft.report(self, plan: Plan) -> Report {
     steps.push(Step { release, falls: names_of(falls), floats_lost, load: Flat(@load(after)) })
 
     stuck = @kept(fired[..at] + fired[at + 1..])
-    (survives, stays) = (-weight(stuck) >= @required_lift_grams, names_of(without(stuck, end)))
-    failures.push(Failure { release, survives, stays, load: Flat(@load(stuck)) })
-    if not survives {
+    (has_lift, stays) = (-weight(stuck) >= @required_lift_grams, names_of(without(stuck, end)))
+    still_snagged = snagged.filter(name => names_of(stuck).has(name)).sorted()
+    survives = has_lift and still_snagged.is_empty()
+    failures.push(Failure { release, survives, stays, still_snagged, load: Flat(@load(stuck)) })
+    if not has_lift {
       objections.push(NamedObjection { code: "too_little_lift_if_fails", release })
+    }
+  }
+
+  for item in snagged {
+    if names_of(end).has(item) {
+      objections.push(NamedObjection { code: "still_snagged", item })
+    }
+  }
+
+  for failure in failures {
+    if failure.stays.any(name => snagged.has(name)) {
+      objections.push(NamedObjection { code: "still_snagged_if_fails", release: failure.release })
     }
   }
 

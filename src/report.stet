@@ -36,7 +36,14 @@ pub data Step { release: Text, falls: List<Text>, floats_lost: List<Text>, load:
 pub data Held { item: Text, chain: List<Text> }
 
 // How the plan ends if this release stays shut. `stays` has the items that would otherwise fall.
-pub data Failure { release: Text, survives: Bool, stays: List<Text>, load: Flat<Load> }
+// `still_snagged` has every snagged item that's aboard, whether or not it would otherwise fall.
+pub data Failure {
+  release: Text,
+  survives: Bool,
+  stays: List<Text>,
+  still_snagged: List<Text>,
+  load: Flat<Load>,
+}
 
 // ## What a report has to say
 // These go by `Rig.is_joined` alone, and call none of the code that makes a report.
@@ -53,6 +60,11 @@ spec fn Load.is_right(self, rig: Rig, fired: [Size]) -> Bool {
 spec fn joined_only(rig: Rig, one: [Size], other: [Size]) -> [Int] {
   range_list(0, rig.items.size)
     .filter(item => rig.is_joined(one, item) and not rig.is_joined(other, item))
+}
+
+spec fn snagged_after(proposal: Proposal, fired: [Size]) -> [Int] {
+  range_list(0, proposal.rig.items.size)
+    .filter(item => proposal.rig.is_joined(fired, item) and proposal.plan.snagged.has(item))
 }
 
 spec fn floats_among(rig: Rig, items: [Int]) -> [Text] {
@@ -76,7 +88,9 @@ spec fn Failure.is_right(self, proposal: Proposal, at: Int) -> Bool {
   stuck = planned.get(at) else return false
   worked = planned.filter(release => release != stuck)
   @release == rig.releases[stuck].name
-    and @survives == (lift_after(rig, worked) >= proposal.required_lift_grams)
+    and @survives
+      == (lift_after(rig, worked) >= proposal.required_lift_grams and proposal.comes_free(worked))
+    and @still_snagged == snagged_after(proposal, worked).map(item => rig.items[item].name)
     and @stays == joined_only(rig, worked, planned).map(item => rig.items[item].name)
     and @load.value.is_right(rig, worked)
 }
@@ -101,15 +115,20 @@ spec fn NamedObjection.stands_for(self, rig: Rig, objection: Objection) -> Bool 
     :unattached(item) => @code == "unattached" and @is_about_item(rig, item)
     :not_shed(item) => @code == "not_shed" and @is_about_item(rig, item)
     :too_little_lift => @code == "too_little_lift" and @item is none and @release is none
-    :too_little_lift_if_fails(stuck) => @code == "too_little_lift_if_fails"
-      and @item is none
-      and stuck < rig.releases.size
-      and @release == some(rig.releases[stuck].name)
+    :too_little_lift_if_fails(stuck) =>
+      @code == "too_little_lift_if_fails" and @is_about_release(rig, stuck)
+    :still_snagged(item) => @code == "still_snagged" and @is_about_item(rig, item)
+    :still_snagged_if_fails(stuck) =>
+      @code == "still_snagged_if_fails" and @is_about_release(rig, stuck)
   }
 }
 
 spec fn NamedObjection.is_about_item(self, rig: Rig, item: Size) -> Bool {
   item < rig.items.size and @item == some(rig.items[item].name) and @release is none
+}
+
+spec fn NamedObjection.is_about_release(self, rig: Rig, stuck: Size) -> Bool {
+  @item is none and stuck < rig.releases.size and @release == some(rig.releases[stuck].name)
 }
 
 // The harm that must never happen: the supervisor reads that something falls, and it's still aboard
@@ -187,10 +206,12 @@ fn failure(proposal: Proposal, review: Review, at: Size) -> Failure {
 
   (rig, planned) = (proposal.rig, proposal.plan.releases)
   stuck = review.failures[at]
+  snagged = kept_among(stuck, proposal.plan.snagged)
   Failure {
     release: rig.releases[planned[at]].name,
-    survives: proposal.has_enough_lift(stuck),
+    survives: snagged.is_empty() and proposal.has_enough_lift(stuck),
     stays: item_names(rig, kept_only_by(stuck, review.stages[planned.size])),
+    still_snagged: item_names(rig, snagged),
     load: Flat(load(stuck)),
   }
 }
@@ -203,6 +224,19 @@ fn kept_only_by(one: Outcome, other: Outcome) -> List<Size> {
   var items = List<Size>()
   for item in 0..one.is_kept.size {
     if one.keeps(item) and not other.keeps(item) { items.push(item) }
+  }
+
+  items
+}
+
+// They come in the rig's order, which is that of their names.
+fn kept_among(outcome: Outcome, wanted: [Size]) -> List<Size> {
+  claim result == range_list(0, outcome.is_kept.size)
+    .filter(item => outcome.is_kept[item] and wanted.has(item))
+
+  var items = List<Size>()
+  for item in 0..outcome.is_kept.size {
+    if outcome.keeps(item) and wanted.has(item) { items.push(item) }
   }
 
   items
@@ -248,6 +282,11 @@ fn named(rig: Rig, objection: Objection) -> NamedObjection {
     :too_little_lift => NamedObjection { code: "too_little_lift" }
     :too_little_lift_if_fails(release) => NamedObjection {
       code: "too_little_lift_if_fails",
+      release: rig.releases[release].name,
+    }
+    :still_snagged(item) => NamedObjection { code: "still_snagged", item: rig.items[item].name }
+    :still_snagged_if_fails(release) => NamedObjection {
+      code: "still_snagged_if_fails",
       release: rig.releases[release].name,
     }
   }

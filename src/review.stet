@@ -25,6 +25,9 @@ pub type Objection =
   // Even with every release working. Firing one more can lose a float, so this needs its own test.
   | too_little_lift
   | too_little_lift_if_fails(Size)
+  | still_snagged(Size)
+  // This release's failure keeps a snagged item that would otherwise fall.
+  | still_snagged_if_fails(Size)
 
 pub data Review {
   stages: List<Outcome>,    // before any release, and then after each
@@ -39,6 +42,14 @@ pub spec fn Proposal.is_safe(self) -> Bool {
     and every stuck in @plan.releases {
       lift_after(@rig, @plan.releases.filter(release => release != stuck)) >= @required_lift_grams
     }
+    and @comes_free(@plan.releases)
+    and every stuck in @plan.releases {
+      @comes_free(@plan.releases.filter(release => release != stuck))
+    }
+}
+
+pub spec fn Proposal.comes_free(self, fired: [Size]) -> Bool {
+  every item in @plan.snagged { not @rig.is_joined(fired, item) }
 }
 
 pub spec fn Proposal.deserves(self, objection: Objection) -> Bool {
@@ -49,6 +60,11 @@ pub spec fn Proposal.deserves(self, objection: Objection) -> Bool {
     :too_little_lift => lift_after(@rig, planned) < @required_lift_grams
     :too_little_lift_if_fails(stuck) => planned.has(stuck)
       and lift_after(@rig, planned.filter(release => release != stuck)) < @required_lift_grams
+    :still_snagged(item) => @plan.snagged.has(item) and @rig.is_joined(planned, item)
+    :still_snagged_if_fails(stuck) => planned.has(stuck) and any item in @plan.snagged {
+      @rig.is_joined(planned.filter(release => release != stuck), item)
+        and not @rig.is_joined(planned, item)
+    }
   }
 }
 
@@ -82,7 +98,9 @@ fn Proposal.objections(self, start: Outcome, end: Outcome, failures: [Outcome]) 
     == (every item in 0..@rig.items.size { start.keeps(item) }
       and every item in @plan.sheds { not end.keeps(item) }
       and @has_enough_lift(end)
-      and every failure in failures { @has_enough_lift(failure) })
+      and every failure in failures { @has_enough_lift(failure) }
+      and every item in @plan.snagged { not end.keeps(item) }
+      and every failure in failures { not @keeps_another_snag(failure, end) })
   claim every objection: Objection {
     result.has(objection) == match objection {
       :unattached(item) => item < @rig.items.size and not start.keeps(item)
@@ -90,6 +108,10 @@ fn Proposal.objections(self, start: Outcome, end: Outcome, failures: [Outcome]) 
       :too_little_lift => not @has_enough_lift(end)
       :too_little_lift_if_fails(stuck) => any at, release in @plan.releases {
         release == stuck and not @has_enough_lift(failures[at])
+      }
+      :still_snagged(item) => @plan.snagged.has(item) and end.keeps(item)
+      :still_snagged_if_fails(stuck) => any at, release in @plan.releases {
+        release == stuck and @keeps_another_snag(failures[at], end)
       }
     }
   }
@@ -108,7 +130,19 @@ fn Proposal.objections(self, start: Outcome, end: Outcome, failures: [Outcome]) 
     if not @has_enough_lift(failures[at]) { objections.push(:too_little_lift_if_fails(stuck)) }
   }
 
+  for item in @plan.snagged {
+    if end.keeps(item) { objections.push(:still_snagged(item)) }
+  }
+
+  for at, stuck in @plan.releases {
+    if @keeps_another_snag(failures[at], end) { objections.push(:still_snagged_if_fails(stuck)) }
+  }
+
   objections
+}
+
+fn Proposal.keeps_another_snag(self, failure: Outcome, end: Outcome) -> Bool {
+  @plan.snagged.any(item => failure.keeps(item) and not end.keeps(item))
 }
 
 pub fn Proposal.has_enough_lift(self, end: Outcome) -> Bool {
@@ -116,12 +150,14 @@ pub fn Proposal.has_enough_lift(self, end: Outcome) -> Bool {
 }
 
 // The harm that must never happen: the crew fires a safe plan's releases, in any order and any
-// number of times, no more than one of them sticks, and the craft can't rise.
+// number of times, no more than one of them sticks, and the craft can't rise, for want of lift
+// or because it's still caught.
 pub proof fn crew_is_never_stranded(proposal: Proposal, worked: [Size], stuck: Size) {
   require proposal.is_safe()
   require every release in worked { proposal.plan.releases.has(release) }
   require every release in proposal.plan.releases { release == stuck or worked.has(release) }
   claim lift_after(proposal.rig, worked) >= proposal.required_lift_grams > 0
+  claim every item in proposal.plan.snagged { not proposal.rig.is_joined(worked, item) }
 
   planned = proposal.plan.releases
   if planned.has(stuck) and not worked.has(stuck) {
@@ -134,6 +170,7 @@ pub proof fn crew_is_never_stranded(proposal: Proposal, worked: [Size], stuck: S
 proof fn order_is_ignored(rig: Rig, a: [Size], b: [Size]) {
   require every release in a { b.has(release) }, every release in b { a.has(release) }
   claim lift_after(rig, a) == lift_after(rig, b)
+  claim every item in 0..rig.items.size { rig.is_joined(a, item) == rig.is_joined(b, item) }
 
   // Neither fires more than the other, so neither leaves an item joined that the other doesn't.
   rig.firing_more_joins_nothing(a, b)

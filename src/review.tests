@@ -20,8 +20,10 @@ fn objections(
   releases: [Size],
   lift: RequiredLift,
   sheds: [Size] = [],
+  snagged: [Size] = [],
 ) -> List<Objection> {
-  Proposal { rig, plan: Plan { releases, sheds }, required_lift_grams: lift }.review().objections
+  plan = Plan { releases, sheds, snagged }
+  Proposal { rig, plan, required_lift_grams: lift }.review().objections
 }
 
 test "exactly the required lift is enough, and a gram less isn't" {
@@ -52,12 +54,20 @@ test "what the plan is meant to shed has to fall" {
   expect objections(craft(-100, [1, 1]), [0], 1, sheds: [1, 2]) == [:not_shed(2)]
 }
 
+test "what's snagged has to fall whichever release fails, and what's only shed needn't" {
+  rig = craft(-100, [1, 1])
+  expect objections(rig, [0], 1, sheds: [1]) == []
+  expect objections(rig, [0], 1, snagged: [1]) == [:still_snagged_if_fails(0)]
+  expect objections(rig, [0], 1, snagged: [2]) == [:still_snagged(2)]
+}
+
 // ## A plain model
 // With so few items and releases, generated rigs have loops, doubled lines and shared releases.
 
 type End = Size where it < 5
 type Switch = Size where it < 4
 type Weight = Int where -9 <= it <= 9
+type Gear = End where it > 0
 data Line { from: End, to: End, opened_by: List<Switch> }
 
 fn model_kept(lines: [Line], fired: [Switch]) -> [Bool; 5] {
@@ -84,7 +94,12 @@ fn model_lift(weights: [Weight; 5], lines: [Line], fired: [Switch]) -> Int {
   lift
 }
 
-test "objections match a plain model" (weights: [Weight; 5], lines: [Line], fired: [Switch]) {
+test "objections match a plain model" (
+  weights: [Weight; 5],
+  lines: [Line],
+  fired: [Switch],
+  snagged: [Gear],
+) {
   var releases = List.filled(4, Release { name: "release", opens: [] })
   for at, line in lines {
     for switch in line.opened_by { releases[switch].opens.push(at) }
@@ -109,5 +124,21 @@ test "objections match a plain model" (weights: [Weight; 5], lines: [Line], fire
     }
   }
 
-  expect objections(rig, fired.map(switch => Size(switch)), 2, sheds: [4]) == expected
+  planned = fired.map(switch => Size(switch))
+  expect objections(rig, planned, 2, sheds: [4]) == expected
+
+  at_end = model_kept(lines, fired)
+  for item in snagged {
+    if at_end[item] { expected.push(:still_snagged(item)) }
+  }
+
+  for stuck in fired {
+    kept = model_kept(lines, fired.filter(switch => switch != stuck))
+    if snagged.any(item => kept[item] and not at_end[item]) {
+      expected.push(:still_snagged_if_fails(stuck))
+    }
+  }
+
+  expect objections(rig, planned, 2, sheds: [4], snagged: snagged.map(item => Size(item)))
+    == expected
 }
