@@ -98,6 +98,10 @@ A report has:
 - `steps`: for each release, what `falls`, the `floats_lost` among those, and the load after it.
 - `still_held`: each item of `sheds` that doesn't fall, with one `chain` that holds it. There may be
   others.
+- `to_cut`: the fewest attachments that would have to be opened as well, when every release works,
+  to free all that's snagged. They may be of any kind, even if no release opens them. Of the
+  shortest lists, it's the one that drops the fewest items. **It takes no account of lift,** so
+  cutting them may lose a float that the craft needs.
 - `failures`: for each release, if it alone stays shut, what `stays` that would have fallen, what's
   `still_snagged`, the final load, and whether the plan `survives`, which takes the required lift
   and nothing still snagged.

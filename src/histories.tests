@@ -190,6 +190,7 @@ fn events(before: World, after: World) -> List<Text> {
       if not dive.craft.fits(plan) { continue }
       report = dive.craft.report(plan)
       for objection in report.objections { found.push(objection.code) }
+      if report.to_cut.size > 1 { found.push("several to cut") }
       if report.steps.any(step => not step.floats_lost.is_empty()) { found.push("float lost") }
     }
   }
@@ -229,6 +230,7 @@ test "the histories meet every refusal and objection, and approvals lapse in the
     "too_little_lift_if_fails",
     "still_snagged",
     "still_snagged_if_fails",
+    "several to cut",
     "float lost",
     "lapse",
     "lapse on both dives",

@@ -1053,6 +1053,26 @@ test "a plan is refused if one stuck release keeps what's snagged, but not what'
   })
 }
 
+test "a report lists the fewest attachments left to cut, and of those what drops the least" {
+  with_server(() => {
+    crew = basket_crew()
+    cases: List<(List<Str>, List<Str>, Str)> = [
+      (["drop", "latch"], ["basket"], `["clamp"]`),
+      (["latch"], ["camera"], `["power","video"]`),
+      (["latch"], ["foam"], `["strap"]`),  // The clamp would drop the basket too.
+      ([], ["foam", "camera"], `["pin","power","video"]`),
+      (["drop", "knife"], ["foam", "camera"], `["clamp","power","video"]`),
+      (["drop", "latch", "cutter"], ["basket"], "[]"),
+      (["latch"], [], "[]"),
+    ]
+
+    for at, (releases, snagged, to_cut) in cases {
+      expect crew.add_snag_plan("plan-{at}", releases, snagged).status() == 201
+      expect crew.report("plan-{at}").json_at("to_cut") == to_cut
+    }
+  })
+}
+
 fn Crew.remove_foam(self) {
   for path in ["releases/knife", "attachments/strap", "items/foam"] {
     expect @technician.delete("/dives/d1/{path}").status() == 204

@@ -51,6 +51,22 @@ fn Craft.load(self, kept: [Item]) -> Load {
   }
 }
 
+// Tries every set of the attachments that are left, for the shortest that drops the fewest items.
+fn Craft.to_cut(self, fired: [Text], snagged: [Text]) -> List<Text> {
+  var sets: List<List<Attachment>> = [[]]
+  for link in @holding(fired) { sets += sets.map(set => set + [link]) }
+
+  var best = List<Attachment>(), least = (Int.max_value(), 0)
+  for set in sets {
+    if set.size > least.0 { continue }
+    kept = Craft { ..self, attachments: @attachments.filter(link => not set.has(link)) }.kept(fired)
+    cost = (Int(set.size), @items.size - kept.size)
+    if cost < least and not kept.any(item => snagged.has(item.name)) { (best, least) = (set, cost) }
+  }
+
+  best.map(link => Text(link.name)).sorted()
+}
+
 pub fn Craft.fits(self, plan: Plan) -> Bool {
   plan.releases.all(name => @releases.any(release => release.name == name))
     and (plan.sheds + plan.snagged).all(name => @items.any(item => item.name == name))
@@ -107,6 +123,7 @@ pub fn Craft.report(self, plan: Plan) -> Report {
     start: @load(start),
     steps,
     still_held: held.map(name => Held { item: name, chain: [] }),
+    to_cut: @to_cut(fired, snagged),
     failures,
   }
 }

@@ -1,6 +1,7 @@
 // A plan's review as the supervisor sees it, with names in place of numbers.
 import format { Flat }
 import json { Json }
+import ./cuts
 import ./outcome { Outcome, lift_after, pitch_after, roll_after }
 import ./review { Objection, Plan, Proposal, Review }
 import ./rig { Rig }
@@ -13,6 +14,7 @@ pub data Report {
   start: Load,
   steps: List<Step>,
   still_held: List<Held>,
+  to_cut: List<Text>,
   failures: List<Failure>,
 }
 
@@ -182,6 +184,7 @@ pub fn of(proposal: Proposal) -> Report {
     start: load(review.stages[0]),
     steps: List.filled_by(plan.releases.size, at => step(proposal, review, at)),
     still_held: still_held(rig, plan),
+    to_cut: to_cut(proposal),
     failures: List.filled_by(plan.releases.size, at => failure(proposal, review, at)),
   }
 }
@@ -261,6 +264,11 @@ fn still_held(rig: Rig, plan: Plan) -> List<Held> {
     chain = try chains[item]
     Held { item: rig.items[item].name, chain: chain.map(link => rig.attachments[link].name) }
   })
+}
+
+fn to_cut(proposal: Proposal) -> List<Text> {
+  (rig, plan) = (proposal.rig, proposal.plan)
+  cuts.fewest(rig, plan.releases, plan.snagged).map(link => rig.attachments[link].name)
 }
 
 fn load(outcome: Outcome) -> Load {

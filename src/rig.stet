@@ -113,7 +113,7 @@ fn Rig.holding_attachments(self, fired: [Size]) -> List<List<Size>> {
   holding
 }
 
-fn Rig.open_flags(self, fired: [Size]) -> List<Bool> {
+pub fn Rig.open_flags(self, fired: [Size]) -> List<Bool> {
   require every release in fired { release < @releases.size }
   claim result.size == @attachments.size
   claim every attachment in 0..result.size { result[attachment] == @is_opened(fired, attachment) }
