@@ -80,12 +80,17 @@ was withdrawn, and `withdrawal` has `withdrawn_by` and `withdrawn_at`. Approving
 revision gets 409 `approval_withdrawn`, whoever asks. A later revision can be approved as usual, and
 so can a new plan with the same releases.
 
+`GET /dives/:dive/snags` says which plan to use when something snags. Its `items` has every item but
+the hull, by name and on one page, each as `{"item":"basket","plans":["free"]}`. Those are the plans
+that have the item in `snagged` and are now `approved`, so an empty list shows gear that has no
+approved way out. A plan that only sheds or drops the item isn't listed.
+
 An admin is trusted with every account's token, and could therefore act as a supervisor.
 
-Anyone with a token can `GET` the lists of payloads, dives, and a dive's items, attachments, releases
-and plans, as well as one payload, dive or plan, and a plan's `/report` and `/approval`. Accounts,
-payloads, dives and plans come by name, 100 at a time: pass a page's `next` as `?after=`. An error
-has an `error`, and may have a `code` or the `field` at fault.
+Anyone with a token can `GET` the lists of payloads, dives, and a dive's items, attachments, releases,
+plans and snags, as well as one payload, dive or plan, and a plan's `/report` and `/approval`.
+Accounts, payloads, dives and plans come by name, 100 at a time: pass a page's `next` as `?after=`.
+An error has an `error`, and may have a `code` or the `field` at fault.
 
 A report has:
 - `can_be_approved`, and the `objections` if it can't: `unattached` (an item has no chain to the hull

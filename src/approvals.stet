@@ -35,18 +35,19 @@ fn withdrawal_of(edit tx: Tx, dive: Name, plan: Name, revision: Int) -> Withdraw
   )
 }
 
-type Status = unapproved | approved | lapsed | withdrawn
+pub type Status = unapproved | approved | lapsed | withdrawn
 data Standing is Json { status: Status, approval: Approval? = none, withdrawal: Withdrawal? = none }
+
+// This is the status of a plan that was last approved for `revision`.
+pub fn status(dive: Dive, revision: Int, is_withdrawn: Bool) -> Status {
+  if is_withdrawn { :withdrawn } else if revision == dive.revision { :approved } else { :lapsed }
+}
 
 fn standing(dive: Dive, take approval: Approval, take withdrawal: Withdrawal?) -> Standing {
   claim (result.status is :approved)
     == (old approval.revision == dive.revision and old withdrawal is none)
 
-  if withdrawal is not none { return Standing { status: :withdrawn, approval, withdrawal } }
-  Standing {
-    status: if approval.revision == dive.revision { :approved } else { :lapsed },
-    approval,
-  }
+  Standing { status: status(dive, approval.revision, withdrawal is not none), approval, withdrawal }
 }
 
 fn show_approval(_: SignedIn<Bearer>, edit tx: Tx, dive: Name, plan: Name) -> Standing {

@@ -181,6 +181,10 @@ fn events(before: World, after: World) -> List<Text> {
     }
 
     for (plan, status) in dive.plans {
+      if not plan.snagged.is_empty() and was.has((plan, :approved)) {
+        found.push("snag plan {status}")
+      }
+
       if status is :approved and was.has((plan, :lapsed)) { found.push("approved again") }
       if status is :withdrawn and was.has((plan, :lapsed)) { found.push("withdrawn once lapsed") }
       if status is :approved and was.has((plan, :withdrawn)) {
@@ -231,6 +235,9 @@ test "the histories meet every refusal and objection, and approvals lapse in the
     "still_snagged",
     "still_snagged_if_fails",
     "several to cut",
+    "snag plan approved",
+    "snag plan lapsed",
+    "snag plan withdrawn",
     "float lost",
     "lapse",
     "lapse on both dives",

@@ -18,6 +18,7 @@ import ./items
 import ./payloads
 import ./plans
 import ./releases
+import ./snags
 
 // An approval is saved under the dive, the revision and the plan that its safe proposal was made
 // from, and those were read in the same transaction. This covers a route that's added later too.
@@ -52,6 +53,7 @@ fn add_routes(edit router: http.Router<Bearer>) {
   releases.add_routes(edit router)
   plans.add_routes(edit router)
   approvals.add_routes(edit router)
+  snags.add_routes(edit router)
   router.health("/healthz", () => true)
 }
 

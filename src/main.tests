@@ -1089,7 +1089,76 @@ test "a plan is outdated while its snagged item is removed" {
       expect reply.text_at("field") == "snagged[0]"
     }
 
+    expect crew.scientist.get("/dives/d1/snags").json_at("items")
+      == `[{"item":"ballast","plans":[]},{"item":"basket","plans":[]},{"item":"camera","plans":[]}]`
     expect crew.add_item("foam", -10_000).status() == 201 and crew.report("up").status() == 200
+  })
+}
+
+const freeing: List<Str> = ["drop", "latch", "cutter", "spare"]
+
+// The ballast and the foam never have a plan, though both fall.
+fn Crew.offers(self, basket: Str, camera: Str) -> Bool {
+  @scientist.get("/dives/d1/snags").body
+    == `{"items":[{"item":"ballast","plans":[]},{"item":"basket","plans":`
+      + basket
+      + `},{"item":"camera","plans":`
+      + camera
+      + `},{"item":"foam","plans":[]}]}`
+}
+
+test "the snags offer a plan just while its approval stands" {
+  with_server(() => {
+    crew = basket_crew()
+    _ = crew.add_snag_plan("free", freeing, ["camera", "basket"])
+    _ = crew.add_snag_plan("alt", freeing.reversed(), ["basket"], sheds: ["basket"])
+    _ = crew.add_plan("shed", ["drop", "latch", "cutter"], ["basket"])
+    expect crew.send("d1", :approve("shed", 0)).status() == 200 and crew.offers("[]", "[]")
+
+    for plan in ["free", "alt"] {
+      expect crew.report(plan).json_at("objections") == "[]"
+      expect crew.send("d1", :approve(plan, 0)).status() == 200
+    }
+
+    expect crew.offers(`["alt","free"]`, `["free"]`)
+    expect crew.send("d1", :withdraw("alt")).status() == 204 and crew.offers(`["free"]`, `["free"]`)
+    expect crew.send("d1", :require_lift(40_000)).status() == 200 and crew.offers("[]", "[]")
+    expect crew.send("d1", :approve("free", 0)).status() == 200
+    expect crew.offers(`["free"]`, `["free"]`)
+
+    // A withdrawal only holds for its own revision.
+    expect crew.send("d1", :approve("alt", 0)).status() == 200
+    expect crew.offers(`["alt","free"]`, `["free"]`)
+  })
+}
+
+test "anyone with a token reads the snags of a dive that's there" {
+  with_server(() => {
+    crew = new_crew()
+    for person in [crew.scientist, crew.technician, crew.supervisor, admin()] {
+      expect person.get("/dives/d1/snags").body == `{"items":[]}`
+      expect person.get("/dives/nothing/snags").status() == 404
+    }
+
+    expect anonymous().get("/dives/d1/snags").status() == 401
+  })
+}
+
+test "snags that are read while an approval ends are those of before or after" {
+  set_time_limit(120s)
+  ending: Action = each(Action.withdraw("free"), Action.remove_release("spare"))
+  reader = each(0, 1)  // which of the two tasks starts first
+  with_server(() => {
+    crew = basket_crew()
+    _ = crew.add_snag_plan("free", freeing, ["camera", "basket"])
+    expect crew.send("d1", :approve("free", 0)).status() == 200
+    before = crew.scientist.get("/dives/d1/snags").body
+    replies = simulate(only: [], () => tasks.map_index(2, i => {
+      if i == reader { crew.scientist.get("/dives/d1/snags") } else { crew.send("d1", ending) }
+    }))
+
+    expect replies[1 - reader].status() == 204 and crew.offers("[]", "[]")
+    expect replies[reader].body == before or replies[reader].body == before.replace(`"free"`, "")
   })
 }
 
@@ -1421,6 +1490,7 @@ fn Crew.compare(self, dive: model.Dive) -> Int {
   expect @scientist.get("{path}/items").json_at("items") == json.encode(craft.items)
   expect @scientist.get("{path}/attachments").json_at("items") == json.encode(craft.attachments)
   expect @scientist.get("{path}/releases").json_at("items") == json.encode(craft.releases)
+  expect @scientist.get("{path}/snags").json_at("items") == json.encode(dive.snags())
 
   for (plan, status) in dive.plans {
     standing = @scientist.get("{path}/plans/{plan.name}/approval")

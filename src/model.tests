@@ -187,6 +187,18 @@ pub fn Craft.openers(self, attachment: Str) -> List<Text> {
     .map(release => Text(release.name))
 }
 
+pub data Snag is Json { item: Text, plans: List<Text> }
+
+pub fn Dive.snags(self) -> List<Snag> {
+  @craft.items.filter(item => item.name != "hull").map(item => Snag {
+    item: item.name,
+    plans: @plans
+      .filter(((plan, status)) => status is :approved and plan.snagged.has(item.name))
+      .map(((plan, _)) => Text(plan.name))
+      .sorted(),
+  })
+}
+
 // Returns each reason to refuse the action, as an error's code or else its status.
 pub fn Dive.refusals(self, action: Action) -> List<Text> {
   craft = @craft

@@ -1,0 +1,53 @@
+// Shows, for each item of a dive, which approved plans free it if it snags.
+import json { Json }
+import sql { Row }
+import server/db { Tx }
+import server/http { SignedIn }
+import server/verbs { Verbs }
+import ./access { Bearer }
+import ./approvals
+import ./dives { Dive }
+import ./items { Item }
+import ./names { Name }
+
+pub fn add_routes(edit router: http.Router<Bearer>) {
+  router.query("GET /dives/:dive/snags", list_snags)
+}
+
+// A plan, with the revision that it was last approved for.
+data Candidate is Row { name: Name, snagged: List<Name>, revision: Int, is_withdrawn: Bool }
+
+// Lapsed plans pile up, so they aren't read.
+fn candidates(edit tx: Tx, dive: Dive) -> List<Candidate> {
+  tx.all<Candidate>("""
+    select plan.name, plan.snagged, approval.revision, withdrawal.plan is not null as is_withdrawn
+    from {access.plans(dive.name)}
+    join {access.approvals(dive.name)} on approval.plan = plan.name
+    left join {access.withdrawals(dive.name)}
+      on withdrawal.plan = plan.name and withdrawal.revision = approval.revision
+    where approval.revision = {dive.revision} order by plan.name
+    """)
+}
+
+data Snag { item: Name, plans: List<Name> }
+data SnagList is Json { items: List<Snag> }
+
+fn list_snags(_: SignedIn<Bearer>, edit tx: Tx, dive: Name) -> SnagList {
+  found = dives.find(edit tx, dive)
+  SnagList { items: snags(found, items.all(edit tx, dive), candidates(edit tx, found)) }
+}
+
+fn snags(dive: Dive, aboard: [Item], plans: [Candidate]) -> List<Snag> {
+  approved = plans
+    .filter(plan => approvals.status(dive, plan.revision, plan.is_withdrawn) is :approved)
+    .map(plan => (plan.name, Set.of(plan.snagged)))
+
+  aboard.filter(item => item.name != names.hull).map(item => Snag {
+    item: item.name,
+    plans: approved.filter_map(((name, snagged)) => if snagged.has(item.name) {
+      name
+    } else {
+      none
+    }),
+  })
+}
