@@ -11,7 +11,8 @@ import ./items { Item }
 import ./names { Name }
 
 pub fn add_routes(edit router: http.Router<Bearer>) {
-  router.query("GET /dives/:dive/snags", list_snags)
+  // Nothing limits a dive's plans, and a thousand of the largest would be near the usual limit.
+  router.with(http.Options { cpu: 2s }, group => group.query("GET /dives/:dive/snags", list_snags))
 }
 
 // A plan, with the revision that it was last approved for.
@@ -38,16 +39,15 @@ fn list_snags(_: SignedIn<Bearer>, edit tx: Tx, dive: Name) -> SnagList {
 }
 
 fn snags(dive: Dive, aboard: [Item], plans: [Candidate]) -> List<Snag> {
-  approved = plans
-    .filter(plan => approvals.status(dive, plan.revision, plan.is_withdrawn) is :approved)
-    .map(plan => (plan.name, Set.of(plan.snagged)))
+  var listed =
+    aboard.filter(item => item.name != names.hull).map(item => Snag { item: item.name, plans: [] })
+  for plan in plans {
+    if approvals.status(dive, plan.revision, plan.is_withdrawn) is not :approved { continue }
+    snagged = Set.of(plan.snagged)
+    for edit snag in listed {
+      if snagged.has(snag.item) { snag.plans.push(plan.name) }
+    }
+  }
 
-  aboard.filter(item => item.name != names.hull).map(item => Snag {
-    item: item.name,
-    plans: approved.filter_map(((name, snagged)) => if snagged.has(item.name) {
-      name
-    } else {
-      none
-    }),
-  })
+  listed
 }

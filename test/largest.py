@@ -1,7 +1,8 @@
 #!/usr/bin/env python3
 """Fills a dive to every limit, through two copies of the built server and from eight technicians at
-once. Then compares its report with a plain model's, and races approvals with changes.
-Some of those races use psql, to hold a lock or to make a repair by hand."""
+once. Then compares its report with a plain model's, and races approvals with changes. A second full
+dive has the longest list to cut, and many plans for its snags. Some steps use psql, to hold a lock,
+to make a repair by hand or to copy rows."""
 import http.client
 import json
 import os
@@ -96,7 +97,7 @@ def model(items, attachments, fired):
     }
 
 
-def check_report(report, items, attachments, releases):
+def check_report(report, items, attachments, releases, snagged):
     floats = {item["name"] for item in items if item["grams"] < 0}
     assert report["starting_grams"] == sum(item["grams"] for item in items)
     assert len(report["steps"]) == len(report["failures"]) == len(releases)
@@ -111,8 +112,10 @@ def check_report(report, items, attachments, releases):
 
     for at, release in enumerate(releases):
         stuck, load = model(items, attachments, releases[:at] + releases[at + 1 :])
-        assert report["failures"][at] == {"release": release["name"], "stays": sorted(stuck - kept),
-                                          "survives": load["lift_grams"] >= 1, **load}
+        assert report["failures"][at] == {
+            "release": release["name"], "stays": sorted(stuck - kept),
+            "still_snagged": sorted(stuck & snagged),
+            "survives": load["lift_grams"] >= 1 and not stuck & snagged, **load}
 
     assert 1 < len(kept) < len(items)
     assert [held["item"] for held in report["still_held"]] == sorted(kept - {"hull"})
@@ -126,23 +129,35 @@ def timed(label, *request, **options):
     return reply
 
 
-def fill_a_dive(pool, technician, supervisor):
-    items, attachments, releases = largest_rig()
+def fill(pool, technician, supervisor, dive, items, attachments, releases):
     call(supervisor, "POST", "/dives",
-         {"name": "largest", "hull_grams": items[0]["grams"], "required_lift_grams": 1})
+         {"name": dive.split("/")[-1], "hull_grams": items[0]["grams"], "required_lift_grams": 1})
     for path, rows in [("items", items[1:]), ("attachments", attachments), ("releases", releases)]:
         began = time.monotonic()
-        list(pool.map(lambda row: call(technician, "POST", f"{DIVE}/{path}", row), rows))
+        list(pool.map(lambda row: call(technician, "POST", f"{dive}/{path}", row), rows))
         print(f"adding {len(rows)} {path}: {time.monotonic() - began:.2f} s")
-        extra = call(technician, "POST", f"{DIVE}/{path}", {**rows[0], "name": "extra"}, [409])
+        extra = call(technician, "POST", f"{dive}/{path}", {**rows[0], "name": "extra"}, [409])
         assert "at most" in extra["error"], extra
-        timed(f"listing {path}", technician, "GET", f"{DIVE}/{path}")
+        timed(f"listing {path}", technician, "GET", f"{dive}/{path}")
 
+
+def fill_a_dive(pool, technician, supervisor):
+    items, attachments, releases = largest_rig()
+    fill(pool, technician, supervisor, DIVE, items, attachments, releases)
     plan = {"name": "all", "releases": [release["name"] for release in releases],
             "sheds": [item["name"] for item in items[1:]]}
     timed("adding the plan", supervisor, "POST", f"{DIVE}/plans", plan)
     report = timed("its report", supervisor, "GET", f"{DIVE}/plans/all/report")
-    check_report(report, items, attachments, releases)
+    check_report(report, items, attachments, releases, set())
+    assert report["to_cut"] == []
+
+    caught = {**plan, "name": name("plan", 0), "snagged": plan["sheds"]}
+    assert timed("adding it with all snagged", supervisor, "POST", f"{DIVE}/plans", caught) == caught
+    report = timed("its report", supervisor, "GET", f"{DIVE}/plans/{caught['name']}/report")
+    check_report(report, items, attachments, releases, set(caught["snagged"]))
+    opened = {line for release in releases for line in release["opens"]}
+    assert report["to_cut"] == [line["name"] for line in attachments
+                                if "hull" in (line["from"], line["to"]) and line["name"] not in opened]
 
     refusal = timed("refusing it", supervisor, "PUT", f"{DIVE}/plans/all/approval",
                     {"revision": report["revision"]}, [409])
@@ -152,6 +167,47 @@ def fill_a_dive(pool, technician, supervisor):
                     f"{DIVE}/attachments/{attachments[-1]['name']}", expect=[409])
     assert refusal["error"].endswith(": " + ", ".join(plan["releases"]) + "."), refusal
     timed("removing a release", technician, "DELETE", f"{DIVE}/releases/{releases[0]['name']}")
+
+
+def bundled_rig():
+    """Returns a string of items, which a bundle of 1,500 cables joins to the hull. Many releases
+    open each cable."""
+    items = [{"name": name("item", n) if n else "hull", "grams": 1 if n else -999,
+              "forward_mm": 0, "starboard_mm": 0} for n in range(500)]
+    ends = [(0, 1)] * 1500 + [(n % 498 + 1, n % 498 + 2) for n in range(500)]
+    attachments = [{"name": name("cable", n), "kind": "cable", "from": items[one]["name"],
+                    "to": items[other]["name"]} for n, (one, other) in enumerate(ends)]
+    releases = [{"name": name("release", n),
+                 "opens": [name("cable", n % 15 * 100 + at) for at in range(100)]} for n in range(200)]
+    return items, attachments, releases
+
+
+def snag_a_bundle(pool, technician, supervisor):
+    dive, (items, attachments, releases) = "/dives/bundle", bundled_rig()
+    fill(pool, technician, supervisor, dive, items, attachments, releases)
+    gear = [item["name"] for item in items[1:]]
+    call(supervisor, "POST", f"{dive}/plans", {"name": "none", "releases": [], "snagged": gear[:1]})
+    report = timed("the bundle's report", supervisor, "GET", f"{dive}/plans/none/report")
+    assert report["to_cut"] == [cable["name"] for cable in attachments[:1500]]
+
+    # Nothing limits a dive's plans. These are 300 copies of the largest, each approved.
+    plans = [name("plan", n) for n in range(300)]
+    call(supervisor, "POST", f"{dive}/plans", {
+        "name": plans[0], "releases": [release["name"] for release in releases],
+        "sheds": gear, "snagged": gear})
+    timed("approving the largest plan", supervisor, "PUT", f"{dive}/plans/{plans[0]}/approval",
+          {"revision": report["revision"]})
+    with psql() as ask:
+        copies = f"unnest(array{plans[1:]}) as copy where dive = 'bundle'"
+        assert ask(f"insert into plan select dive, copy, releases, sheds, snagged "
+                   f"from plan, {copies} and name = '{plans[0]}'; "
+                   f"insert into approval select dive, copy, revision, approved_by, approved_at "
+                   f"from approval, {copies}; "
+                   "select count(*) from approval where dive = 'bundle';") == "300"
+
+    assert len(timed("listing plans", technician, "GET", f"{dive}/plans")["items"]) == 100
+    snags = timed("listing snags", technician, "GET", f"{dive}/snags")
+    assert snags == {"items": [{"item": item, "plans": plans} for item in gear]}
 
 
 def race_approvals(pool, technician, supervisor):
@@ -338,6 +394,7 @@ def main():
         crew = add_person("technician"), add_person("supervisor")
         with ThreadPoolExecutor(8) as pool:
             fill_a_dive(pool, *crew)
+            snag_a_bundle(pool, *crew)
             race_approvals(pool, *crew)
             race_withdrawals(pool, crew[1])
             race_removals(pool, crew[0])
