@@ -236,6 +236,8 @@ fn kept_only_by(one: Outcome, other: Outcome) -> List<Size> {
 fn kept_among(outcome: Outcome, wanted: [Size]) -> List<Size> {
   claim result == range_list(0, outcome.is_kept.size)
     .filter(item => outcome.is_kept[item] and wanted.has(item))
+  claim result.is_empty()
+    == every item in wanted { not (item < outcome.is_kept.size and outcome.is_kept[item]) }
 
   var items = List<Size>()
   for item in 0..outcome.is_kept.size {

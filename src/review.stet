@@ -89,6 +89,7 @@ pub fn Proposal.review(self) -> Review {
     releases.map(stuck => outcome.after(@rig, releases.filter(release => release != stuck)))
 
   objections = @objections(stages[0], stages[releases.size], failures)
+    + @snag_objections(stages[releases.size], failures)
   Review { stages, failures, objections }
 }
 
@@ -98,9 +99,7 @@ fn Proposal.objections(self, start: Outcome, end: Outcome, failures: [Outcome]) 
     == (every item in 0..@rig.items.size { start.keeps(item) }
       and every item in @plan.sheds { not end.keeps(item) }
       and @has_enough_lift(end)
-      and every failure in failures { @has_enough_lift(failure) }
-      and every item in @plan.snagged { not end.keeps(item) }
-      and every failure in failures { not @keeps_another_snag(failure, end) })
+      and every failure in failures { @has_enough_lift(failure) })
   claim every objection: Objection {
     result.has(objection) == match objection {
       :unattached(item) => item < @rig.items.size and not start.keeps(item)
@@ -109,10 +108,7 @@ fn Proposal.objections(self, start: Outcome, end: Outcome, failures: [Outcome]) 
       :too_little_lift_if_fails(stuck) => any at, release in @plan.releases {
         release == stuck and not @has_enough_lift(failures[at])
       }
-      :still_snagged(item) => @plan.snagged.has(item) and end.keeps(item)
-      :still_snagged_if_fails(stuck) => any at, release in @plan.releases {
-        release == stuck and @keeps_another_snag(failures[at], end)
-      }
+      :still_snagged(_) | :still_snagged_if_fails(_) => false
     }
   }
 
@@ -130,19 +126,42 @@ fn Proposal.objections(self, start: Outcome, end: Outcome, failures: [Outcome]) 
     if not @has_enough_lift(failures[at]) { objections.push(:too_little_lift_if_fails(stuck)) }
   }
 
+  objections
+}
+
+fn Proposal.snag_objections(self, end: Outcome, failures: [Outcome]) -> List<Objection> {
+  require failures.size == @plan.releases.size
+  claim result.is_empty()
+    == (every item in @plan.snagged { not end.keeps(item) }
+      and every failure in failures { not @keeps_another_snag(failure, end) })
+  claim every objection: Objection {
+    result.has(objection) == match objection {
+      :still_snagged(item) => @plan.snagged.has(item) and end.keeps(item)
+      :still_snagged_if_fails(stuck) => any at, release in @plan.releases {
+        release == stuck and @keeps_another_snag(failures[at], end)
+      }
+      else => false
+    }
+  }
+
+  var objections = List<Objection>()
   for item in @plan.snagged {
     if end.keeps(item) { objections.push(:still_snagged(item)) }
   }
 
   for at, stuck in @plan.releases {
-    if @keeps_another_snag(failures[at], end) { objections.push(:still_snagged_if_fails(stuck)) }
+    if @plan.snagged.any(item => failures[at].keeps(item) and not end.keeps(item)) {
+      objections.push(:still_snagged_if_fails(stuck))
+    }
   }
 
   objections
 }
 
-fn Proposal.keeps_another_snag(self, failure: Outcome, end: Outcome) -> Bool {
-  @plan.snagged.any(item => failure.keeps(item) and not end.keeps(item))
+spec fn Proposal.keeps_another_snag(self, failure: Outcome, end: Outcome) -> Bool {
+  any item in @plan.snagged {
+    failure.is_kept.get(item) == some(true) and end.is_kept.get(item) == some(false)
+  }
 }
 
 pub fn Proposal.has_enough_lift(self, end: Outcome) -> Bool {
