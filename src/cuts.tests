@@ -34,6 +34,14 @@ test "the shortest chain doesn't hide two longer ones that it crosses" {
   expect fewest(rig, [], [3]) == [2, 5]
 }
 
+test "the check refuses a flow that leaks, is too large, or goes through an open attachment" {
+  (rig, shut) = (linked(3, [(hull, 1), (2, 1)]), [false, false])
+  expect amount(rig, shut, [2], [-1, 1]) == some(1)
+  expect amount(rig, shut, [2], [-1, 0]) is none
+  expect amount(rig, shut, [2], [-2, 2]) is none
+  expect amount(rig, [false, true], [2], [-1, 1]) is none
+}
+
 // Tries every set of attachments. Returns each that's shortest and then drops the fewest items.
 fn best_of_all(rig: Rig, fired: [Size], snagged: [Size]) -> List<List<Size>> {
   all = List.filled_by(rig.attachments.size, n => Size(n))

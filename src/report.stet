@@ -112,6 +112,19 @@ spec fn are_all_held(shown: [Held], rig: Rig, plan: Plan) -> Bool {
     and every at, item in held { shown[at].is_right(rig, plan.releases, item) }
 }
 
+// It names attachments that haven't been opened, and that free all that's snagged. No fewer would.
+spec fn are_fewest_to_cut(shown: [Text], rig: Rig, plan: Plan) -> Bool {
+  any cut: [Size] {
+    cuts.is_fewest(rig, plan.releases, cut, plan.snagged)
+      and shown.size == cut.size
+      and every at, link in cut {
+        link < rig.attachments.size
+          and not rig.is_opened(plan.releases, link)
+          and shown[at] == rig.attachments[link].name
+      }
+  }
+}
+
 spec fn NamedObjection.stands_for(self, rig: Rig, objection: Objection) -> Bool {
   match objection {
     :unattached(item) => @code == "unattached" and @is_about_item(rig, item)
@@ -155,6 +168,7 @@ pub fn of(proposal: Proposal) -> Report {
   claim every at, shown in result.steps { shown.is_right(proposal, at) }
   claim every at, shown in result.failures { shown.is_right(proposal, at) }
   claim are_all_held(result.still_held, proposal.rig, proposal.plan)
+  claim are_fewest_to_cut(result.to_cut, proposal.rig, proposal.plan)
 
   // It gives each objection that the plan deserves, and no other.
   claim every objection: Objection {
@@ -269,6 +283,8 @@ fn still_held(rig: Rig, plan: Plan) -> List<Held> {
 }
 
 fn to_cut(proposal: Proposal) -> List<Text> {
+  claim are_fewest_to_cut(result, proposal.rig, proposal.plan)
+
   (rig, plan) = (proposal.rig, proposal.plan)
   cuts.fewest(rig, plan.releases, plan.snagged).map(link => rig.attachments[link].name)
 }
