@@ -33,21 +33,68 @@ fn candidates(edit tx: Tx, dive: Dive) -> List<Candidate> {
 data Snag { item: Name, plans: List<Name> }
 data SnagList is Json { items: List<Snag> }
 
+// The plans that have this item in `snagged`, and whose approval stands.
+spec fn offered(plans: [Candidate], dive: Dive, item: Name) -> [Name] {
+  plans
+    .filter(
+      plan => plan.snagged.has(item) and plan.revision == dive.revision and not plan.is_withdrawn
+    )
+    .map(plan => plan.name)
+}
+
+spec fn are_right(shown: [Snag], dive: Dive, aboard: [Item], plans: [Candidate]) -> Bool {
+  gear = aboard.filter(item => item.name != names.hull)
+  shown.size == gear.size and every at, snag in shown {
+    snag.item == gear[at].name and snag.plans == offered(plans, dive, snag.item)
+  }
+}
+
 fn list_snags(_: SignedIn<Bearer>, edit tx: Tx, dive: Name) -> SnagList {
+  claim if succeeds {
+    last dives.find(_, dive) returned found
+      and last items.all(_, dive) returned aboard
+      and last candidates(_, found) returned plans
+      and are_right(result.items, found, aboard, plans)
+  }
+
   found = dives.find(edit tx, dive)
   SnagList { items: snags(found, items.all(edit tx, dive), candidates(edit tx, found)) }
 }
 
 fn snags(dive: Dive, aboard: [Item], plans: [Candidate]) -> List<Snag> {
+  claim are_right(result, dive, aboard, plans)
+
+  // The harm that must never happen: the crew are sent to a plan whose approval has ended.
+  claim every snag in result {
+    every name in snag.plans {
+      any plan in plans {
+        plan.name == name and plan.revision == dive.revision and not plan.is_withdrawn
+      }
+    }
+  }
+
   var listed =
     aboard.filter(item => item.name != names.hull).map(item => Snag { item: item.name, plans: [] })
-  for plan in plans {
-    if approvals.status(dive, plan.revision, plan.is_withdrawn) is not :approved { continue }
-    snagged = Set.of(plan.snagged)
-    for edit snag in listed {
-      if snagged.has(snag.item) { snag.plans.push(plan.name) }
+  for done, plan in plans {
+    invariant are_right(listed, dive, aboard, plans[..done])
+
+    if approvals.status(dive, plan.revision, plan.is_withdrawn) is :approved {
+      offer(edit listed, plan)
     }
   }
 
   listed
+}
+
+fn offer(edit listed: List<Snag>, plan: Candidate) {
+  claim listed.size == old listed.size and every at, was in old listed {
+    listed[at].item == was.item
+      and listed[at].plans
+        == if plan.snagged.has(was.item) { was.plans + [plan.name] } else { was.plans }
+  }
+
+  snagged = Set.of(plan.snagged)
+  for edit snag in listed {
+    if snagged.has(snag.item) { snag.plans.push(plan.name) }
+  }
 }
