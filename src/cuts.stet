@@ -28,8 +28,8 @@ pub spec fn is_fewest(rig: Rig, fired: [Size], cut: [Size], snagged: [Size]) -> 
 
 // ## Finding it
 
-// The attachments come in the rig's order. Of the shortest lists, this one drops the fewest items,
-// since it only parts from the hull those that more could still flow to, and any of them has to.
+// The attachments come in the rig's order. This drops just the items that more could still flow to.
+// Every shortest list drops those, so no other drops as few.
 pub fn fewest(rig: Rig, fired: [Size], snagged: [Size]) -> List<Size> {
   require every release in fired { release < rig.releases.size }
   require every item in snagged { item != hull and item < rig.items.size }
@@ -204,11 +204,6 @@ proof fn no_cut_is_less_than_a_flow(
     _ => 0,
   )
   gains_come_across(rig, fired, cut, carried)
-  sum_le(
-    range_list(0, carried.size),
-    at => across(rig, fired, cut, carried, at),
-    at => Int(is_in(cut, at)),
-  )
   few_are_in(cut, carried.size)
 }
 

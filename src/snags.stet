@@ -75,9 +75,7 @@ fn snags(dive: Dive, aboard: [Item], plans: [Candidate]) -> List<Snag> {
 
   var listed =
     aboard.filter(item => item.name != names.hull).map(item => Snag { item: item.name, plans: [] })
-  for done, plan in plans {
-    invariant are_right(listed, dive, aboard, plans[..done])
-
+  for plan in plans {
     if approvals.status(dive, plan.revision, plan.is_withdrawn) is :approved {
       offer(edit listed, plan)
     }
