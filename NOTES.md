@@ -39,6 +39,7 @@ None.
   least 1 gram.
 - A dive has at most 500 items (with the hull), 2,000 attachments and 200 releases. A release opens
   1 to 100 attachments.
+- A request's body is at most 64 KiB, or 128 KiB for a plan.
 - An item of exactly 0 grams falls like any other, and isn't a float.
 - An attachment weighs nothing and never breaks. Record a heavy cable as an item with two of them.
 - If several releases open an attachment, any one is enough. For two that must both work, record two

@@ -124,22 +124,23 @@ return, so they don't rule out a panic or a timeout.
 
 Proved, for every rig and plan:
 - The rig that's reviewed has just the items, weights, positions, attachments and releases of the
-  rows that were read for its dive, and the plan has just the releases and `sheds` of its row. A
-  plan isn't called outdated while everything that it names is there.
+  rows that were read for its dive, and the plan has just the releases, `sheds` and `snagged` of its
+  row. A plan isn't called outdated while everything that it names is there.
 - An item counts as dropped exactly when no chain of unopened attachments joins it to the hull.
 - In every load of a report, kept and dropped weights add up exactly to the starting weight. The
   lift and both moments are those of just the items that are still joined.
 - `falls` lists exactly the items that a step parts from the hull, and none of those is aboard
   later. `floats_lost` is those of them that weigh less than 0 grams.
-- For each failed release, `stays` lists exactly the items that would otherwise fall, and `survives`
-  is true exactly when the required lift is left.
+- For each failed release, `stays` lists exactly the items that would otherwise fall, and
+  `still_snagged` exactly the snagged items that are still joined. `survives` is true exactly when
+  there are none of those and the required lift is left.
 - `still_held` lists exactly the items of `sheds` that don't fall, each with a chain that does hold
   it.
 - A report gives each objection that applies, and no other. It says that a plan can be approved
-  exactly when every item starts out attached, all of `sheds` falls, and the required lift is left
-  both when all releases work and when any one fails.
-- Such a plan ends with the required lift, which is more than zero, in whatever order its releases
-  are fired, as long as no more than one sticks.
+  exactly when every item starts out attached, all of `sheds` falls, and all of `snagged` falls with
+  the required lift left, both when all releases work and when any one fails.
+- Such a plan ends with nothing still snagged and with the required lift, which is more than zero,
+  in whatever order its releases are fired, as long as no more than one sticks.
 - The one function that saves an approval is only ever given such a plan, together with the dive,
   the revision and the plan's name that it was read for in the same transaction.
 - Approving passes it the dive and the plan that were asked for, and the caller. Once the plan and
@@ -148,15 +149,24 @@ Proved, for every rig and plan:
   row that it was made from.
 - An approval is saved, or read back as `approved`, only after a look for a withdrawal of that plan
   and revision has found none. Recording a withdrawal, and finding it, are only tested.
+- The list of snags has each item but the hull. Of the plans that were read, it offers exactly those
+  that have the item in `snagged`, were approved for the dive's current revision, and weren't read
+  as withdrawn. The statement that finds the plans and their withdrawals is only tested.
 - A caller is let in to write as a scientist, a technician, a supervisor or an admin exactly when
   signing in gave them that role, and a second look at their token finds that it still stands.
+
+Checked on every report: opening the attachments of `to_cut` as well frees every snagged item, and
+no shorter list would. The check is proved to be enough, and a list that failed it would get a 500.
+That the search always passes it, and picks the list that drops the fewest items, is only tested, by
+trying every set of attachments on small rigs.
 
 Checked by the database at each write, even one that's made by hand:
 - A change to the rig, to a payload's weight or to the required lift raises the dive's revision,
   which ends its approvals. A revision never falls.
 - A payload is reweighed or mounted only in a serializable transaction, since otherwise a race could
   leave an approval standing. So start a repair by hand with `begin isolation level serializable`.
-- An approval is a supervisor's, and is for the dive's current revision. A plan is never edited.
+- An approval is a supervisor's, and is for the dive's current revision.
+- A plan is never edited, and never has the hull in `snagged`.
 - A withdrawal is never edited or deleted, and no approval is saved for its plan and revision.
 - An attachment can't be removed while a release opens it.
 - Names are unique, an attachment joins two items of its own dive, and a dive has a hull and not
@@ -166,10 +176,12 @@ Those catch slips, and not someone who sets out to get around them, as by deleti
 adding it again in one statement. Only the server checks that a weight or a position is in range.
 
 Only tested:
-- That the statements read and write the right rows and columns, the JSON, and the order of a
-  report's objections. Two dives with the same names and payloads are taken through 32 drawn
+- That the statements read and write the right rows and columns, the JSON, and the order of
+  objections and of names. Two dives with the same names and payloads are taken through 32 drawn
   histories of adding, correcting, removing, approving and withdrawing. After each step their items,
-  attachments, releases, reports and approvals are compared with the plain model in src/model.tests.
+  attachments, releases, reports, approvals and snags are compared with the plain model in
+  src/model.tests.
+- That an upgrade leaves revisions, approvals and withdrawals as they were.
 - That a release goes on opening just what it was recorded with, even if requests race.
 - That a withdrawal holds through races, crashes and restarts.
 - That those triggers cover every change, and end an approval even if the two race.
@@ -179,6 +191,8 @@ Only tested:
 - That a supervisor or a stranger can't tell from a reply whether someone else has an account, until
   that person registers a payload, approves a plan or withdraws an approval.
 
-`test/largest.py` fills a dive to every limit through two copies of the built server, and needs
-`psql` for its races with repairs by hand. That dive's report takes about 0.2 s, or up to 2 s until
-Postgres has analyzed the new rows. No check can know of a cable that nobody recorded.
+`test/largest.py` fills two dives to every limit through two copies of the built server, and needs
+`psql` for its races with repairs by hand. Such a dive's report takes about 0.2 s, or up to 2 s until
+Postgres has analyzed the new rows. Its snags took 0.5 s with 2,000 approved plans that each name
+every item, and far more of those would exceed a request's memory. No check can know of a cable that
+nobody recorded.
