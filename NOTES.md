@@ -1,7 +1,13 @@
 # Notes
 
 ## Open questions about the spec
-None.
+1. What becomes of a corrected plan's own approval? The ticket doesn't say. By rule 4 it lapses, and
+   the plan has to be approved again.
+2. Should a correction lift a withdrawal? By rule 10 it doesn't, or a correction and its undoing
+   would get around one. So that plan waits for the dive's next revision, or takes a new name.
+3. Should an approval's request say which lists the supervisor saw? It has only the dive's revision,
+   which a correction leaves alone. So if a plan is corrected after its report was read, a request
+   that arrives later, or is sent again, approves the new lists, as long as they're safe.
 
 ## Rules that must always hold
 1. An item falls away when no chain of attachments joins it to the hull, and only then. One
@@ -11,9 +17,9 @@ None.
    plan leaves too little when every release works.
 4. An approval is for the one dive, plan and revision that were found safe, and never outlasts them.
    Any change to the rig, to the weight of a payload on it or to the required lift ends it, on every
-   dive that carries that payload.
-5. Only a supervisor approves a plan, only a technician records the rigging, and only the scientist
-   who registered a payload changes its weight.
+   dive that carries that payload. So does any change to the plan's own lists.
+5. Only a supervisor corrects or approves a plan, only a technician records the rigging, and only
+   the scientist who registered a payload changes its weight.
 6. A report agrees with rules 1 to 3 and 11 in all that it says falls, stays or survives.
 7. Only an admin can learn of an account that has registered, approved and withdrawn nothing.
 8. A write is saved only if its caller's token still stands when its transaction begins, however
@@ -21,11 +27,15 @@ None.
 9. A release opens just the attachments that it was recorded with, for as long as it's there,
    whatever requests come and in whatever order.
 10. Once an approval is withdrawn, that plan is never again approved for that revision, even if the
-    requests race or the server restarts.
+    requests race, the server restarts or the plan is corrected.
 11. A plan is never approved unless every snagged item comes free and the required lift is left,
     both when all its releases work and when any one fails.
 12. Opening the attachments of `to_cut` as well frees every snagged item, and no shorter list would.
 13. The list of snags never offers a plan whose approval has lapsed or been withdrawn.
+14. A corrected plan has the same report as a new plan with the same lists.
+15. A correction that's refused changes nothing.
+16. Correcting a plan doesn't change the dive's revision, any other plan, or any other plan's
+    approval.
 
 ## Other rules
 - One server is for one team. Roles don't include each other and never change, so someone with two
@@ -39,7 +49,7 @@ None.
   least 1 gram.
 - A dive has at most 500 items (with the hull), 2,000 attachments and 200 releases. A release opens
   1 to 100 attachments.
-- A request's body is at most 64 KiB, or 128 KiB for a plan.
+- A request's body is at most 64 KiB, or 128 KiB for a plan or its correction.
 - An item of exactly 0 grams falls like any other, and isn't a float.
 - An attachment weighs nothing and never breaks. Record a heavy cable as an item with two of them.
 - If several releases open an attachment, any one is enough. For two that must both work, record two
@@ -61,16 +71,21 @@ None.
 - The required lift is needed only at the plan's end, and not between its releases.
 - Balance is reported, and never refuses a plan.
 - A plan names each release once, and each item once in a list. The hull can't be shed or snagged.
-- Plans, dives and payloads are never deleted, and a plan is never edited.
+- Plans, dives and payloads are never deleted, and a plan is never renamed.
+- A correction that leaves every list as it was leaves the approval too. A new order is a change.
+- A plan's earlier lists aren't kept, nor who corrected it. Of two corrections to one list, the later
+  wins.
 - The order of names is the database's, in every list. Its locale decides where `-` and `_` go.
 - If a release or an item that a plan names has been removed, its report and any attempt to approve
-  it get 409 `plan_outdated`, until something of that name is recorded again.
+  it get 409 `plan_outdated`, until something of that name is recorded again, or the plan is
+  corrected to leave it out. A correction that leaves it in gets 400, even `{}`.
 - Approving gets 409 `dive_changed` if the revision isn't the current one, or else `plan_unsafe` if
   the report has objections, or else `approval_withdrawn`. Revisions rise, but not one at a time.
 - Undoing a change doesn't bring an approval back. Only a plan's latest approval is kept, and
   several plans of a dive may be approved at once.
-- A lapsed approval can be withdrawn, which bars only the revision that it was for. Withdrawing one
-  that's already withdrawn, or was never given, gets 404 and changes nothing.
+- A lapsed approval can be withdrawn, which bars only the revision that it was for. If it lapsed by
+  a correction, that may be the current one. Withdrawing one that's already withdrawn, or was never
+  given, gets 404 and changes nothing.
 - A withdrawal doesn't change the dive's revision, any report, or another plan's approval.
 - Whoever withdraws an approval becomes known to the crew by it, as whoever approves does.
 - An earlier build kept no record of a withdrawal, so such a plan is `unapproved`, and isn't barred.
