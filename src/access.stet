@@ -231,7 +231,7 @@ pub type Plans {}
 
 Plans is tables.Shared {
   name = "plan"
-  fixed = ["dive", "name", "releases", "sheds", "snagged"]
+  fixed = ["dive", "name", "version"]
 }
 
 pub fn plans(dive: Name) -> sql.Rows<Plans> { Plans.rows().where("dive = {dive}").read_only() }

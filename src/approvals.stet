@@ -1,5 +1,5 @@
-// A supervisor approves a plan for one revision of its dive. The approval lapses with that
-// revision. A withdrawal is for one revision too, and is kept for good.
+// A supervisor approves one version of a plan, for one revision of its dive. The approval lapses
+// with either. A withdrawal is for one revision and every version, and is kept for good.
 import error
 import json { Json }
 import sql { Row }
@@ -25,8 +25,11 @@ pub fn add_routes(edit router: http.Router<Bearer>) {
 data Approval is Row { revision: Int, approved_by: Name, approved_at: Moment }
 data Withdrawal is Row { withdrawn_by: Name, withdrawn_at: Moment }
 
-fn latest(edit tx: Tx, dive: Name, plan: Name) -> Approval? {
-  tx.one<Approval>("select * from {access.approvals(dive)} where plan = {plan}")
+// The API doesn't show versions.
+data Saved is Row { approval: Approval, plan_version: Int }
+
+fn latest(edit tx: Tx, dive: Name, plan: Name) -> Saved? {
+  tx.one<Saved>("select * from {access.approvals(dive)} where plan = {plan}")
 }
 
 fn withdrawal_of(edit tx: Tx, dive: Name, plan: Name, revision: Int) -> Withdrawal? {
@@ -39,15 +42,23 @@ pub type Status = unapproved | approved | lapsed | withdrawn
 data Standing is Json { status: Status, approval: Approval? = none, withdrawal: Withdrawal? = none }
 
 // This is the status of a plan that was last approved for `revision`.
-pub fn status(dive: Dive, revision: Int, is_withdrawn: Bool) -> Status {
-  if is_withdrawn { :withdrawn } else if revision == dive.revision { :approved } else { :lapsed }
+pub fn status(dive: Dive, revision: Int, is_corrected: Bool, is_withdrawn: Bool) -> Status {
+  if is_withdrawn { return :withdrawn }
+  if revision == dive.revision and not is_corrected { :approved } else { :lapsed }
 }
 
-fn standing(dive: Dive, take approval: Approval, take withdrawal: Withdrawal?) -> Standing {
+fn standing(dive: Dive, version: Int, saved: Saved, take withdrawal: Withdrawal?) -> Standing {
   claim (result.status is :approved)
-    == (old approval.revision == dive.revision and old withdrawal is none)
+    == (saved.approval.revision == dive.revision
+      and saved.plan_version == version
+      and old withdrawal is none)
 
-  Standing { status: status(dive, approval.revision, withdrawal is not none), approval, withdrawal }
+  is_corrected = saved.plan_version != version
+  Standing {
+    status: status(dive, saved.approval.revision, is_corrected, withdrawal is not none),
+    approval: saved.approval,
+    withdrawal,
+  }
 }
 
 fn show_approval(_: SignedIn<Bearer>, edit tx: Tx, dive: Name, plan: Name) -> Standing {
@@ -57,10 +68,17 @@ fn show_approval(_: SignedIn<Bearer>, edit tx: Tx, dive: Name, plan: Name) -> St
       and last withdrawal_of(_, dive, plan, found.revision) returned none
   }
 
+  // Or that a plan is approved, when that was for lists which it no longer has.
+  claim if succeeds and result.status is :approved {
+    last latest(_, dive, plan) returned some(saved)
+      and last plans.version(_, dive, plan) returned version
+      and version == saved.plan_version
+  }
+
   found = dives.find(edit tx, dive)
-  _ = plans.find(edit tx, dive, plan)
-  approval = latest(edit tx, dive, plan) else return Standing { status: :unapproved }
-  standing(found, approval, withdrawal_of(edit tx, dive, plan, approval.revision))
+  version = plans.version(edit tx, dive, plan)
+  saved = latest(edit tx, dive, plan) else return Standing { status: :unapproved }
+  standing(found, version, saved, withdrawal_of(edit tx, dive, plan, saved.approval.revision))
 }
 
 // The revision of the report that the supervisor read, so that they never approve a rig unseen.
@@ -68,7 +86,7 @@ data Seen is Json { revision: Int }
 
 fn approve(supervisor: Supervisor, edit tx: Tx, dive: Name, plan: Name, seen: Seen) -> Standing {
   // It approves what was asked for, in the caller's name, and only if that's what they've seen.
-  claim before save(_, by, found, name, _) {
+  claim before save(_, by, found, name, _, _) {
     by.name == supervisor.name
       and name == plan
       and dives.find(_, dive) returned found
@@ -96,7 +114,8 @@ fn approve(supervisor: Supervisor, edit tx: Tx, dive: Name, plan: Name, seen: Se
     fail error.conflict("That revision's approval was withdrawn.", code: "approval_withdrawn")
   }
 
-  standing(found, save(edit tx, supervisor, found, plan, proposal), none)
+  version = plans.version(edit tx, found.name, plan)
+  standing(found, version, save(edit tx, supervisor, found, plan, version, proposal), none)
 }
 
 // This is the only place where an approval is written.
@@ -105,15 +124,17 @@ fn save(
   supervisor: Supervisor,
   dive: Dive,
   plan: Name,
+  version: Int,
   proposal: Proposal,
-) -> Approval {
+) -> Saved {
   proved require proposal.is_safe()
 
-  row.required(tx.execute_one<Approval>("""
+  row.required(tx.execute_one<Saved>("""
     insert into {access.approvals_to_change(supervisor, dive.name)}
-      (dive, plan, revision, approved_by, approved_at)
-    values ({dive.name}, {plan}, {dive.revision}, {supervisor.name}, now())
-    on conflict (dive, plan) do update set revision = excluded.revision,
+      (dive, plan, revision, plan_version, approved_by, approved_at)
+    values ({dive.name}, {plan}, {dive.revision}, {version}, {supervisor.name}, now())
+    on conflict (dive, plan) do update
+    set revision = excluded.revision, plan_version = excluded.plan_version,
       approved_by = excluded.approved_by, approved_at = excluded.approved_at
     returning *
     """))
@@ -121,7 +142,7 @@ fn save(
 
 // Fails with 404 if there's no approval, or if it has been withdrawn already.
 fn withdraw(supervisor: Supervisor, edit tx: Tx, dive: Name, plan: Name) {
-  approval = error.found(latest(edit tx, dive, plan))
+  approval = error.found(latest(edit tx, dive, plan)).approval
   tx.must_change("""
     insert into {access.withdrawals_to_change(supervisor, dive)}
       (dive, plan, revision, withdrawn_by, withdrawn_at)

@@ -283,5 +283,45 @@ pub Migrations is db.Schema {
           add constraint hull_is_not_snagged check ('hull' <> all(snagged))
         """,
     ).block_rollback(),
+    // A plan's version is to its lists as a dive's revision is to its rig, and never falls either.
+    db.step(
+      "add_plan_version",
+      """
+        alter table plan add column version bigint not null default 1;
+
+        create function raise_version() returns trigger language plpgsql as $$
+        begin
+          new.version := old.version + 1;
+          return new;
+        end $$;
+        create trigger raises_version before update on plan for each row
+          when ((old.releases, old.sheds, old.snagged) <> (new.releases, new.sheds, new.snagged)
+            or new.version < old.version)
+          execute function raise_version()
+        """,
+    ),
+    // An older build would show a corrected plan as still approved, so it must not start.
+    db.step(
+      "add_approval_plan_version",
+      """
+        alter table approval add column plan_version bigint not null default 1;
+
+        create function check_plan_version() returns trigger language plpgsql as $$
+        begin
+          if new.plan_version is distinct from
+            (select version from plan where dive = new.dive and name = new.plan)
+          then
+            raise exception 'only the current version of a plan is approved'
+              using errcode = 'check_violation';
+          end if;
+          return null;
+        end $$;
+        create trigger plan_version_is_current after insert or update on approval
+          for each row execute function check_plan_version()
+        """,
+    ).block_rollback(),
+    // Its approval and its withdrawals go by its name.
+    db_rules.on_update("plan_keeps_name", "plan", "new.dive = old.dive and new.name = old.name"),
+    db_rules.drop("plan_is_final"),
   ]
 }

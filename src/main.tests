@@ -1269,6 +1269,7 @@ test "plans that an earlier build stored have nothing snagged, and stand as they
     // This is what keeps that build from starting again.
     blocks = test_db.rows("select name from st_step where blocks_rollback")
     expect blocks.any(row => row[0] == "add_plan_snagged")
+    expect blocks.any(row => row[0] == "add_approval_plan_version")
   })
 }
 
@@ -1313,11 +1314,47 @@ test "the database keeps a withdrawal, and takes no approval of its revision" {
   })
 }
 
-test "the database keeps a plan as it was written, and never takes a revision back" {
+test "a change by hand to a plan's lists ends its approval, and its version can't be taken back" {
+  changes: List<Sql> = [
+    "update plan set releases = array['spare', 'drop', 'latch', 'cutter']",
+    "update plan set sheds = array['ballast']",
+    "update plan set snagged = array['basket', 'camera']",
+  ]
+
+  with_server(() => {
+    crew = basket_crew()
+    _ = crew.add_snag_plan("up", freeing, ["camera", "basket"])
+    revision = crew.revision()
+    for change in changes {
+      expect crew.approve(revision).text_at("status") == "approved"
+      expect crew.status() == "approved" and crew.offers(`["up"]`, `["up"]`)
+      by_hand(change)
+      expect crew.status() == "lapsed" and crew.offers("[]", "[]")
+      by_hand("update plan set version = (select plan_version from approval)")
+      expect crew.status() == "lapsed"
+    }
+  })
+}
+
+test "the database takes an approval only of a plan's current version" {
   with_server(() => {
     crew = ready_crew()
+    by_hand("update plan set sheds = array['port']")
+    expect is_refused("insert into approval select name, 'up', revision, 'sue', now(), 1 from dive")
+    expect is_refused("insert into approval select name, 'up', revision, 'sue', now(), 3 from dive")
+    by_hand("insert into approval select name, 'up', revision, 'sue', now(), 2 from dive")
+    expect is_refused("update approval set plan_version = 3")
+    expect crew.status() == "approved"
+  })
+}
+
+test "the database keeps a plan's name and dive, and never takes a revision back" {
+  with_server(() => {
+    crew = ready_crew()
+    _ = crew.open_dive("d2")
+    expect is_refused("update plan set name = 'other'")
+    expect is_refused("update plan set dive = 'd2'")
     expect crew.approve(crew.revision()).status() == 200
-    expect is_refused("update plan set releases = array['latch']")
     expect crew.make(:reweigh_payload).status() == 200
 
     before = crew.revision()
@@ -1407,7 +1444,8 @@ test "no foreign key changes a row, except to remove a release's openings along 
 }
 
 // If this fails, does a review read the new table or column? Then changing it has to raise the
-// revision, so give it a trigger and a case in the tests above before you list it here.
+// revision, or the plan's version. So give it a trigger and a case in the tests above before you
+// list it here.
 test "no table or column has been added without thought for the revision" {
   with_server(() => {
     columns = test_db.rows("""
@@ -1418,13 +1456,13 @@ test "no table or column has been added without thought for the revision" {
       """)
     expect columns.map(row => row[0] else "") == [
       "account: name role token_hash",
-      "approval: dive plan revision approved_by approved_at",
+      "approval: dive plan revision approved_by approved_at plan_version",
       "attachment: dive name kind from_item to_item",
       "dive: name required_lift_grams revision",
       "item: dive name payload grams forward_mm starboard_mm",
       "opening: dive release attachment",
       "payload: name grams registered_by",
-      "plan: dive name releases sheds snagged",
+      "plan: dive name releases sheds snagged version",
       "release: dive name",
       "withdrawal: dive plan revision withdrawn_by withdrawn_at",
     ]

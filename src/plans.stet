@@ -1,6 +1,5 @@
 // A supervisor writes plans: which releases to fire, in order, what they're meant to shed, and what
-// they suppose to be snagged. A plan is never edited or deleted, so its name always stands for the
-// one that was reviewed.
+// they suppose to be snagged. A plan is never renamed or deleted, but its lists can change.
 import error
 import format { Flat }
 import json { Json }
@@ -47,6 +46,12 @@ pub Plan is Row { keyed_by = ["name"] }
 // Fails with 404 if there's no such plan.
 pub fn find(edit tx: Tx, dive: Name, name: Name) -> Plan {
   error.found(tx.find<Plan>(access.plans(dive), name))
+}
+
+// The database raises this whenever the plan's lists change. Fails with 404 if there's no such
+// plan.
+pub fn version(edit tx: Tx, dive: Name, name: Name) -> Int {
+  error.found(tx.one<Int>("select version from {access.plans(dive)} where name = {name}"))
 }
 
 // Returns the plan with the dive's rig as it is now.

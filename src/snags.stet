@@ -15,13 +15,21 @@ pub fn add_routes(edit router: http.Router<Bearer>) {
   router.with(http.Options { cpu: 2s }, group => group.query("GET /dives/:dive/snags", list_snags))
 }
 
-// A plan, with the revision that it was last approved for.
-data Candidate is Row { name: Name, snagged: List<Name>, revision: Int, is_withdrawn: Bool }
+// A plan, with the revision that it was last approved for, and what has happened to it since.
+data Candidate is Row {
+  name: Name,
+  snagged: List<Name>,
+  revision: Int,
+  is_corrected: Bool,
+  is_withdrawn: Bool,
+}
 
-// Lapsed plans pile up, so they aren't read.
+// Plans that were approved for earlier revisions pile up, so they aren't read.
 fn candidates(edit tx: Tx, dive: Dive) -> List<Candidate> {
   tx.all<Candidate>("""
-    select plan.name, plan.snagged, approval.revision, withdrawal.plan is not null as is_withdrawn
+    select plan.name, plan.snagged, approval.revision,
+      approval.plan_version <> plan.version as is_corrected,
+      withdrawal.plan is not null as is_withdrawn
     from {access.plans(dive.name)}
     join {access.approvals(dive.name)} on approval.plan = plan.name
     left join {access.withdrawals(dive.name)}
@@ -37,7 +45,10 @@ data SnagList is Json { items: List<Snag> }
 spec fn offered(plans: [Candidate], dive: Dive, item: Name) -> [Name] {
   plans
     .filter(
-      plan => plan.snagged.has(item) and plan.revision == dive.revision and not plan.is_withdrawn
+      plan => plan.snagged.has(item)
+        and plan.revision == dive.revision
+        and not plan.is_corrected
+        and not plan.is_withdrawn
     )
     .map(plan => plan.name)
 }
@@ -68,7 +79,10 @@ fn snags(dive: Dive, aboard: [Item], plans: [Candidate]) -> List<Snag> {
   claim every snag in result {
     every name in snag.plans {
       any plan in plans {
-        plan.name == name and plan.revision == dive.revision and not plan.is_withdrawn
+        plan.name == name
+          and plan.revision == dive.revision
+          and not plan.is_corrected
+          and not plan.is_withdrawn
       }
     }
   }
@@ -76,7 +90,7 @@ fn snags(dive: Dive, aboard: [Item], plans: [Candidate]) -> List<Snag> {
   var listed =
     aboard.filter(item => item.name != names.hull).map(item => Snag { item: item.name, plans: [] })
   for plan in plans {
-    if approvals.status(dive, plan.revision, plan.is_withdrawn) is :approved {
+    if approvals.status(dive, plan.revision, plan.is_corrected, plan.is_withdrawn) is :approved {
       offer(edit listed, plan)
     }
   }
