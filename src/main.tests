@@ -1162,6 +1162,170 @@ test "snags that are read while an approval ends are those of before or after" {
   })
 }
 
+// ## Correcting a plan
+
+fn Crew.correct(self, plan: Str, body: Str) -> Reply {
+  @supervisor.patch("/dives/d1/plans/{plan}", body)
+}
+
+fn Crew.plan(self, name: Str, dive: Str = "d1") -> Text {
+  @scientist.get("/dives/{dive}/plans/{name}").body
+}
+
+// The plan called free leaves the basket snagged. Another dive has a plan of that name too.
+fn drafting_crew() -> Crew {
+  crew = basket_crew()
+  replies = [
+    crew.add_snag_plan("free", ["drop", "latch"], ["basket"]),
+    crew.open_dive("d2"),
+    crew.supervisor.post("/dives/d2/plans", `{"name":"free","releases":[]}`),
+  ]
+
+  expect replies.all(reply => reply.status() == 201)
+  crew
+}
+
+test "a corrected plan is shown, listed and reported as a new one with those lists would be" {
+  with_server(() => {
+    crew = drafting_crew()
+    before = crew.report("free")
+    expect before.json_at("to_cut") == `["clamp"]`
+
+    shown = `{"name":"free","releases":["drop","latch","cutter"],"sheds":[],"snagged":["basket"]}`
+    reply = crew.correct("free", `{"releases":["drop","latch","cutter"]}`)
+    expect reply.status() == 200 and reply.body == shown and crew.plan("free") == shown
+    expect crew.scientist.get("/dives/d1/plans").json_at("items") == "[{shown}]"
+
+    report = crew.report("free")
+    expect report.int_at("revision") == before.int_at("revision")
+    expect report.int_at("steps.2.lift_grams") == 100_000 and report.json_at("to_cut") == "[]"
+    expect report.json_at("objections")
+      == `[{"code":"still_snagged_if_fails","release":"latch"},`
+        + `{"code":"still_snagged_if_fails","release":"cutter"}]`
+
+    expect crew.add_snag_plan("new", ["drop", "latch", "cutter"], ["basket"]).status() == 201
+    expect crew.report("new").body == report.body
+    expect crew.add_plan("free", []).text_at("code") == "name_taken"
+  })
+}
+
+const four_releases: Str = `{"releases":["spare","drop","latch","cutter"]}`
+
+test "any supervisor corrects a plan, and no other plan or approval changes" {
+  with_server(() => {
+    (crew, sid) = (drafting_crew(), add_person("sid", :supervisor))
+    up = crew.add_plan("up", ["drop", "spare"]).body
+    approval = crew.approve(crew.revision()).body
+    expect crew.send("d2", :approve("free", 0)).status() == 200
+    expect sid.patch("/dives/d1/plans/free", four_releases).status() == 200
+
+    report = crew.report("free")
+    expect report.json_at("objections") == "[]" and report.text_at("steps.0.release") == "spare"
+    expect report.json_at("steps.0.falls") == `["basket","camera","foam"]`
+    expect report.int_at("steps.0.lift_grams") == 40_000
+
+    expect crew.status() == "approved" and sid.get(approval_path).body == approval
+    expect sid.get("/dives/d1/plans").json_at("items") == "[{crew.plan("free")},{up}]"
+    expect crew.plan("free", "d2") == `{"name":"free","releases":[],"sheds":[],"snagged":[]}`
+    expect sid.get("/dives/d2/plans/free/approval").text_at("status") == "approved"
+  })
+}
+
+test "a correction replaces just the lists that it has, and the snags go by those" {
+  with_server(() => {
+    crew = drafting_crew()
+    expect crew.correct("free", four_releases).status() == 200
+    shown = `{"name":"free","releases":["spare","drop","latch","cutter"],`
+      + `"sheds":["ballast"],"snagged":["camera","basket"]}`
+    expect crew.correct("free", `{"sheds":["ballast"],"snagged":["camera","basket"]}`).body == shown
+    expect crew.plan("free") == shown
+
+    for body in [`{"sheds":[]}`, `{}`] {
+      reply = crew.correct("free", body)
+      expect reply.status() == 200 and reply.body == shown.replace(`"ballast"`, "")
+      expect crew.plan("free") == reply.body
+    }
+
+    expect crew.send("d1", :approve("free", 0)).status() == 200
+    expect crew.offers(`["free"]`, `["free"]`)
+  })
+}
+
+test "a correction gets a new plan's 400 for the same fault, and changes nothing" {
+  faults = [
+    `"snagged":["hull"]`,
+    `"sheds":["hull"]`,
+    `"releases":["drop","drop"]`,
+    `"sheds":["foam","foam"]`,
+    `"snagged":["foam","foam"]`,
+    `"releases":["drop"],"sheds":["nothing"]`,
+    `"releases":["drop","nothing"]`,
+    `"snagged":["nothing"]`,
+    `"snagged":["Foam"]`,
+    `"releases":null`,
+    `"sheds":null`,
+    `"snagged":null`,
+    `"sheds":"foam"`,
+    `"version":9`,
+  ]
+
+  with_server(() => {
+    crew = basket_crew()
+    before = crew.add_snag_plan("up", freeing, ["basket"]).body
+    expect crew.approve(crew.revision()).status() == 200
+    for fault in faults {
+      rest = if fault.contains("releases") { "" } else { `"releases":[],` }
+      new = crew.supervisor.post("/dives/d1/plans", `{"name":"new",` + rest + fault + "}")
+      reply = crew.correct("up", "\{{fault}}")
+      expect reply.status() == 400 and reply.body == new.body
+    }
+
+    for body in [`{"name":"other"}`, `{"name":"up"}`, `{"name":null}`] {
+      expect crew.correct("up", body).status() == 400
+    }
+
+    expect crew.plan("up") == before and crew.status() == "approved"
+  })
+}
+
+test "only a supervisor corrects a plan, and only one that's there" {
+  with_server(() => {
+    crew = drafting_crew()
+    before = crew.scientist.get("/dives/d1/plans").body
+    for person in [crew.technician, crew.scientist, admin()] {
+      expect person.patch("/dives/d1/plans/free", four_releases).status() == 403
+    }
+
+    expect anonymous().patch("/dives/d1/plans/free", four_releases).status() == 401
+    for body in [four_releases, `{}`] {
+      expect crew.correct("nothing", body).status() == 404
+      expect crew.supervisor.patch("/dives/nothing/plans/free", body).status() == 404
+    }
+
+    expect crew.scientist.get("/dives/d1/plans").body == before
+  })
+}
+
+test "an outdated plan can be corrected, if that leaves out what was removed" {
+  with_server(() => {
+    crew = basket_crew()
+    expect crew.add_plan("old", ["drop", "knife"]).status() == 201
+    expect crew.remove_release("knife").status() == 204
+    expect crew.report("old").text_at("code") == "plan_outdated"
+    for body in [`{"sheds":["ballast"]}`, `{}`] {
+      refusal = crew.correct("old", body)
+      expect refusal.status() == 400 and refusal.text_at("field") == "releases[1]"
+    }
+
+    reply = crew.correct("old", `{"releases":["drop"]}`)
+    expect reply.status() == 200 and reply.json_at("sheds") == "[]"
+    report = crew.report("old")
+    expect report.int_at("steps.0.lift_grams") == 78_000
+    expect report.json_at("objections") == `[{"code":"too_little_lift_if_fails","release":"drop"}]`
+    expect report.int_at("failures.0.lift_grams") == 18_000
+  })
+}
+
 // ## The database's own rules
 // These go around the routes, as a repair by hand or a mistake in a new route would.
 
@@ -1626,6 +1790,7 @@ fn set_up_crew(name: Str) -> Customer {
       "{dive}/plans",
       `{"name":"up","releases":["burn","cut"],"sheds":["box","lid"]}`,
     ),
+    supervisor.patch("{dive}/plans/up", `{"snagged":["lid","box"]}`),
   ]
   expect replies.all(reply => reply.status() < 300)
 
@@ -1666,6 +1831,7 @@ const every_write: List<(Str, Str, Str, Str)> = [
   ("sue", "POST", "/dives", `{"name":"d2","hull_grams":-9,"required_lift_grams":1}`),
   ("sue", "PATCH", "/dives/d1", `{"required_lift_grams":1}`),
   ("sue", "POST", "/dives/d1/plans", `{"name":"other","releases":[]}`),
+  ("sue", "PATCH", "/dives/d1/plans/other", `{"releases":["latch"]}`),
   ("sam", "POST", "/payloads", `{"name":"water","grams":1}`),
   ("sam", "PATCH", "/payloads/rocks", `{"grams":1}`),
   ("tess", "POST", "/dives/d1/items", `{"name":"lamp","grams":1,"forward_mm":0,"starboard_mm":0}`),

@@ -25,7 +25,11 @@ const long_body = http.Options { max_body: 131_072 }
 pub fn add_routes(edit router: http.Router<Bearer>) {
   router.query("GET /dives/:dive/plans", list_plans)
   router.query("GET /dives/:dive/plans/:name", show_plan)
-  router.with(long_body, group => group.change("POST /dives/:dive/plans", add_plan))
+  router.with(long_body, group => {
+    group.change("POST /dives/:dive/plans", add_plan)
+    group.change("PATCH /dives/:dive/plans/:name", correct_plan)
+  })
+
   router.with(reviewing, group => group.query("GET /dives/:dive/plans/:name/report", show_report))
 }
 
@@ -96,20 +100,23 @@ fn show_plan(_: SignedIn<Bearer>, edit tx: Tx, dive: Name, name: Name) -> Plan {
   find(edit tx, dive, name)
 }
 
-fn add_plan(supervisor: Supervisor, edit tx: Tx, dive: Name, new: Plan) -> Created<Plan> {
-  found = dives.find(edit tx, dive)
-  error.check(not new.sheds.has(names.hull), "The hull can't be shed.")
-  error.check(not new.snagged.has(names.hull), "The hull can't be snagged.")
+// Fails with 400 unless the dive can have this plan. Objections don't count.
+fn check_fit(edit tx: Tx, dive: Dive, plan: Plan) {
+  error.check(not plan.sheds.has(names.hull), "The hull can't be shed.")
+  error.check(not plan.snagged.has(names.hull), "The hull can't be snagged.")
   _ = proposals.load(
     edit tx,
-    found,
-    new.releases,
-    new.sheds,
-    new.snagged,
+    dive,
+    plan.releases,
+    plan.sheds,
+    plan.snagged,
   ) catch UnknownName { field } {
     fail error.with_field(error.bad_request("The dive has nothing of that name."), field)
   }
+}
 
+fn add_plan(supervisor: Supervisor, edit tx: Tx, dive: Name, new: Plan) -> Created<Plan> {
+  check_fit(edit tx, dives.find(edit tx, dive), new)
   Created(
     tx.execute_one<Plan>("""
       insert into {access.plans_to_change(supervisor, dive)} (dive, name, releases, sheds, snagged)
@@ -118,6 +125,40 @@ fn add_plan(supervisor: Supervisor, edit tx: Tx, dive: Name, new: Plan) -> Creat
       """)
       else fail names.taken()
   )
+}
+
+data Correction { releases: DistinctNames?, sheds: DistinctNames?, snagged: DistinctNames? }
+Correction is Json { null_is_none = false }
+
+fn correct_plan(
+  supervisor: Supervisor,
+  edit tx: Tx,
+  dive: Name,
+  name: Name,
+  new: Correction,
+) -> Plan {
+  found = dives.find(edit tx, dive)
+  plan = find(edit tx, dive, name)
+  corrected = Plan {
+    name: plan.name,
+    releases: new.releases else plan.releases,
+    sheds: new.sheds else plan.sheds,
+    snagged: new.snagged else plan.snagged,
+  }
+
+  check_fit(edit tx, found, corrected)
+  save_lists(edit tx, supervisor, dive, corrected)
+  corrected
+}
+
+// If they differ from the stored ones, the plan's version rises, which ends its approval.
+fn save_lists(edit tx: Tx, supervisor: Supervisor, dive: Name, plan: Plan) {
+  tx.must_change("""
+    update {access.plans_to_change(supervisor, dive)}
+    set releases = {plan.releases}::text[], sheds = {plan.sheds}::text[],
+      snagged = {plan.snagged}::text[]
+    where name = {plan.name}
+    """)
 }
 
 data DatedReport is Json { revision: Int, report: Flat<Report> }
