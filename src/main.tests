@@ -1326,6 +1326,124 @@ test "an outdated plan can be corrected, if that leaves out what was removed" {
   })
 }
 
+// Sue has approved the plan called up, which frees the camera and the basket.
+fn approved_crew() -> Crew {
+  crew = basket_crew()
+  expect crew.add_snag_plan("up", freeing, ["camera", "basket"]).status() == 201
+  expect crew.approve(crew.revision()).status() == 200
+  crew
+}
+
+const as_approved: Str =
+  `{"releases":["drop","latch","cutter","spare"],"sheds":[],"snagged":["camera","basket"]}`
+
+// With either of these, that plan is unsafe.
+const unsafe_corrections: List<Str> = [`{"releases":["drop"]}`, `{"snagged":["ballast"]}`]
+
+test "a correction ends the plan's approval, and undoing it doesn't bring that back" {
+  safe = [four_releases, `{"sheds":["foam"]}`, `{"snagged":["basket","camera"]}`]
+  with_server(() => {
+    crew = approved_crew()
+    revision = crew.revision()
+    for body in unsafe_corrections + safe {
+      approval = crew.scientist.get(approval_path).json_at("approval")
+      for sent in [body, as_approved] {
+        expect crew.correct("up", sent).status() == 200
+        expect crew.status() == "lapsed" and crew.offers("[]", "[]")
+        expect crew.scientist.get(approval_path).json_at("approval") == approval
+      }
+
+      expect crew.approve(revision).text_at("status") == "approved"
+      expect crew.status() == "approved" and crew.offers(`["up"]`, `["up"]`)
+    }
+  })
+}
+
+test "a correction that leaves the lists as they were leaves the approval too" {
+  with_server(() => {
+    crew = approved_crew()
+    before = crew.scientist.get(approval_path).body
+    for body in [`{}`, `{"sheds":[]}`, as_approved] {
+      expect crew.correct("up", body).status() == 200
+      expect crew.scientist.get(approval_path).body == before and crew.offers(`["up"]`, `["up"]`)
+    }
+  })
+}
+
+test "a correction doesn't get around a withdrawal, whichever came first" {
+  is_corrected_first = each(false, true)
+  with_server(() => {
+    crew = approved_crew()
+    if is_corrected_first {
+      expect crew.correct("up", `{"sheds":["foam"]}`).status() == 200
+    }
+
+    expect crew.supervisor.delete(approval_path).status() == 204
+    withdrawn = crew.scientist.get(approval_path).body
+    for body in [four_releases, as_approved] {
+      expect crew.correct("up", body).status() == 200
+      expect crew.approve(crew.revision()).text_at("code") == "approval_withdrawn"
+      expect crew.scientist.get(approval_path).body == withdrawn and crew.offers("[]", "[]")
+    }
+
+    expect crew.send("d1", :require_lift(20_001)).status() == 200
+    expect crew.approve(crew.revision()).text_at("status") == "approved"
+  })
+}
+
+test "an approval that races with an unsafe correction never stands afterward" {
+  set_time_limit(120s)
+  approver = each(0, 1)  // which of the two tasks starts first
+  with_server(() => {
+    crew = basket_crew()
+    _ = crew.add_snag_plan("up", freeing, ["camera", "basket"])
+    seen = crew.revision()
+    replies = simulate(only: [], () => tasks.map_index(2, i => {
+      if i == approver { crew.approve(seen) } else { crew.correct("up", unsafe_corrections[0]) }
+    }))
+
+    expect replies[1 - approver].status() == 200 and crew.offers("[]", "[]")
+    if replies[approver].status() == 200 {
+      expect crew.status() == "lapsed"
+    } else {
+      expect replies[approver].text_at("code") == "plan_unsafe" and crew.status() == "unapproved"
+    }
+  })
+}
+
+test "of three corrections to different lists at once, none is lost" {
+  set_time_limit(120s)
+  bodies = [`{"releases":["knife"]}`, `{"sheds":["foam"]}`, `{"snagged":["camera"]}`]
+  with_server(() => {
+    crew = basket_crew()
+    _ = crew.add_plan("up", [])
+    replies = simulate(only: [], () => tasks.map_index(3, i => crew.correct("up", bodies[i])))
+    shown = `{"name":"up","releases":["knife"],"sheds":["foam"],"snagged":["camera"]}`
+    expect replies.all(reply => reply.status() == 200) and crew.plan("up") == shown
+    expect replies.count(reply => reply.body == shown) == 1
+  })
+}
+
+test "whatever fails, a correction and the end of its approval are saved together or not at all" {
+  set_time_limit(5m)
+  with_server(() => {
+    crew = new_crew()
+    _ = (crew.add_item("lamp", 900), crew.attach("mount", "bracket", "hull", "lamp"))
+    before = crew.add_plan("up", []).body
+    expect crew.approve(crew.revision()).status() == 200
+    reply = simulate(() => crew.correct("up", `{"sheds":["lamp"],"snagged":["lamp"]}`))
+
+    kill()
+    start([])
+    if crew.plan("up") == before {
+      expect crew.status() == "approved" and reply.end is not :status(200)
+    } else {
+      expect crew.plan("up") == `{"name":"up","releases":[],"sheds":["lamp"],"snagged":["lamp"]}`
+      expect crew.status() == "lapsed"
+    }
+  })
+}
+
 // ## The database's own rules
 // These go around the routes, as a repair by hand or a mistake in a new route would.
 
@@ -1437,6 +1555,27 @@ test "plans that an earlier build stored have nothing snagged, and stand as they
   })
 }
 
+// The earlier build knew of snags, but not of corrections.
+test "an approval that an earlier build stored stands until its plan is corrected" {
+  test_db.run(main, database.Migrations.steps[..27], inserts: [old_dive, old_approvals], () => {
+    sue = with_new_token("sue")
+    expect sue.get("/dives/d1").int_at("revision") == 50
+    cases = [
+      ("up", "approved", "lapsed"),
+      ("barred", "withdrawn", "withdrawn"),
+      ("stale", "lapsed", "lapsed"),
+    ]
+    for (plan, before, after) in cases {
+      path = "/dives/d1/plans/{plan}"
+      expect sue.get("{path}/approval").text_at("status") == before
+      expect sue.patch(path, `{"releases":["cutter","burn"]}`).status() == 200
+      expect sue.get("{path}/approval").text_at("status") == after
+    }
+
+    expect sue.put(approval_path, one_field("revision", 50)).text_at("status") == "approved"
+  })
+}
+
 test "the database takes no plan whose hull is snagged" {
   with_server(() => {
     _ = new_crew()
@@ -1486,8 +1625,7 @@ test "a change by hand to a plan's lists ends its approval, and its version can'
   ]
 
   with_server(() => {
-    crew = basket_crew()
-    _ = crew.add_snag_plan("up", freeing, ["camera", "basket"])
+    crew = approved_crew()
     revision = crew.revision()
     for change in changes {
       expect crew.approve(revision).text_at("status") == "approved"
