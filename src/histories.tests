@@ -2,7 +2,7 @@
 import random { Rng }
 import ./attachments { Attachment, Kind }
 import ./items { Item }
-import ./model { Action, Correction, Craft, Dive, World }
+import ./model { Action, Correction, Craft, Dive, Lists, World }
 import ./names { Name }
 import ./plans { Plan }
 import ./releases { Release }
@@ -41,13 +41,27 @@ pub fn of(seed: Seed) -> History {
     }
   }
 
-  for _ in 0..60 {
+  for _ in 0..64 {
     dive = rng.below(2)
     action = next(edit rng, world.dives[dive])
     var actions: List<Action> = [action]
 
     // An approval is often sent again just after it's withdrawn, which chance would seldom do.
     if action is :withdraw(name) and rng.below(2) == 0 { actions.push(:approve(name, 0)) }
+
+    // Likewise a plan is corrected just after it's approved, and then withdrawn or approved again.
+    if action is :approve(name, _) and rng.below(4) == 0 {
+      actions.push(correct_plan(edit rng, name, item_names[1..4]))
+      if rng.below(2) == 0 { actions.push(:withdraw(name)) }
+      actions.push(:approve(name, 0))
+    }
+
+    // And the payload that both dives began with is reweighed while each has an approval.
+    if world.dives.all(each => each.plans.any(entry => entry.1 is :approved))
+        and rng.below(8) == 0 {
+      actions.push(:reweigh_payload(payload_names[0], grams(edit rng)))
+    }
+
     for step in actions {
       history.steps.push((dive, step))
       _ = world.act(dive, step)
@@ -77,10 +91,20 @@ fn attachment(edit rng: Rng, name: Name, one: Name, other: Name) -> Action {
   :attach(Attachment { name, kind: pick(edit rng, Kind.all), from, to })
 }
 
-fn plan(edit rng: Rng, name: Name, sheddable: [Name]) -> Action {
+fn plan(edit rng: Rng, name: Name, sheddable: [Name]) -> Plan {
   sheds = some_of(edit rng, sheddable, 0, pick(edit rng, [0, 1, 2]))
   snagged = some_of(edit rng, sheddable, 0, pick(edit rng, [0, 1, 2]))
-  :add_plan(Plan { name, releases: some_of(edit rng, release_names, 0, 3), sheds, snagged })
+  Plan { name, releases: some_of(edit rng, release_names, 0, 3), sheds, snagged }
+}
+
+// It has any of the three lists, or none.
+fn correct_plan(edit rng: Rng, name: Name, sheddable: [Name]) -> Action {
+  whole = plan(edit rng, name, sheddable)
+  var sent = Lists {}
+  if rng.below(2) == 0 { sent.releases = whole.releases }
+  if rng.below(2) == 0 { sent.sheds = whole.sheds }
+  if rng.below(2) == 0 { sent.snagged = whole.snagged }
+  :correct_plan(name, sent)
 }
 
 // Rigs a new dive, with the first payload aboard. Each dive gets the same names, joined otherwise.
@@ -100,7 +124,7 @@ fn opening(edit rng: Rng) -> List<Action> {
   }
 
   for name in plan_names[..2] {
-    actions.push(plan(edit rng, name, item_names[1..4]))
+    actions.push(:add_plan(plan(edit rng, name, item_names[1..4])))
     actions.push(:approve(name, 0))
   }
 
@@ -129,6 +153,7 @@ type ActionKind =
   | reweigh_payload
   | require_lift
   | add_plan
+  | correct_plan
   | approve
   | withdraw
 
@@ -151,7 +176,8 @@ fn draw(edit rng: Rng, kind: ActionKind) -> Action {
     :remove_release => :remove_release(release_name)
     :reweigh_payload => :reweigh_payload(payload, grams(edit rng))
     :require_lift => :require_lift(pick(edit rng, [1, 5, 10, 15, 19, 20, 21]))
-    :add_plan => plan(edit rng, plan_name, item_names)
+    :add_plan => :add_plan(plan(edit rng, plan_name, item_names))
+    :correct_plan => correct_plan(edit rng, plan_name, item_names)
     :approve => :approve(plan_name, pick(edit rng, [0, 0, 0, 0, -1, 1]))
     :withdraw => :withdraw(plan_name)
   }
@@ -189,6 +215,22 @@ fn events(before: World, after: World) -> List<Text> {
       if status is :withdrawn and was.has((plan, :lapsed)) { found.push("withdrawn once lapsed") }
       if status is :approved and was.has((plan, :withdrawn)) {
         found.push("approved after a withdrawal")
+      }
+
+      for (earlier, had) in was {
+        if earlier.name != plan.name or earlier == plan { continue }
+        found.push("corrected while {had}")
+        if not dive.craft.fits(earlier) { found.push("corrected while outdated") }
+      }
+
+      if status is :withdrawn and was.has((plan, :lapsed)) and dive.barred.has(plan.name) {
+        found.push("withdrawn once corrected")
+      }
+
+      if status is :approved
+          and was.has((plan, :lapsed))
+          and before.dives[at].passed.has(plan.name) {
+        found.push("approved again once corrected")
       }
 
       if not dive.craft.fits(plan) { continue }
@@ -244,6 +286,13 @@ test "the histories meet every refusal and objection, and approvals lapse in the
     "approved again",
     "withdrawn once lapsed",
     "approved after a withdrawal",
+    "corrected while unapproved",
+    "corrected while approved",
+    "corrected while lapsed",
+    "corrected while withdrawn",
+    "corrected while outdated",
+    "withdrawn once corrected",
+    "approved again once corrected",
   ]
   expect wanted.filter(event => not seen.has(event)).is_empty()
 }

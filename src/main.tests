@@ -1799,6 +1799,7 @@ fn Crew.send(self, dive: Str, action: Action) -> Reply {
     :reweigh_payload(name, grams) => @scientist.patch("/payloads/{name}", one_field("grams", grams))
     :require_lift(grams) => @supervisor.patch(path, one_field("required_lift_grams", grams))
     :add_plan(new) => @supervisor.post("{path}/plans", json.encode(new))
+    :correct_plan(name, lists) => @supervisor.patch("{path}/plans/{name}", json.encode(lists))
     :approve(plan, offset) => @supervisor.put(
       "{path}/plans/{plan}/approval",
       one_field("revision", @revision(dive) + offset),
@@ -1831,6 +1832,8 @@ fn Crew.compare(self, dive: model.Dive) -> Int {
   expect @scientist.get("{path}/attachments").json_at("items") == json.encode(craft.attachments)
   expect @scientist.get("{path}/releases").json_at("items") == json.encode(craft.releases)
   expect @scientist.get("{path}/snags").json_at("items") == json.encode(dive.snags())
+  expect @scientist.get("{path}/plans").json_at("items")
+    == json.encode(dive.plans.map(each => each.0).sorted_by(plan => plan.name[..]))
 
   for (plan, status) in dive.plans {
     standing = @scientist.get("{path}/plans/{plan.name}/approval")

@@ -4,7 +4,7 @@ import format { Flat }
 import json { Json }
 import ./attachments { Attachment }
 import ./items { Item }
-import ./plans { Plan }
+import ./plans { DistinctNames, Plan }
 import ./releases { Release }
 import ./report { Failure, Held, Load, NamedObjection, Report, Step }
 
@@ -149,6 +149,19 @@ pub data Correction is Json {
   starboard_mm: Int? = none,
 }
 
+pub data Lists is Json {
+  releases: DistinctNames? = none,
+  sheds: DistinctNames? = none,
+  snagged: DistinctNames? = none,
+}
+
+fn Lists.put_in(self, take plan: Plan) -> Plan {
+  if @releases is some(sent) { plan.releases = sent }
+  if @sheds is some(sent) { plan.sheds = sent }
+  if @snagged is some(sent) { plan.snagged = sent }
+  plan
+}
+
 pub type Action =
   | add_item(Item)
   | correct_item(Text, Correction)
@@ -160,17 +173,20 @@ pub type Action =
   | reweigh_payload(Text, Int)
   | require_lift(Int)
   | add_plan(Plan)
+  | correct_plan(Text, Lists)
   // The number is how far the revision that's sent is from the current one.
   | approve(Text, Int)
   | withdraw(Text)
 
 pub type Status = unapproved | approved | lapsed | withdrawn
 
-// `barred` has the plans whose approval of the craft as it is now has been withdrawn.
+// `passed` has the plans that have been approved for the craft as it is now, with whatever lists.
+// `barred` has those for which that has been withdrawn.
 pub data Dive {
   name: Text,
   craft: Craft,
   plans: List<(Plan, Status)> = [],
+  passed: List<Text> = [],
   barred: List<Text> = [],
 }
 
@@ -180,6 +196,10 @@ fn Craft.item(self, name: Str) -> Item? { @items.first_where(item => item.name =
 fn Craft.has_attachment(self, name: Str) -> Bool { @attachments.any(link => link.name == name) }
 fn Craft.has_release(self, name: Str) -> Bool { @releases.any(release => release.name == name) }
 fn Dive.plan(self, name: Str) -> (Plan, Status)? { @plans.first_where(each => each.0.name == name) }
+
+fn Craft.takes(self, plan: Plan) -> Bool {
+  not plan.sheds.has("hull") and not plan.snagged.has("hull") and @fits(plan)
+}
 
 pub fn Craft.openers(self, attachment: Str) -> List<Text> {
   @releases
@@ -233,10 +253,11 @@ pub fn Dive.refusals(self, action: Action) -> List<Text> {
     ]
     :remove_release(name) => [("404", not craft.has_release(name))]
     :reweigh_payload(_, _) | :require_lift(_) => []
-    :add_plan(new) => [
-      ("name_taken", @plan(new.name) is not none),
-      ("400", new.sheds.has("hull") or new.snagged.has("hull") or not craft.fits(new)),
-    ]
+    :add_plan(new) => [("name_taken", @plan(new.name) is not none), ("400", not craft.takes(new))]
+    :correct_plan(name, lists) => {
+      (plan, _) = @plan(name) else return ["404"]
+      [("400", not craft.takes(lists.put_in(plan)))]
+    }
     :approve(name, offset) => {
       (plan, _) = @plan(name) else return ["404"]
       if not craft.fits(plan) { return ["plan_outdated"] }
@@ -269,6 +290,7 @@ pub fn World.act(edit self, dive: Size, action: Action) -> List<Text> {
     }
 
     if each.craft == before[at] { continue }
+    each.passed.clear()
     each.barred.clear()
     for edit plan in each.plans {
       if plan.1 is :approved { plan.1 = :lapsed }
@@ -296,9 +318,18 @@ fn Dive.apply(edit self, action: Action) {
     :reweigh_payload(_, _) => {}
     :require_lift(grams) => @craft.required_lift_grams = grams
     :add_plan(new) => @plans.push((new, :unapproved))
-    :approve(name, _) => @set_status(name, :approved)
+    :correct_plan(name, lists) => {
+      edit entry = @plans.first_where(each => each.0.name == name) else panic("refused")
+      corrected = lists.put_in(entry.0)
+      if corrected != entry.0 and entry.1 is :approved { entry.1 = :lapsed }
+      entry.0 = corrected
+    }
+    :approve(name, _) => {
+      @passed.push(name)
+      @set_status(name, :approved)
+    }
     :withdraw(name) => {
-      if @plan(name) is some((_, :approved)) { @barred.push(name) }
+      if @passed.has(name) { @barred.push(name) }
       @set_status(name, :withdrawn)
     }
   }
