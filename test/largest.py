@@ -159,6 +159,13 @@ def fill_a_dive(pool, technician, supervisor):
     assert report["to_cut"] == [line["name"] for line in attachments
                                 if "hull" in (line["from"], line["to"]) and line["name"] not in opened]
 
+    draft, lists = name("plan", 1), {key: caught[key] for key in ["releases", "sheds", "snagged"]}
+    call(supervisor, "POST", f"{DIVE}/plans", {"name": draft, "releases": []})
+    corrected = timed("correcting a plan to that", supervisor, "PATCH", f"{DIVE}/plans/{draft}",
+                      lists, expect=[200])
+    assert corrected == {"name": draft, **lists}
+    assert timed("its report", supervisor, "GET", f"{DIVE}/plans/{draft}/report") == report
+
     refusal = timed("refusing it", supervisor, "PUT", f"{DIVE}/plans/all/approval",
                     {"revision": report["revision"]}, [409])
     assert refusal["code"] == "plan_unsafe"
@@ -209,6 +216,10 @@ def snag_a_bundle(pool, technician, supervisor):
     snags = timed("listing snags", technician, "GET", f"{dive}/snags")
     assert snags == {"items": [{"item": item, "plans": plans} for item in gear]}
 
+    timed("correcting an approved plan", supervisor, "PATCH", f"{dive}/plans/{plans[0]}", {"sheds": []})
+    snags = call(technician, "GET", f"{dive}/snags")
+    assert snags == {"items": [{"item": item, "plans": plans[1:]} for item in gear]}
+
 
 def race_approvals(pool, technician, supervisor):
     """Each round, the hull is found to be too heavy while the supervisor is approving."""
@@ -223,6 +234,27 @@ def race_approvals(pool, technician, supervisor):
         reply = approving.result()
         assert reply.get("status") == "approved" or reply["code"] == "dive_changed", reply
         assert call(supervisor, "GET", approval)["status"] != "approved"
+
+
+def race_corrections(pool, technician, supervisor):
+    """Each round, a plan is made unsafe while the supervisor is approving it."""
+    dive, plan = "/dives/draft", "/dives/draft/plans/up"
+    call(supervisor, "POST", "/dives", {"name": "draft", "hull_grams": -9, "required_lift_grams": 1})
+    call(technician, "POST", f"{dive}/items",
+         {"name": "lamp", "grams": 0, "forward_mm": 0, "starboard_mm": 0})
+    call(technician, "POST", f"{dive}/attachments",
+         {"name": "tie", "kind": "line", "from": "hull", "to": "lamp"})
+    call(supervisor, "POST", f"{dive}/plans", {"name": "up", "releases": []})
+    seen = {"revision": call(supervisor, "GET", dive)["revision"]}
+    for n in range(50):
+        call(supervisor, "PATCH", plan, {"snagged": []})
+        approving = pool.submit(call, supervisor, "PUT", f"{plan}/approval", seen, [200, 409])
+        time.sleep(n / 10000)
+        call(supervisor, "PATCH", plan, {"snagged": ["lamp"]})
+        reply = approving.result()
+        assert reply.get("status") == "approved" or reply["code"] == "plan_unsafe", reply
+        assert call(supervisor, "GET", f"{plan}/approval")["status"] != "approved"
+        assert call(supervisor, "GET", f"{dive}/snags") == {"items": [{"item": "lamp", "plans": []}]}
 
 
 def race_withdrawals(pool, supervisor):
@@ -396,6 +428,7 @@ def main():
             fill_a_dive(pool, *crew)
             snag_a_bundle(pool, *crew)
             race_approvals(pool, *crew)
+            race_corrections(pool, *crew)
             race_withdrawals(pool, crew[1])
             race_removals(pool, crew[0])
             race_reweighings(pool, add_person("scientist"), *crew)
