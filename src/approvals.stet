@@ -85,7 +85,7 @@ fn show_approval(_: SignedIn<Bearer>, edit tx: Tx, dive: Name, plan: Name) -> St
 data Seen is Json { revision: Int }
 
 fn approve(supervisor: Supervisor, edit tx: Tx, dive: Name, plan: Name, seen: Seen) -> Standing {
-  // It approves what was asked for, in the caller's name, and only if that's what they've seen.
+  // It approves what was asked for, in the caller's name, and only for the rig that they've seen.
   claim before save(_, by, found, name, _, _) {
     by.name == supervisor.name
       and name == plan
@@ -101,6 +101,7 @@ fn approve(supervisor: Supervisor, edit tx: Tx, dive: Name, plan: Name, seen: Se
   }
 
   found = dives.find(edit tx, dive)
+  version = plans.version(edit tx, found.name, plan)
   proposal = plans.proposal(edit tx, found, plan)
   if seen.revision != found.revision {
     fail error.conflict("The dive has changed. Read the report again.", code: "dive_changed")
@@ -114,7 +115,6 @@ fn approve(supervisor: Supervisor, edit tx: Tx, dive: Name, plan: Name, seen: Se
     fail error.conflict("That revision's approval was withdrawn.", code: "approval_withdrawn")
   }
 
-  version = plans.version(edit tx, found.name, plan)
   standing(found, version, save(edit tx, supervisor, found, plan, version, proposal), none)
 }
 

@@ -102,6 +102,11 @@ fn show_plan(_: SignedIn<Bearer>, edit tx: Tx, dive: Name, name: Name) -> Plan {
 
 // Fails with 400 unless the dive can have this plan. Objections don't count.
 fn check_fit(edit tx: Tx, dive: Dive, plan: Plan) {
+  claim succeeds
+    == (not plan.sheds.has(names.hull)
+      and not plan.snagged.has(names.hull)
+      and proposals.load(_, dive, plan.releases, plan.sheds, plan.snagged) returned _)
+
   error.check(not plan.sheds.has(names.hull), "The hull can't be shed.")
   error.check(not plan.snagged.has(names.hull), "The hull can't be snagged.")
   _ = proposals.load(
@@ -137,6 +142,23 @@ fn correct_plan(
   name: Name,
   new: Correction,
 ) -> Plan {
+  // Each list that's sent replaces the stored one, and the others stay.
+  claim before check_fit(_, of, whole) {
+    last dives.find(_, dive) returned of
+      and last find(_, dive, name) returned stored
+      and whole.name == stored.name
+      and whole.releases == (new.releases else stored.releases)
+      and whole.sheds == (new.sheds else stored.sheds)
+      and whole.snagged == (new.snagged else stored.snagged)
+  }
+
+  // The harm that must never happen: lists are saved that were refused, or were never checked.
+  claim before save_lists(_, _, of, whole) { of == dive and last check_fit(_, _, whole) returned _ }
+
+  claim after find(_, _, _) returned _ { check_fit called }
+  claim after check_fit(_, _, whole) returned _ { save_lists(_, _, dive, whole) called }
+  claim if succeeds { last save_lists(_, _, dive, result) returned _ }
+
   found = dives.find(edit tx, dive)
   plan = find(edit tx, dive, name)
   corrected = Plan {
