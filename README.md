@@ -13,9 +13,9 @@ Build it with `stet build`, and give it a Postgres database (14 or later). It ma
 `kit/bin/with-database tmp/main` starts it on a development database instead. It listens on
 127.0.0.1:8080, unless you set HOST and PORT. Set HOSTS to the names that it's reached by.
 
-Before you upgrade from a build that doesn't know of snags or withdrawals, stop every copy of it. It
-could approve a plan that leaves the craft snagged, or show a withdrawn approval as standing. It
-refuses to start on the upgraded database.
+Before you upgrade from a build that doesn't know of corrections, snags or withdrawals, stop every
+copy of it. It could show an approval as standing once it's withdrawn or its plan is corrected, or
+approve a plan that leaves the craft snagged. It refuses to start on the upgraded database.
 
 ## A forgotten cable
 In another shell, with the same ADMIN_TOKEN:
@@ -33,20 +33,20 @@ In another shell, with the same ADMIN_TOKEN:
     api $tess POST /dives/d1/attachments '{"name":"mount","kind":"bracket","from":"hull","to":"basket"}'
     api $tess POST /dives/d1/attachments '{"name":"camera","kind":"cable","from":"hull","to":"basket"}'
     api $tess POST /dives/d1/releases '{"name":"latch","opens":["mount"]}'
-    api $sue POST /dives/d1/plans '{"name":"first","releases":["latch"],"sheds":["basket"]}'
-    api $sue GET /dives/d1/plans/first/report
+    api $sue POST /dives/d1/plans '{"name":"up","releases":["latch"],"sheds":["basket"]}'
+    api $sue GET /dives/d1/plans/up/report
 
 The report has `"can_be_approved":false` and `"still_held":[{"item":"basket","chain":["camera"]}]`.
 One cutter would free the basket, but it might fail, so a plan that can be approved needs two:
 
     api $tess POST /dives/d1/releases '{"name":"cutter","opens":["mount","camera"]}'
     api $tess POST /dives/d1/releases '{"name":"spare","opens":["mount","camera"]}'
-    api $sue POST /dives/d1/plans '{"name":"second","releases":["cutter","spare"],"sheds":["basket"]}'
-    api $sue GET /dives/d1/plans/second/report
-    api $sue PUT /dives/d1/plans/second/approval '{"revision":13}'
+    api $sue PATCH /dives/d1/plans/up '{"releases":["cutter","spare"]}'
+    api $sue GET /dives/d1/plans/up/report
+    api $sue PUT /dives/d1/plans/up/approval '{"revision":13}'
 
-The revision is the one in the report. Any later change to the rig, to the weight of a payload on it
-or to the required lift makes the approval `lapsed`.
+The revision is the one in the report. Any later change to the rig, to the weight of a payload on
+it, to the required lift or to the plan makes the approval `lapsed`.
 
 ## The API
 Weights are whole grams **in water**, so a float's is negative, and lift is minus the weight that's
@@ -68,17 +68,24 @@ dive has an item called `hull`. A name is 1 to 64 of `a-z`, `0-9`, `-` and `_`.
 | technician | `POST /dives/:dive/releases` | `name`, `opens` (attachments) |
 | technician | `DELETE /dives/:dive/items/:name`, and so for attachments and releases | |
 | supervisor | `POST /dives/:dive/plans` | `name`, `releases` (in order), optional `sheds` (items that must fall) and `snagged` (items that are caught) |
+| supervisor | `PATCH /dives/:dive/plans/:plan` | any of `releases`, `sheds`, `snagged` |
 | supervisor | `PUT /dives/:dive/plans/:plan/approval` | `revision` |
 | supervisor | `DELETE /dives/:dive/plans/:plan/approval` | |
 
 Removing an attachment that a release opens gets 409 `attachment_in_use`, whose `error` names every
 such release. To correct the attachment, remove those releases first, and then record them again.
 
+Correcting a plan replaces each list that's sent, and keeps the others. The whole plan is then
+checked as a new one is. If any list has changed, even in its order, the plan's approval lapses, and
+it has to be approved again. A correction leaves the dive's revision alone, so **an approval is for
+the lists that the plan has when the request arrives,** even if they were corrected after you read
+the report. It's still refused if those are unsafe.
+
 An approval's `status` is `unapproved`, `approved`, `lapsed` or `withdrawn`. It stays `withdrawn`
 until the plan is approved again, even if the rig changes. Until then `approval` shows the one that
 was withdrawn, and `withdrawal` has `withdrawn_by` and `withdrawn_at`. Approving that plan for that
-revision gets 409 `approval_withdrawn`, whoever asks. A later revision can be approved as usual, and
-so can a new plan with the same releases.
+revision gets 409 `approval_withdrawn`, whoever asks and however the plan is corrected. A later
+revision can be approved as usual, and so can a new plan with the same releases.
 
 `GET /dives/:dive/snags` says which plan to use when something snags. Its `items` has every item but
 the hull, by name and on one page, each as `{"item":"basket","plans":["free"]}`. Those are the plans
@@ -142,16 +149,23 @@ Proved, for every rig and plan:
 - Such a plan ends with nothing still snagged and with the required lift, which is more than zero,
   in whatever order its releases are fired, as long as no more than one sticks.
 - The one function that saves an approval is only ever given such a plan, together with the dive,
-  the revision and the plan's name that it was read for in the same transaction.
+  the revision and the plan's name that it was read for, and the plan's version as it was read, all
+  in the same transaction.
 - Approving passes it the dive and the plan that were asked for, and the caller. Once the plan and
   its rig have been read, it does so exactly when the plan is safe, the revision that was sent is
   the dive's, and a look for its withdrawal finds none. A report's revision is that of the dive's
   row that it was made from.
 - An approval is saved, or read back as `approved`, only after a look for a withdrawal of that plan
   and revision has found none. Recording a withdrawal, and finding it, are only tested.
+- An approval is read back as `approved` only if it's for the version of the plan that was read.
+- A correction saves, and replies with, just the lists that were sent and the stored ones for the
+  rest. Once the plan and its rig have been read, it saves them exactly when the hull isn't shed or
+  snagged, and every name is in the rig. Refusing a repeated name or a `null`, and that each 400 is
+  the one that a new plan gets, are only tested.
 - The list of snags has each item but the hull. Of the plans that were read, it offers exactly those
   that have the item in `snagged`, were approved for the dive's current revision, and weren't read
-  as withdrawn. The statement that finds the plans and their withdrawals is only tested.
+  as corrected since or withdrawn. The statement that finds the plans, and tells which were
+  corrected or withdrawn, is only tested.
 - A caller is let in to write as a scientist, a technician, a supervisor or an admin exactly when
   signing in gave them that role, and a second look at their token finds that it still stands.
 
@@ -165,8 +179,11 @@ Checked by the database at each write, even one that's made by hand:
   which ends its approvals. A revision never falls.
 - A payload is reweighed or mounted only in a serializable transaction, since otherwise a race could
   leave an approval standing. So start a repair by hand with `begin isolation level serializable`.
-- An approval is a supervisor's, and is for the dive's current revision.
-- A plan is never edited, and never has the hull in `snagged`.
+- A change to a plan's lists raises its version, which ends its approval. A version never falls, and
+  the API doesn't show it.
+- An approval is a supervisor's, and is for the dive's current revision and the plan's current
+  version.
+- A plan keeps its name and its dive, and never has the hull in `snagged`.
 - A withdrawal is never edited or deleted, and no approval is saved for its plan and revision.
 - An attachment can't be removed while a release opens it.
 - Names are unique, an attachment joins two items of its own dive, and a dive has a hull and not
@@ -179,11 +196,13 @@ Only tested:
 - That the statements read and write the right rows and columns, the JSON, and the order of
   objections and of names. Two dives with the same names and payloads are taken through 32 drawn
   histories of adding, correcting, removing, approving and withdrawing. After each step their items,
-  attachments, releases, reports, approvals and snags are compared with the plain model in
+  attachments, releases, plans, reports, approvals and snags are compared with the plain model in
   src/model.tests.
+- That a corrected plan has a new plan's report, and that a correction changes no revision, other
+  plan or other approval. That corrections to different lists at once are all kept.
 - That an upgrade leaves revisions, approvals and withdrawals as they were.
 - That a release goes on opening just what it was recorded with, even if requests race.
-- That a withdrawal holds through races, crashes and restarts.
+- That a withdrawal holds through races, crashes, restarts and corrections.
 - That those triggers cover every change, and end an approval even if the two race.
 - Looking a token up, which role each route asks for, and that only its own scientist reweighs a
   payload. Every route is tried with every role, and every write with a token that's revoked or
