@@ -73,8 +73,8 @@
 - A plan names each release once, and each item once in a list. The hull can't be shed or snagged.
 - Plans, dives and payloads are never deleted, and a plan is never renamed.
 - A correction that leaves every list as it was leaves the approval too. A new order is a change.
-- A plan's earlier lists aren't kept, nor who corrected it. Of two corrections to one list, the later
-  wins.
+- A plan's earlier lists aren't kept, nor who corrected it. Of two corrections to one list, the
+  later wins.
 - The order of names is the database's, in every list. Its locale decides where `-` and `_` go.
 - If a release or an item that a plan names has been removed, its report and any attempt to approve
   it get 409 `plan_outdated`, until something of that name is recorded again, or the plan is

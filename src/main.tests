@@ -1391,18 +1391,30 @@ test "a correction doesn't get around a withdrawal, whichever came first" {
   })
 }
 
+// The smallest rig whose plan, called up, can be made unsafe. It lets a simulation try more orders.
+fn lamp_crew() -> Crew {
+  crew = new_crew()
+  replies = [
+    crew.add_item("lamp", 900),
+    crew.attach("mount", "bracket", "hull", "lamp"),
+    crew.add_plan("up", []),
+  ]
+  expect replies.all(reply => reply.status() == 201)
+  crew
+}
+
 test "an approval that races with an unsafe correction never stands afterward" {
   set_time_limit(120s)
   approver = each(0, 1)  // which of the two tasks starts first
   with_server(() => {
-    crew = basket_crew()
-    _ = crew.add_snag_plan("up", freeing, ["camera", "basket"])
+    crew = lamp_crew()
     seen = crew.revision()
     replies = simulate(only: [], () => tasks.map_index(2, i => {
-      if i == approver { crew.approve(seen) } else { crew.correct("up", unsafe_corrections[0]) }
+      if i == approver { crew.approve(seen) } else { crew.correct("up", `{"snagged":["lamp"]}`) }
     }))
 
-    expect replies[1 - approver].status() == 200 and crew.offers("[]", "[]")
+    expect replies[1 - approver].status() == 200
+    expect crew.scientist.get("/dives/d1/snags").json_at("items") == `[{"item":"lamp","plans":[]}]`
     if replies[approver].status() == 200 {
       expect crew.status() == "lapsed"
     } else {
@@ -1413,12 +1425,12 @@ test "an approval that races with an unsafe correction never stands afterward" {
 
 test "of three corrections to different lists at once, none is lost" {
   set_time_limit(120s)
-  bodies = [`{"releases":["knife"]}`, `{"sheds":["foam"]}`, `{"snagged":["camera"]}`]
+  bodies = [`{"releases":["knife"]}`, `{"sheds":["lamp"]}`, `{"snagged":["lamp"]}`]
   with_server(() => {
-    crew = basket_crew()
-    _ = crew.add_plan("up", [])
+    crew = lamp_crew()
+    _ = crew.add_release("knife", ["mount"])
     replies = simulate(only: [], () => tasks.map_index(3, i => crew.correct("up", bodies[i])))
-    shown = `{"name":"up","releases":["knife"],"sheds":["foam"],"snagged":["camera"]}`
+    shown = `{"name":"up","releases":["knife"],"sheds":["lamp"],"snagged":["lamp"]}`
     expect replies.all(reply => reply.status() == 200) and crew.plan("up") == shown
     expect replies.count(reply => reply.body == shown) == 1
   })
@@ -1427,9 +1439,8 @@ test "of three corrections to different lists at once, none is lost" {
 test "whatever fails, a correction and the end of its approval are saved together or not at all" {
   set_time_limit(5m)
   with_server(() => {
-    crew = new_crew()
-    _ = (crew.add_item("lamp", 900), crew.attach("mount", "bracket", "hull", "lamp"))
-    before = crew.add_plan("up", []).body
+    crew = lamp_crew()
+    before = crew.plan("up")
     expect crew.approve(crew.revision()).status() == 200
     reply = simulate(() => crew.correct("up", `{"sheds":["lamp"],"snagged":["lamp"]}`))
 
