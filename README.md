@@ -126,13 +126,14 @@ approved plan could still sink if a release freed a float and not the weight tha
 
 ## What's proved, and what's tested
 The proofs begin with the rows that the queries return, and end with the record that's sent as JSON
-or handed to the statement that saves it. They don't see what SQL does, and they're about calls that
-return, so they don't rule out a panic or a timeout.
+or handed to the statement that saves it. They don't see what SQL does. Nor do they show that every
+good request is answered. A slip could refuse one before its rig is read, and it could still panic
+or time out.
 
-Proved, for every rig and plan:
-- The rig that's reviewed has just the items, weights, positions, attachments and releases of the
-  rows that were read for its dive, and the plan has just the releases, `sheds` and `snagged` of its
-  row. A plan isn't called outdated while everything that it names is there.
+Proved of reports, for every rig and plan:
+- A report is made from just the items, weights, positions, attachments, releases and plan that were
+  read for its dive, and has the revision that was read with them. Once they're read, a plan is
+  called outdated only if it names something that isn't there.
 - An item counts as dropped exactly when no chain of unopened attachments joins it to the hull.
 - In every load of a report, kept and dropped weights add up exactly to the starting weight. The
   lift and both moments are those of just the items that are still joined.
@@ -140,34 +141,37 @@ Proved, for every rig and plan:
   later. `floats_lost` is those of them that weigh less than 0 grams.
 - For each failed release, `stays` lists exactly the items that would otherwise fall, and
   `still_snagged` exactly the snagged items that are still joined. `survives` is true exactly when
-  there are none of those and the required lift is left.
+  nothing is still snagged and the required lift is left.
 - `still_held` lists exactly the items of `sheds` that don't fall, each with a chain that does hold
   it.
 - A report gives each objection that applies, and no other. It says that a plan can be approved
-  exactly when every item starts out attached, all of `sheds` falls, and all of `snagged` falls with
-  the required lift left, both when all releases work and when any one fails.
-- Such a plan ends with nothing still snagged and with the required lift, which is more than zero,
-  in whatever order its releases are fired, as long as no more than one sticks.
-- The one function that saves an approval is only ever given such a plan, together with the dive,
-  the revision and the plan's name that it was read for, and the plan's version as it was read, all
-  in the same transaction.
-- Approving passes it the dive and the plan that were asked for, and the caller. Once the plan and
-  its rig have been read, it does so exactly when the plan is safe, the revision that was sent is
-  the dive's, and a look for its withdrawal finds none. A report's revision is that of the dive's
-  row that it was made from.
-- An approval is saved, or read back as `approved`, only after a look for a withdrawal of that plan
-  and revision has found none. Recording a withdrawal, and finding it, are only tested.
-- An approval is read back as `approved` only if it's for the version of the plan that was read.
+  exactly when the plan is **safe**, which takes all of these:
+  - Every item starts out attached.
+  - All of `sheds` falls when every release works.
+  - All of `snagged` falls and the required lift is left, both when every release works and when any
+    one stays shut.
+- A safe plan frees all of `snagged` and leaves the required lift in whatever order its releases are
+  fired, as long as no more than one stays shut.
+
+Proved of approvals, corrections and roles:
+- The server approves only a safe plan, and only for the dive, revision and lists that it has just
+  reviewed, in the same transaction. Those may not be the lists that the supervisor saw.
+- Once its rig is read, the plan that was asked for is approved, in the caller's name, exactly when
+  it's safe, the revision that was sent is the dive's, and no withdrawal is found for that revision.
+- A plan is never shown as `approved` if a withdrawal is found for the current revision, or if its
+  version isn't the one that was approved. (The database raises a plan's version when its lists
+  change.) That a change to the rig makes it show as `lapsed` is only partly proved, and is tested.
+- The list of snags has each item but the hull. Of the plans that are found, it offers exactly those
+  that have the item in `snagged`, were approved for the current revision, and aren't found to be
+  corrected since or withdrawn.
 - A correction saves, and replies with, just the lists that were sent and the stored ones for the
-  rest. Once the plan and its rig have been read, it saves them exactly when the hull isn't shed or
-  snagged, and every name is in the rig. Refusing a repeated name or a `null`, and that each 400 is
-  the one that a new plan gets, are only tested.
-- The list of snags has each item but the hull. Of the plans that were read, it offers exactly those
-  that have the item in `snagged`, were approved for the dive's current revision, and weren't read
-  as corrected since or withdrawn. The statement that finds the plans, and tells which were
-  corrected or withdrawn, is only tested.
-- A caller is let in to write as a scientist, a technician, a supervisor or an admin exactly when
-  signing in gave them that role, and a second look at their token finds that it still stands.
+  rest. Once the rig is read, it's saved exactly when every name is in the rig and the hull isn't
+  shed or snagged. Refusing a repeated name or a `null`, and that each 400 is the one that a new
+  plan gets, are only tested.
+- A write that's for one role lets its caller in exactly when they signed in with that role, and
+  their token is found to be still valid when the write begins.
+
+Wherever those say "found", the finding is only tested. So is recording a withdrawal.
 
 Checked on every report: opening the attachments of `to_cut` as well frees every snagged item, and
 no shorter list would. The check is proved to be enough, and a list that failed it would get a 500.
@@ -213,5 +217,5 @@ Only tested:
 `test/largest.py` fills two dives to every limit through two copies of the built server, and needs
 `psql` for its races with repairs by hand. Such a dive's report takes about 0.2 s, or up to 2 s until
 Postgres has analyzed the new rows. Its snags took 0.5 s with 2,000 approved plans that each name
-every item, and far more of those would exceed a request's memory. No check can know of a cable that
-nobody recorded.
+every item. With 3,000 of those, they exceed a request's memory and get a 507. No check can know of
+a cable that nobody recorded.
