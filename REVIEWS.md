@@ -41,3 +41,53 @@ All on two copies of the built server, with one database.
 - Changes by hand that README.md says the database refuses or undoes.
 
 Not tried: an upgrade from an older build, or a database whose locale isn't C.
+
+## 2027-01-09, second review, at 63530b6
+**No bug was found.** This one looked where the first didn't. The first's three gaps are still open,
+and here are three more for the owner to decide. Each was seen on the built server.
+
+### For the owner, worst first
+1. **If two things snag, following the plan that's offered for each can sink the craft.** The hull
+   is 10,000 g, and needs 5,000 g of lift. The floats `port` and `starboard` are -20,000 g each, and
+   each hangs by one line that two releases open. One plan frees `port` and another `starboard`.
+   Each leaves 10,000 g of lift and is approved, and the snags offer both. Firing both leaves
+   -10,000 g, and a single plan that does so gets 409 `plan_unsafe`. That's as specified, since each
+   plan is judged from the whole rig. But README.md says that the snags show "which plan to use when
+   something snags", and nothing warns that plans can't be combined, or used one after another.
+   Should it say so, or should the snags show which items a plan frees together?
+2. **A withdrawal that's sent again withdraws a later approval.** Sol withdraws the approval of
+   `free` for revision 26. The required lift changes, and Sue approves it for revision 28. Sol's
+   `DELETE` is sent again and gets 204. The snags then have no plan for `basket`, and approving for
+   28 gets 409 `approval_withdrawn`, so it takes a new plan or revision. That errs on the safe side.
+   But a `DELETE` can't say which approval it means: a body of `{"revision":1}` is ignored, and the
+   current one is withdrawn. Should it name the revision, as approving does?
+3. **Restoring a backup silently brings back withdrawn approvals and revoked tokens.** After a
+   `pg_dump`, Sol withdrew an approval and Sue's token was revoked. After `pg_restore`, her token
+   worked, and the plan was `approved` and offered for its snag. Any restore loses what came later,
+   but README.md says nothing of backups. Should it say to replace tokens and approve afresh?
+
+One small mismatch, which an owner could fairly want: mounting a payload again with the very same
+request gets 409 `already_aboard`, though NOTES.md says that a taken name gets `name_taken`. Nothing
+is added twice, and the tests' model lists both reasons. Neither page mentions `already_aboard`.
+
+### What was tried
+- Upgrades from five older builds (d31b785, 88301fc, dd7ca08, 585c150 and 41051b3), each directly
+  and all in turn, with three new copies starting at once. Rigs, revisions, reports, approvals and
+  withdrawals were kept, old plans could be corrected, and each old build then refused to start.
+- 267 names that sort differently, under four ICU collations (English, English that ignores
+  punctuation, Czech and Danish). Pages of 1, 7 and 100 missed and repeated nothing, and reports,
+  approvals and snags were those under C, apart from the order of names.
+- 3,000 writes while the database's connections were cut 812 times, 142 of them at a commit's reply.
+  Each success was saved, each refusal changed nothing, and none was half done. Every 503 whose
+  write had been saved said that it might have been. With the database away, reads get 503, though
+  `/healthz` still says `ok`.
+- A database of 20,000 small dives and 60 of the largest. A new largest dive was reported in 1 s
+  before `analyze` and 0.05 s after, and reweighing a payload on 20,000 dives took 0.2 s.
+- Pages of 100 of the largest plans, 32 at a time. Approving and correcting the largest plan while
+  eight crews changed other dives through two copies, with no 503.
+- Odd `after`, `limit`, paths, methods and headers, and misspelled or repeated fields. A token
+  revoked while its write waited for a lock got 401.
+- The triggers after a dump and restore, and README.md's example as it's written.
+
+Not tried: a pooler, a failover, a Postgres other than 15, or a database that was created with
+another locale. The development role can't create one, so the collations were set on the columns.
