@@ -1455,6 +1455,84 @@ test "whatever fails, a correction and the end of its approval are saved togethe
   })
 }
 
+// ## Approving the lists that were read
+
+fn Crew.approve_version(self, plan: Str, revision: Int, version: Int? = none) -> Reply {
+  var body = json.object().int("revision", revision)
+  if version is some(sent) { body = body.int("plan_version", sent) }
+  @supervisor.put("/dives/d1/plans/{plan}/approval", body.finish())
+}
+
+fn Crew.status_of(self, plan: Str) -> Text {
+  @technician.get("/dives/d1/plans/{plan}/approval").text_at("status")
+}
+
+fn is_conflict(reply: Reply, code: Str) -> Bool {
+  reply.status() == 409 and reply.text_at("code") == code
+}
+
+// Sue has read the returned report of the plan called free. Since then, Sid has corrected that plan
+// so that it's still safe, but has nothing snagged.
+fn overtaken_crew() -> (Crew, Reply) {
+  (crew, sid) = (basket_crew(), add_person("sid", :supervisor))
+  expect crew.add_snag_plan("free", ["spare", "drop", "latch", "cutter"], ["basket"]).status()
+    == 201
+  report = crew.report("free")
+  correction = `{"releases":["drop","spare"],"snagged":[]}`
+  expect sid.patch("/dives/d1/plans/free", correction).status() == 200
+  (crew, report)
+}
+
+test "lists that were corrected after their report was read aren't approved unseen" {
+  with_server(() => {
+    (crew, first) = overtaken_crew()
+    revision = first.int_at("revision")
+    expect is_conflict(crew.approve_version("free", revision), "plan_changed")
+    expect is_conflict(crew.approve_version("free", revision, 1), "plan_changed")
+    expect crew.status_of("free") == "unapproved" and first.int_at("plan_version") == 1
+
+    second = crew.report("free")
+    version = second.int_at("plan_version")
+    expect second.int_at("revision") == revision and version > 1
+    expect crew.approve_version("free", revision, version).status() == 200
+
+    expect crew.correct("free", `{}`).status() == 200 and crew.status_of("free") == "approved"
+    expect crew.report("free").int_at("plan_version") == version
+
+    expect crew.add_plan("up", ["drop", "spare"]).status() == 201
+    expect crew.approve(revision).text_at("status") == "approved"
+  })
+}
+
+test "an unseen version is refused after an unseen revision, and before an unsafe plan" {
+  with_server(() => {
+    (crew, _) = overtaken_crew()
+    (revision, seen) = (crew.revision(), crew.report("free").int_at("plan_version"))
+    expect crew.approve_version("free", revision, seen).status() == 200
+
+    expect crew.correct("free", `{"releases":[]}`).status() == 200
+    unsafe = crew.report("free").int_at("plan_version")
+    expect is_conflict(crew.approve_version("free", revision, seen), "plan_changed")
+    expect is_conflict(crew.approve_version("free", revision - 1, seen), "dive_changed")
+    expect is_conflict(crew.approve_version("free", revision, unsafe), "plan_unsafe")
+
+    first_lists = `{"releases":["spare","drop","latch","cutter"],"snagged":["basket"]}`
+    expect crew.correct("free", first_lists).status() == 200
+    current = crew.report("free").int_at("plan_version")
+    for version in [1, seen, current + 1, 0, -1] {
+      expect is_conflict(crew.approve_version("free", revision, version), "plan_changed")
+    }
+
+    for version in [`"x"`, "null", "1.5"] {
+      body = `{"revision":` + "{revision}" + `,"plan_version":` + version + "}"
+      expect crew.supervisor.put("/dives/d1/plans/free/approval", body).status() == 400
+    }
+
+    expect crew.status_of("free") == "lapsed"
+    expect crew.approve_version("free", revision, current).status() == 200
+  })
+}
+
 // ## The database's own rules
 // These go around the routes, as a repair by hand or a mistake in a new route would.
 
