@@ -81,16 +81,17 @@ fn show_approval(_: SignedIn<Bearer>, edit tx: Tx, dive: Name, plan: Name) -> St
   standing(found, version, saved, withdrawal_of(edit tx, dive, plan, saved.approval.revision))
 }
 
-// The revision of the report that the supervisor read, so that they never approve a rig unseen.
-data Seen is Json { revision: Int }
+// The report that the supervisor read, so that they never approve a rig or a plan's lists unseen.
+data Seen is Json { revision: Int, plan_version: Int = 1 }
 
 fn approve(supervisor: Supervisor, edit tx: Tx, dive: Name, plan: Name, seen: Seen) -> Standing {
-  // It approves what was asked for, in the caller's name, and only for the rig that they've seen.
-  claim before save(_, by, found, name, _, _) {
+  // It approves what was asked for, in the caller's name, and only for what they've seen.
+  claim before save(_, by, found, name, version, _) {
     by.name == supervisor.name
       and name == plan
       and dives.find(_, dive) returned found
       and found.revision == seen.revision
+      and version == seen.plan_version
   }
 
   claim every plans.proposal(_, found, _) returned proposal {

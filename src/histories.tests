@@ -47,13 +47,17 @@ pub fn of(seed: Seed) -> History {
     var actions: List<Action> = [action]
 
     // An approval is often sent again just after it's withdrawn, which chance would seldom do.
-    if action is :withdraw(name) and rng.below(2) == 0 { actions.push(:approve(name, 0)) }
+    if action is :withdraw(name) and rng.below(2) == 0 {
+      actions.push(:approve(name, 0, world.dives[dive].version(name)))
+    }
 
-    // Likewise a plan is corrected just after it's approved, and then withdrawn or approved again.
-    if action is :approve(name, _) and rng.below(4) == 0 {
+    // Likewise a plan is corrected just after it's approved, and may then be withdrawn. The
+    // approval is sent again as it was, and then for the next version.
+    if action is :approve(name, _, version) and rng.below(4) == 0 {
       actions.push(correct_plan(edit rng, name, item_names[1..4]))
       if rng.below(2) == 0 { actions.push(:withdraw(name)) }
-      actions.push(:approve(name, 0))
+      actions.push(:approve(name, 0, version))
+      actions.push(:approve(name, 0, world.dives[dive].version(name) + 1))
     }
 
     // And the payload that both dives began with is reweighed while each has an approval.
@@ -74,6 +78,7 @@ pub fn of(seed: Seed) -> History {
 fn pick<T: Copy>(edit rng: Rng, choices: [T]) -> T { choices[rng.below(choices.size)] }
 fn grams(edit rng: Rng) -> Int { pick(edit rng, [-7, -1, 0, 0, 1, 2, 5, 9]) }
 fn millimeters(edit rng: Rng) -> Int { rng.below(7) - 3 }
+fn usually_zero(edit rng: Rng) -> Int { pick(edit rng, [0, 0, 0, 0, -1, 1]) }
 
 fn some_of(edit rng: Rng, all: [Name], least: Size, most: Size) -> List<Name> {
   var shuffled = copy all
@@ -125,7 +130,7 @@ fn opening(edit rng: Rng) -> List<Action> {
 
   for name in plan_names[..2] {
     actions.push(:add_plan(plan(edit rng, name, item_names[1..4])))
-    actions.push(:approve(name, 0))
+    actions.push(:approve(name, 0, none))
   }
 
   actions
@@ -135,11 +140,11 @@ fn opening(edit rng: Rng) -> List<Action> {
 fn next(edit rng: Rng, dive: Dive) -> Action {
   kind = pick(edit rng, kinds)
   for _ in 0..pick(edit rng, [0, 8, 8]) {
-    action = draw(edit rng, kind)
+    action = draw(edit rng, dive, kind)
     if dive.refusals(action).is_empty() { return action }
   }
 
-  draw(edit rng, kind)
+  draw(edit rng, dive, kind)
 }
 
 type ActionKind =
@@ -161,7 +166,7 @@ type ActionKind =
 const kinds: List<ActionKind> =
   ActionKind.all + [:correct_item, :attach, :attach, :add_release, :approve, :approve, :approve]
 
-fn draw(edit rng: Rng, kind: ActionKind) -> Action {
+fn draw(edit rng: Rng, dive: Dive, kind: ActionKind) -> Action {
   (item_name, link_name) = (pick(edit rng, item_names), pick(edit rng, attachment_names))
   (release_name, plan_name) = (pick(edit rng, release_names), pick(edit rng, plan_names))
   payload = pick(edit rng, payload_names)
@@ -178,7 +183,10 @@ fn draw(edit rng: Rng, kind: ActionKind) -> Action {
     :require_lift => :require_lift(pick(edit rng, [1, 5, 10, 15, 19, 20, 21]))
     :add_plan => :add_plan(plan(edit rng, plan_name, item_names))
     :correct_plan => correct_plan(edit rng, plan_name, item_names)
-    :approve => :approve(plan_name, pick(edit rng, [0, 0, 0, 0, -1, 1]))
+    :approve => {
+      version = dive.version(plan_name) + usually_zero(edit rng)
+      :approve(plan_name, usually_zero(edit rng), if rng.below(3) == 0 { none } else { version })
+    }
     :withdraw => :withdraw(plan_name)
   }
 }
@@ -268,6 +276,7 @@ test "the histories meet every refusal and objection, and approvals lapse in the
     "attachment_in_use",
     "plan_outdated",
     "dive_changed",
+    "plan_changed",
     "plan_unsafe",
     "approval_withdrawn",
     "unattached",

@@ -725,7 +725,10 @@ test "reweighing a payload ends the approvals of every dive that carries it, and
     }
 
     dives = ["d1", "d2", "d3"]
-    for dive in dives { expect crew.send(dive, :approve("up", 0)).status() == 200 }
+    for dive in dives {
+      expect crew.send(dive, :approve("up", 0, none)).status() == 200
+    }
+
     expect crew.make(:reweigh_payload).status() == 200
     expect dives.map(dive => crew.status(dive)) == ["lapsed", "approved", "lapsed"]
   })
@@ -749,7 +752,7 @@ test "a payload that's reweighed while it's mounted is never approved at its old
       }
 
       crew.carry("d2", "rocks")
-      crew.send("d2", :approve("up", 0))
+      crew.send("d2", :approve("up", 0, none))
     }))
 
     expect replies[scientist].status() == 200
@@ -805,7 +808,7 @@ fn withdrawn_crew() -> (Crew, TestClient) {
       expect crew.report(plan).int_at("failures.{at}.lift_grams") == 25_000
     }
 
-    expect crew.send("d1", :approve(plan, 0)).status() == 200
+    expect crew.send("d1", :approve(plan, 0, none)).status() == 200
   }
 
   (revision, report) = (crew.revision(), crew.report("up"))
@@ -852,7 +855,7 @@ test "a withdrawal stays as it was made, until a later revision is approved" {
     expect sid.get(other_path).text_at("status") == "lapsed"
     expect sid.delete(other_path).status() == 204
     expect sid.get(other_path).text_at("status") == "withdrawn"
-    expect crew.send("d1", :approve("other", 0)).text_at("status") == "approved"
+    expect crew.send("d1", :approve("other", 0, none)).text_at("status") == "approved"
   })
 }
 
@@ -864,7 +867,7 @@ test "a withdrawal holds against whoever made it, but not against a new plan" {
 
     expect crew.add_plan("copy", ["cutter", "spare"]).status() == 201
     expect crew.send("d1", :withdraw("copy")).status() == 404
-    expect crew.send("d1", :approve("copy", 0)).text_at("status") == "approved"
+    expect crew.send("d1", :approve("copy", 0, none)).text_at("status") == "approved"
   })
 }
 
@@ -1041,7 +1044,7 @@ test "a plan is refused if one stuck release keeps what's snagged, but not what'
     expect two.json_at("objections")
       == `[{"code":"still_snagged_if_fails","release":"latch"},`
         + `{"code":"still_snagged_if_fails","release":"cutter"}]`
-    refusal = crew.send("d1", :approve("two", 0))
+    refusal = crew.send("d1", :approve("two", 0, none))
     expect refusal.status() == 409 and refusal.text_at("code") == "plan_unsafe"
 
     expect crew.add_plan("shed", fired, ["basket"]).json_at("snagged") == "[]"
@@ -1049,7 +1052,7 @@ test "a plan is refused if one stuck release keeps what's snagged, but not what'
     expect failures(shed)
       == [("drop", true, 40_000, []), ("latch", true, 78_000, []), ("cutter", true, 78_000, [])]
     expect shed.json_at("steps") == two.json_at("steps")
-    expect crew.send("d1", :approve("shed", 0)).text_at("status") == "approved"
+    expect crew.send("d1", :approve("shed", 0, none)).text_at("status") == "approved"
   })
 }
 
@@ -1113,21 +1116,21 @@ test "the snags offer a plan just while its approval stands" {
     _ = crew.add_snag_plan("free", freeing, ["camera", "basket"])
     _ = crew.add_snag_plan("alt", freeing.reversed(), ["basket"], sheds: ["basket"])
     _ = crew.add_plan("shed", ["drop", "latch", "cutter"], ["basket"])
-    expect crew.send("d1", :approve("shed", 0)).status() == 200 and crew.offers("[]", "[]")
+    expect crew.send("d1", :approve("shed", 0, none)).status() == 200 and crew.offers("[]", "[]")
 
     for plan in ["free", "alt"] {
       expect crew.report(plan).json_at("objections") == "[]"
-      expect crew.send("d1", :approve(plan, 0)).status() == 200
+      expect crew.send("d1", :approve(plan, 0, none)).status() == 200
     }
 
     expect crew.offers(`["alt","free"]`, `["free"]`)
     expect crew.send("d1", :withdraw("alt")).status() == 204 and crew.offers(`["free"]`, `["free"]`)
     expect crew.send("d1", :require_lift(40_000)).status() == 200 and crew.offers("[]", "[]")
-    expect crew.send("d1", :approve("free", 0)).status() == 200
+    expect crew.send("d1", :approve("free", 0, none)).status() == 200
     expect crew.offers(`["free"]`, `["free"]`)
 
     // A withdrawal only holds for its own revision.
-    expect crew.send("d1", :approve("alt", 0)).status() == 200
+    expect crew.send("d1", :approve("alt", 0, none)).status() == 200
     expect crew.offers(`["alt","free"]`, `["free"]`)
   })
 }
@@ -1151,7 +1154,7 @@ test "snags that are read while an approval ends are those of before or after" {
   with_server(() => {
     crew = basket_crew()
     _ = crew.add_snag_plan("free", freeing, ["camera", "basket"])
-    expect crew.send("d1", :approve("free", 0)).status() == 200
+    expect crew.send("d1", :approve("free", 0, none)).status() == 200
     before = crew.scientist.get("/dives/d1/snags").body
     replies = simulate(only: [], () => tasks.map_index(2, i => {
       if i == reader { crew.scientist.get("/dives/d1/snags") } else { crew.send("d1", ending) }
@@ -1216,7 +1219,7 @@ test "any supervisor corrects a plan, and no other plan or approval changes" {
     (crew, sid) = (drafting_crew(), add_person("sid", :supervisor))
     up = crew.add_plan("up", ["drop", "spare"]).body
     approval = crew.approve(crew.revision()).body
-    expect crew.send("d2", :approve("free", 0)).status() == 200
+    expect crew.send("d2", :approve("free", 0, none)).status() == 200
     expect sid.patch("/dives/d1/plans/free", four_releases).status() == 200
 
     report = crew.report("free")
@@ -1246,7 +1249,7 @@ test "a correction replaces just the lists that it has, and the snags go by thos
       expect crew.plan("free") == reply.body
     }
 
-    expect crew.send("d1", :approve("free", 0)).status() == 200
+    expect crew.send("d1", :approve("free", 0, none)).status() == 200
     expect crew.offers(`["free"]`, `["free"]`)
   })
 }
@@ -1457,10 +1460,16 @@ test "whatever fails, a correction and the end of its approval are saved togethe
 
 // ## Approving the lists that were read
 
-fn Crew.approve_version(self, plan: Str, revision: Int, version: Int? = none) -> Reply {
+fn Crew.approve_version(
+  self,
+  plan: Str,
+  revision: Int,
+  version: Int? = none,
+  dive: Str = "d1",
+) -> Reply {
   var body = json.object().int("revision", revision)
   if version is some(sent) { body = body.int("plan_version", sent) }
-  @supervisor.put("/dives/d1/plans/{plan}/approval", body.finish())
+  @supervisor.put("/dives/{dive}/plans/{plan}/approval", body.finish())
 }
 
 fn Crew.status_of(self, plan: Str) -> Text {
@@ -1889,10 +1898,8 @@ fn Crew.send(self, dive: Str, action: Action) -> Reply {
     :require_lift(grams) => @supervisor.patch(path, one_field("required_lift_grams", grams))
     :add_plan(new) => @supervisor.post("{path}/plans", json.encode(new))
     :correct_plan(name, lists) => @supervisor.patch("{path}/plans/{name}", json.encode(lists))
-    :approve(plan, offset) => @supervisor.put(
-      "{path}/plans/{plan}/approval",
-      one_field("revision", @revision(dive) + offset),
-    )
+    :approve(plan, offset, version) =>
+      @approve_version(plan, @revision(dive) + offset, version, dive)
     :withdraw(plan) => @supervisor.delete("{path}/plans/{plan}/approval")
   }
 }
@@ -1939,6 +1946,7 @@ fn Crew.compare(self, dive: model.Dive) -> Int {
     expect shown.still_held.all(held => craft.is_chain(plan, held))
     for edit held in shown.still_held { held.chain.clear() }
     expect shown == craft.report(plan) and reply.int_at("revision") == revision
+    expect reply.int_at("plan_version") == dive.version(plan.name)
 
     // The harm that must never happen: an approval stands for a plan that isn't safe.
     expect shown.can_be_approved or status is not :approved
@@ -2025,10 +2033,10 @@ fn set_up_crew(name: Str) -> Customer {
   expect replies.all(reply => reply.status() < 300)
 
   (crew, approval) = (Crew { scientist, technician, supervisor }, "{dive}/plans/up/approval")
-  expect crew.send(name, :approve("up", 0)).status() == 200
+  expect crew.send(name, :approve("up", 0, none)).status() == 200
   expect supervisor.delete(approval).status() == 204
   expect crew.send(name, :require_lift(2)).status() == 200
-  expect crew.send(name, :approve("up", 0)).status() == 200
+  expect crew.send(name, :approve("up", 0, none)).status() == 200
 
   rigging = "/dives/:dive/items/* /dives/:dive/attachments/* /dives/:dive/releases/*"
   Customer {

@@ -174,20 +174,23 @@ pub type Action =
   | require_lift(Int)
   | add_plan(Plan)
   | correct_plan(Text, Lists)
-  // The number is how far the revision that's sent is from the current one.
-  | approve(Text, Int)
+  // The first number is how far the revision that's sent is from the current one. The second is the
+  // plan's version, if one is sent.
+  | approve(Text, Int, Int?)
   | withdraw(Text)
 
 pub type Status = unapproved | approved | lapsed | withdrawn
 
 // `passed` has the plans that have been approved for the craft as it is now, with whatever lists.
-// `barred` has those for which that has been withdrawn.
+// `barred` has those for which that has been withdrawn. `corrected` has a plan once for each time
+// that its lists have changed.
 pub data Dive {
   name: Text,
   craft: Craft,
   plans: List<(Plan, Status)> = [],
   passed: List<Text> = [],
   barred: List<Text> = [],
+  corrected: List<Text> = [],
 }
 
 pub data World { payloads: Map<Text, Int>, dives: List<Dive> }
@@ -196,6 +199,7 @@ fn Craft.item(self, name: Str) -> Item? { @items.first_where(item => item.name =
 fn Craft.has_attachment(self, name: Str) -> Bool { @attachments.any(link => link.name == name) }
 fn Craft.has_release(self, name: Str) -> Bool { @releases.any(release => release.name == name) }
 fn Dive.plan(self, name: Str) -> (Plan, Status)? { @plans.first_where(each => each.0.name == name) }
+pub fn Dive.version(self, plan: Str) -> Int { 1 + @corrected.count(name => name == plan) }
 
 fn Craft.takes(self, plan: Plan) -> Bool {
   not plan.sheds.has("hull") and not plan.snagged.has("hull") and @fits(plan)
@@ -258,15 +262,13 @@ pub fn Dive.refusals(self, action: Action) -> List<Text> {
       (plan, _) = @plan(name) else return ["404"]
       [("400", not craft.takes(lists.put_in(plan)))]
     }
-    :approve(name, offset) => {
+    :approve(name, offset, version) => {
       (plan, _) = @plan(name) else return ["404"]
       if not craft.fits(plan) { return ["plan_outdated"] }
-      is_safe = craft.report(plan).can_be_approved
-      [
-        ("dive_changed", offset != 0),
-        ("plan_unsafe", not is_safe),
-        ("approval_withdrawn", offset == 0 and is_safe and @barred.has(name)),
-      ]
+      if offset != 0 { return ["dive_changed"] }
+      if (version else 1) != @version(name) { return ["plan_changed"] }
+      if not craft.report(plan).can_be_approved { return ["plan_unsafe"] }
+      [("approval_withdrawn", @barred.has(name))]
     }
     :withdraw(name) => [("404", @plan(name) is none | some((_, :unapproved | :withdrawn)))]
   }
@@ -321,10 +323,12 @@ fn Dive.apply(edit self, action: Action) {
     :correct_plan(name, lists) => {
       edit entry = @plans.first_where(each => each.0.name == name) else panic("refused")
       corrected = lists.put_in(entry.0)
-      if corrected != entry.0 and entry.1 is :approved { entry.1 = :lapsed }
+      if corrected == entry.0 { return }
+      if entry.1 is :approved { entry.1 = :lapsed }
       entry.0 = corrected
+      @corrected.push(name)
     }
-    :approve(name, _) => {
+    :approve(name, _, _) => {
       @passed.push(name)
       @set_status(name, :approved)
     }
