@@ -1,13 +1,7 @@
 # Notes
 
 ## Open questions about the spec
-1. What becomes of a corrected plan's own approval? The ticket doesn't say. By rule 4 it lapses, and
-   the plan has to be approved again.
-2. Should a correction lift a withdrawal? By rule 10 it doesn't, or a correction and its undoing
-   would get around one. So that plan waits for the dive's next revision, or takes a new name.
-3. Should an approval's request say which lists the supervisor saw? It has only the dive's revision,
-   which a correction leaves alone. So if a plan is corrected after its report was read, a request
-   that arrives later, or is sent again, approves the new lists, as long as they're safe.
+None.
 
 ## Rules that must always hold
 1. An item falls away when no chain of attachments joins it to the hull, and only then. One
@@ -32,10 +26,12 @@
     both when all its releases work and when any one fails.
 12. Opening the attachments of `to_cut` as well frees every snagged item, and no shorter list would.
 13. The list of snags never offers a plan whose approval has lapsed or been withdrawn.
-14. A corrected plan has the same report as a new plan with the same lists.
+14. A corrected plan has the same report as a new plan with the same lists, but for `plan_version`.
 15. A correction that's refused changes nothing.
 16. Correcting a plan doesn't change the dive's revision, any other plan, or any other plan's
     approval.
+17. A plan is approved only if its rig and its lists are still those of the report that the request
+    names.
 
 ## Other rules
 - One server is for one team. Roles don't include each other and never change, so someone with two
@@ -73,14 +69,16 @@
 - A plan names each release once, and each item once in a list. The hull can't be shed or snagged.
 - Plans, dives and payloads are never deleted, and a plan is never renamed.
 - A correction that leaves every list as it was leaves the approval too. A new order is a change.
+- A plan's version rises by one with each correction that changes it, even under an earlier build.
 - A plan's earlier lists aren't kept, nor who corrected it. Of two corrections to one list, the
   later wins.
 - The order of names is the database's, in every list. Its locale decides where `-` and `_` go.
 - If a release or an item that a plan names has been removed, its report and any attempt to approve
   it get 409 `plan_outdated`, until something of that name is recorded again, or the plan is
   corrected to leave it out. A correction that leaves it in gets 400, even `{}`.
-- Approving gets 409 `dive_changed` if the revision isn't the current one, or else `plan_unsafe` if
-  the report has objections, or else `approval_withdrawn`. Revisions rise, but not one at a time.
+- Approving gets 409 `dive_changed` if the revision isn't the current one, or else `plan_changed` if
+  the version isn't, or else `plan_unsafe` if the report has objections, or else
+  `approval_withdrawn`. A `plan_version` of `null` gets 400. Revisions rise, but not one at a time.
 - Undoing a change doesn't bring an approval back. Only a plan's latest approval is kept, and
   several plans of a dive may be approved at once.
 - A lapsed approval can be withdrawn, which bars only the revision that it was for. If it lapsed by

@@ -15,7 +15,9 @@ Build it with `stet build`, and give it a Postgres database (14 or later). It ma
 
 Before you upgrade from a build that doesn't know of corrections, snags or withdrawals, stop every
 copy of it. It could show an approval as standing once it's withdrawn or its plan is corrected, or
-approve a plan that leaves the craft snagged. It refuses to start on the upgraded database.
+approve a plan that leaves the craft snagged. It refuses to start on the upgraded database. Stop a
+build whose reports have no `plan_version` too, since it approves lists that nobody has read. That
+one isn't kept from starting.
 
 ## A forgotten cable
 In another shell, with the same ADMIN_TOKEN:
@@ -43,10 +45,10 @@ One cutter would free the basket, but it might fail, so a plan that can be appro
     api $tess POST /dives/d1/releases '{"name":"spare","opens":["mount","camera"]}'
     api $sue PATCH /dives/d1/plans/up '{"releases":["cutter","spare"]}'
     api $sue GET /dives/d1/plans/up/report
-    api $sue PUT /dives/d1/plans/up/approval '{"revision":13}'
+    api $sue PUT /dives/d1/plans/up/approval '{"revision":13,"plan_version":2}'
 
-The revision is the one in the report. Any later change to the rig, to the weight of a payload on
-it, to the required lift or to the plan makes the approval `lapsed`.
+Those two numbers are the ones in the report. Any later change to the rig, to the weight of a
+payload on it, to the required lift or to the plan makes the approval `lapsed`.
 
 ## The API
 Weights are whole grams **in water**, so a float's is negative, and lift is minus the weight that's
@@ -69,7 +71,7 @@ dive has an item called `hull`. A name is 1 to 64 of `a-z`, `0-9`, `-` and `_`.
 | technician | `DELETE /dives/:dive/items/:name`, and so for attachments and releases | |
 | supervisor | `POST /dives/:dive/plans` | `name`, `releases` (in order), optional `sheds` (items that must fall) and `snagged` (items that are caught) |
 | supervisor | `PATCH /dives/:dive/plans/:plan` | any of `releases`, `sheds`, `snagged` |
-| supervisor | `PUT /dives/:dive/plans/:plan/approval` | `revision` |
+| supervisor | `PUT /dives/:dive/plans/:plan/approval` | the report's `revision` and `plan_version` (1 if it's left out) |
 | supervisor | `DELETE /dives/:dive/plans/:plan/approval` | |
 
 Removing an attachment that a release opens gets 409 `attachment_in_use`, whose `error` names every
@@ -77,9 +79,9 @@ such release. To correct the attachment, remove those releases first, and then r
 
 Correcting a plan replaces each list that's sent, and keeps the others. The whole plan is then
 checked as a new one is. If any list has changed, even in its order, the plan's approval lapses, and
-it has to be approved again. A correction leaves the dive's revision alone, so **an approval is for
-the lists that the plan has when the request arrives,** even if they were corrected after you read
-the report. It's still refused if those are unsafe.
+it has to be approved again. A correction leaves the dive's revision alone, and raises the plan's
+version. Approving any but the current version gets 409 `plan_changed`, even if the lists have been
+put back as they were. Read the report again, and approve that.
 
 An approval's `status` is `unapproved`, `approved`, `lapsed` or `withdrawn`. It stays `withdrawn`
 until the plan is approved again, even if the rig changes. Until then `approval` shows the one that
@@ -100,6 +102,8 @@ Accounts, payloads, dives and plans come by name, 100 at a time: pass a page's `
 An error has an `error`, and may have a `code` or the `field` at fault.
 
 A report has:
+- The dive's `revision`, and the `plan_version`, which starts at 1 and rises whenever the plan's
+  lists change.
 - `can_be_approved`, and the `objections` if it can't: `unattached` (an item has no chain to the hull
   to begin with), `not_shed`, `too_little_lift`, `too_little_lift_if_fails` with the release,
   `still_snagged` with the item, or `still_snagged_if_fails` with a release whose failure keeps a
@@ -132,8 +136,8 @@ or time out.
 
 Proved of reports, for every rig and plan:
 - A report is made from just the items, weights, positions, attachments, releases and plan that were
-  read for its dive, and has the revision that was read with them. Once they're read, a plan is
-  called outdated only if it names something that isn't there.
+  read for its dive, and has the revision and the version that were read with them. Once they're
+  read, a plan is called outdated only if it names something that isn't there.
 - An item counts as dropped exactly when no chain of unopened attachments joins it to the hull.
 - In every load of a report, kept and dropped weights add up exactly to the starting weight. The
   lift and both moments are those of just the items that are still joined.
@@ -155,9 +159,10 @@ Proved of reports, for every rig and plan:
 
 Proved of approvals, corrections and roles:
 - The server approves only a safe plan, and only for the dive, revision and lists that it has just
-  reviewed, in the same transaction. Those may not be the lists that the supervisor saw.
+  reviewed, in the same transaction.
 - Once its rig is read, the plan that was asked for is approved, in the caller's name, exactly when
-  it's safe, the revision that was sent is the dive's, and no withdrawal is found for that revision.
+  it's safe, the revision and the version that were sent are the current ones, and no withdrawal is
+  found for that revision.
 - A plan is never shown as `approved` if a withdrawal is found for the current revision, or if its
   version isn't the one that was approved. (The database raises a plan's version when its lists
   change.) That a change to the rig makes it show as `lapsed` is only partly proved, and is tested.
@@ -183,8 +188,7 @@ Checked by the database at each write, even one that's made by hand:
   which ends its approvals. A revision never falls.
 - A payload is reweighed or mounted only in a serializable transaction, since otherwise a race could
   leave an approval standing. So start a repair by hand with `begin isolation level serializable`.
-- A change to a plan's lists raises its version, which ends its approval. A version never falls, and
-  the API doesn't show it.
+- A change to a plan's lists raises its version, which ends its approval. A version never falls.
 - An approval is a supervisor's, and is for the dive's current revision and the plan's current
   version.
 - A plan keeps its name and its dive, and never has the hull in `snagged`.
@@ -202,8 +206,9 @@ Only tested:
   histories of adding, correcting, removing, approving and withdrawing. After each step their items,
   attachments, releases, plans, reports, approvals and snags are compared with the plain model in
   src/model.tests.
-- That a corrected plan has a new plan's report, and that a correction changes no revision, other
-  plan or other approval. That corrections to different lists at once are all kept.
+- That a corrected plan has a new plan's report but for its version, and that a correction changes
+  no revision, other plan or other approval. That corrections to different lists at once are all
+  kept, and that a report's version goes with its lists even during one.
 - That an upgrade leaves revisions, approvals and withdrawals as they were.
 - That a release goes on opening just what it was recorded with, even if requests race.
 - That a withdrawal holds through races, crashes, restarts and corrections.

@@ -25,7 +25,7 @@ pub fn add_routes(edit router: http.Router<Bearer>) {
 data Approval is Row { revision: Int, approved_by: Name, approved_at: Moment }
 data Withdrawal is Row { withdrawn_by: Name, withdrawn_at: Moment }
 
-// The API doesn't show versions.
+// An approval is shown without its version.
 data Saved is Row { approval: Approval, plan_version: Int }
 
 fn latest(edit tx: Tx, dive: Name, plan: Name) -> Saved? {
@@ -95,7 +95,9 @@ fn approve(supervisor: Supervisor, edit tx: Tx, dive: Name, plan: Name, seen: Se
   }
 
   claim every plans.proposal(_, found, _) returned proposal {
-    is_fit = proposal.is_safe() and found.revision == seen.revision
+    is_fit = proposal.is_safe()
+      and found.revision == seen.revision
+      and last plans.version(_, found.name, plan) returned seen.plan_version
     (withdrawal_of called) == is_fit
       and (save called)
         == (is_fit and last withdrawal_of(_, found.name, plan, found.revision) returned none)
@@ -106,6 +108,10 @@ fn approve(supervisor: Supervisor, edit tx: Tx, dive: Name, plan: Name, seen: Se
   proposal = plans.proposal(edit tx, found, plan)
   if seen.revision != found.revision {
     fail error.conflict("The dive has changed. Read the report again.", code: "dive_changed")
+  }
+
+  if seen.plan_version != version {
+    fail error.conflict("The plan has changed. Read the report again.", code: "plan_changed")
   }
 
   if not proposal.review().objections.is_empty() {

@@ -1175,6 +1175,12 @@ fn Crew.plan(self, name: Str, dive: Str = "d1") -> Text {
   @scientist.get("/dives/{dive}/plans/{name}").body
 }
 
+// Reads the plan's report, and approves just that.
+fn Crew.approve_as_read(self, plan: Str) -> Reply {
+  report = @report(plan)
+  @approve_version(plan, report.int_at("revision"), report.int_at("plan_version"))
+}
+
 // The plan called free leaves the basket snagged. Another dive has a plan of that name too.
 fn drafting_crew() -> Crew {
   crew = basket_crew()
@@ -1207,7 +1213,7 @@ test "a corrected plan is shown, listed and reported as a new one with those lis
         + `{"code":"still_snagged_if_fails","release":"cutter"}]`
 
     expect crew.add_snag_plan("new", ["drop", "latch", "cutter"], ["basket"]).status() == 201
-    expect crew.report("new").body == report.body
+    expect crew.report("new").body == report.body.replace(`"plan_version":2`, `"plan_version":1`)
     expect crew.add_plan("free", []).text_at("code") == "name_taken"
   })
 }
@@ -1249,7 +1255,7 @@ test "a correction replaces just the lists that it has, and the snags go by thos
       expect crew.plan("free") == reply.body
     }
 
-    expect crew.send("d1", :approve("free", 0, none)).status() == 200
+    expect crew.approve_as_read("free").status() == 200
     expect crew.offers(`["free"]`, `["free"]`)
   })
 }
@@ -1356,9 +1362,11 @@ test "a correction ends the plan's approval, and undoing it doesn't bring that b
         expect crew.scientist.get(approval_path).json_at("approval") == approval
       }
 
-      expect crew.approve(revision).text_at("status") == "approved"
+      expect crew.approve_as_read("up").text_at("status") == "approved"
       expect crew.status() == "approved" and crew.offers(`["up"]`, `["up"]`)
     }
+
+    expect crew.revision() == revision
   })
 }
 
@@ -1385,12 +1393,13 @@ test "a correction doesn't get around a withdrawal, whichever came first" {
     withdrawn = crew.scientist.get(approval_path).body
     for body in [four_releases, as_approved] {
       expect crew.correct("up", body).status() == 200
-      expect crew.approve(crew.revision()).text_at("code") == "approval_withdrawn"
+      expect crew.approve_as_read("up").text_at("code") == "approval_withdrawn"
+      expect crew.approve(crew.revision()).text_at("code") == "plan_changed"
       expect crew.scientist.get(approval_path).body == withdrawn and crew.offers("[]", "[]")
     }
 
     expect crew.send("d1", :require_lift(20_001)).status() == 200
-    expect crew.approve(crew.revision()).text_at("status") == "approved"
+    expect crew.approve_as_read("up").text_at("status") == "approved"
   })
 }
 
@@ -1406,14 +1415,16 @@ fn lamp_crew() -> Crew {
   crew
 }
 
-test "an approval that races with an unsafe correction never stands afterward" {
+test "an approval that races with a correction never stands afterward, even if that's safe" {
   set_time_limit(120s)
   approver = each(0, 1)  // which of the two tasks starts first
+  correction = each(`{"snagged":["lamp"]}`, `{"releases":["knife"]}`)
   with_server(() => {
     crew = lamp_crew()
+    _ = crew.add_release("knife", ["mount"])
     seen = crew.revision()
     replies = simulate(only: [], () => tasks.map_index(2, i => {
-      if i == approver { crew.approve(seen) } else { crew.correct("up", `{"snagged":["lamp"]}`) }
+      if i == approver { crew.approve(seen) } else { crew.correct("up", correction) }
     }))
 
     expect replies[1 - approver].status() == 200
@@ -1421,8 +1432,23 @@ test "an approval that races with an unsafe correction never stands afterward" {
     if replies[approver].status() == 200 {
       expect crew.status() == "lapsed"
     } else {
-      expect replies[approver].text_at("code") == "plan_unsafe" and crew.status() == "unapproved"
+      expect replies[approver].text_at("code") == "plan_changed" and crew.status() == "unapproved"
     }
+  })
+}
+
+test "a report that's read during a correction has the version of the lists that it shows" {
+  set_time_limit(120s)
+  reader = each(0, 1)  // which of the two tasks starts first
+  with_server(() => {
+    crew = lamp_crew()
+    before = crew.report("up").body
+    replies = simulate(only: [], () => tasks.map_index(2, i => {
+      if i == reader { crew.report("up") } else { crew.correct("up", `{"sheds":["lamp"]}`) }
+    }))
+
+    expect replies[1 - reader].status() == 200
+    expect replies[reader].body == before or replies[reader].body == crew.report("up").body
   })
 }
 
@@ -1670,7 +1696,26 @@ test "an approval that an earlier build stored stands until its plan is correcte
       expect sue.get("{path}/approval").text_at("status") == after
     }
 
-    expect sue.put(approval_path, one_field("revision", 50)).text_at("status") == "approved"
+    expect sue.put(approval_path, `{"revision":50,"plan_version":2}`).text_at("status")
+      == "approved"
+  })
+}
+
+// The earlier build knew of corrections, but didn't show versions.
+test "a plan that an earlier build corrected keeps its approval, and its version" {
+  corrected: Sql = """
+    update plan set releases = array['cutter', 'burn'];
+    update approval set plan_version = 2
+    """
+  test_db.run(main, database.Migrations.steps[..31], inserts: [old_dive, corrected], () => {
+    sue = with_new_token("sue")
+    report = sue.get("/dives/d1/plans/up/report")
+    expect report.int_at("plan_version") == 2
+    expect is_conflict(
+      sue.put(approval_path, one_field("revision", report.int_at("revision"))),
+      "plan_changed",
+    )
+    expect sue.get(approval_path).text_at("status") == "approved"
   })
 }
 
@@ -1724,9 +1769,8 @@ test "a change by hand to a plan's lists ends its approval, and its version can'
 
   with_server(() => {
     crew = approved_crew()
-    revision = crew.revision()
     for change in changes {
-      expect crew.approve(revision).text_at("status") == "approved"
+      expect crew.approve_as_read("up").text_at("status") == "approved"
       expect crew.status() == "approved" and crew.offers(`["up"]`, `["up"]`)
       by_hand(change)
       expect crew.status() == "lapsed" and crew.offers("[]", "[]")
@@ -2033,10 +2077,10 @@ fn set_up_crew(name: Str) -> Customer {
   expect replies.all(reply => reply.status() < 300)
 
   (crew, approval) = (Crew { scientist, technician, supervisor }, "{dive}/plans/up/approval")
-  expect crew.send(name, :approve("up", 0, none)).status() == 200
+  expect crew.send(name, :approve("up", 0, 2)).status() == 200
   expect supervisor.delete(approval).status() == 204
   expect crew.send(name, :require_lift(2)).status() == 200
-  expect crew.send(name, :approve("up", 0, none)).status() == 200
+  expect crew.send(name, :approve("up", 0, 2)).status() == 200
 
   rigging = "/dives/:dive/items/* /dives/:dive/attachments/* /dives/:dive/releases/*"
   Customer {

@@ -183,18 +183,23 @@ fn save_lists(edit tx: Tx, supervisor: Supervisor, dive: Name, plan: Plan) {
     """)
 }
 
-data DatedReport is Json { revision: Int, report: Flat<Report> }
+data DatedReport is Json { revision: Int, plan_version: Int, report: Flat<Report> }
 
 fn show_report(_: SignedIn<Bearer>, edit tx: Tx, dive: Name, name: Name) -> DatedReport {
-  // The revision that the supervisor will approve is the one that this report is about.
+  // The revision and the version that the supervisor will approve are those that this is about.
   claim if succeeds {
     last dives.find(_, dive) returned found
       and result.revision == found.revision
+      and last version(_, dive, name) returned result.plan_version
       and last proposal(_, found, name) returned made
       and last report.of(made) returned shown
       and result.report.value == shown
   }
 
   found = dives.find(edit tx, dive)
-  DatedReport { revision: found.revision, report: Flat(report.of(proposal(edit tx, found, name))) }
+  DatedReport {
+    revision: found.revision,
+    plan_version: version(edit tx, dive, name),
+    report: Flat(report.of(proposal(edit tx, found, name))),
+  }
 }

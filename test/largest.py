@@ -164,7 +164,8 @@ def fill_a_dive(pool, technician, supervisor):
     corrected = timed("correcting a plan to that", supervisor, "PATCH", f"{DIVE}/plans/{draft}",
                       lists, expect=[200])
     assert corrected == {"name": draft, **lists}
-    assert timed("its report", supervisor, "GET", f"{DIVE}/plans/{draft}/report") == report
+    assert timed("its report", supervisor, "GET", f"{DIVE}/plans/{draft}/report") == {
+        **report, "plan_version": 2}
 
     refusal = timed("refusing it", supervisor, "PUT", f"{DIVE}/plans/all/approval",
                     {"revision": report["revision"]}, [409])
@@ -245,14 +246,15 @@ def race_corrections(pool, technician, supervisor):
     call(technician, "POST", f"{dive}/attachments",
          {"name": "tie", "kind": "line", "from": "hull", "to": "lamp"})
     call(supervisor, "POST", f"{dive}/plans", {"name": "up", "releases": []})
-    seen = {"revision": call(supervisor, "GET", dive)["revision"]}
     for n in range(50):
         call(supervisor, "PATCH", plan, {"snagged": []})
+        report = call(supervisor, "GET", f"{plan}/report")
+        seen = {key: report[key] for key in ["revision", "plan_version"]}
         approving = pool.submit(call, supervisor, "PUT", f"{plan}/approval", seen, [200, 409])
         time.sleep(n / 10000)
         call(supervisor, "PATCH", plan, {"snagged": ["lamp"]})
         reply = approving.result()
-        assert reply.get("status") == "approved" or reply["code"] == "plan_unsafe", reply
+        assert reply.get("status") == "approved" or reply["code"] == "plan_changed", reply
         assert call(supervisor, "GET", f"{plan}/approval")["status"] != "approved"
         assert call(supervisor, "GET", f"{dive}/snags") == {"items": [{"item": "lamp", "plans": []}]}
 
