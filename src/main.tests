@@ -1076,6 +1076,58 @@ test "a report lists the fewest attachments left to cut, and of those what drops
   })
 }
 
+test "after the cut, a report shows that the foam is lost and that the craft would sink" {
+  with_server(() => {
+    crew = new_crew()
+    replies = [
+      crew.technician.patch("/dives/d1/items/hull", `{"grams":10000}`),
+      crew.send("d1", :require_lift(5_000)),
+      crew.add_item("frame", 1_000),
+      crew.add_item("foam", -30_000),
+      crew.add_item("net", 100),
+      crew.attach("bolt", "bracket", "frame", "hull"),
+      crew.attach("strap", "line", "foam", "frame"),
+      crew.attach("top", "line", "net", "frame"),
+      crew.attach("bottom", "line", "net", "frame"),
+      crew.add_snag_plan("up", [], ["net"]),
+    ]
+
+    expect replies.all(reply => reply.status() < 300)
+    report = crew.report("up")
+    expect report.json_at("to_cut") == `["bolt"]` and report.int_at("start.lift_grams") == 18_900
+    expect report.json_at("objections") == `[{"code":"still_snagged","item":"net"}]`
+    expect report.json_at("after_cut")
+      == `{"falls":["foam","frame","net"],"floats_lost":["foam"],"enough_lift":false,`
+        + `"kept_grams":10000,"dropped_grams":-28900,"lift_grams":-10000,`
+        + `"pitch_gram_mm":0,"roll_gram_mm":0}`
+  })
+}
+
+test "after the cut, only what that drops falls, and exactly the required lift is enough" {
+  with_server(() => {
+    crew = basket_crew()
+    _ = crew.technician.patch("/dives/d1/items/camera", `{"forward_mm":1500,"starboard_mm":-200}`)
+    _ = crew.add_snag_plan("cut", ["drop", "latch"], ["basket"])
+    expect crew.report("cut").json_at("to_cut") == `["clamp"]`
+    expect crew.report("cut").json_at("after_cut")
+      == `{"falls":["basket","foam"],"floats_lost":["foam"],"enough_lift":true,`
+        + `"kept_grams":-98000,"dropped_grams":80000,"lift_grams":98000,`
+        + `"pitch_gram_mm":3000000,"roll_gram_mm":-400000}`
+
+    _ = crew.add_plan("up", ["drop", "spare"])
+    expect crew.report("up").int_at("steps.1.lift_grams") == 100_000
+    expect crew.report("up").json_at("after_cut")
+      == `{"falls":[],"floats_lost":[],"enough_lift":true,`
+        + `"kept_grams":-100000,"dropped_grams":82000,"lift_grams":100000,`
+        + `"pitch_gram_mm":0,"roll_gram_mm":0}`
+
+    for (required, is_enough) in [(98_000, "true"), (98_001, "false")] {
+      expect crew.send("d1", :require_lift(required)).status() == 200
+      expect crew.report("cut").json_at("after_cut.enough_lift") == is_enough
+    }
+  })
+}
+
 fn Crew.remove_foam(self) {
   for path in ["releases/knife", "attachments/strap", "items/foam"] {
     expect @technician.delete("/dives/d1/{path}").status() == 204
