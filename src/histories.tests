@@ -245,6 +245,13 @@ fn events(before: World, after: World) -> List<Text> {
       report = dive.craft.report(plan)
       for objection in report.objections { found.push(objection.code) }
       if report.to_cut.size > 1 { found.push("several to cut") }
+      after_cut = dive.craft.after_cut(plan.releases.map(name => Text(name)), report.to_cut)
+      if not after_cut.floats_lost.is_empty() { found.push("float cut") }
+      has_lift = not report.objections.any(objection => objection.code == "too_little_lift")
+      if has_lift != after_cut.enough_lift {
+        found.push(if has_lift { "lift lost by a cut" } else { "lift gained by a cut" })
+      }
+
       if report.steps.any(step => not step.floats_lost.is_empty()) { found.push("float lost") }
     }
   }
@@ -286,6 +293,9 @@ test "the histories meet every refusal and objection, and approvals lapse in the
     "still_snagged",
     "still_snagged_if_fails",
     "several to cut",
+    "float cut",
+    "lift lost by a cut",
+    "lift gained by a cut",
     "snag plan approved",
     "snag plan lapsed",
     "snag plan withdrawn",

@@ -67,6 +67,26 @@ fn Craft.to_cut(self, fired: [Text], snagged: [Text]) -> List<Text> {
   best.map(link => Text(link.name)).sorted()
 }
 
+pub data AfterCut is Json {
+  falls: List<Text>,
+  floats_lost: List<Text>,
+  enough_lift: Bool,
+  load: Flat<Load>,
+}
+
+// What's cut is taken out of the craft.
+pub fn Craft.after_cut(self, fired: [Text], cut: [Text]) -> AfterCut {
+  kept =
+    Craft { ..self, attachments: @attachments.filter(link => not cut.has(link.name)) }.kept(fired)
+  falls = without(@kept(fired), kept)
+  AfterCut {
+    falls: names_of(falls),
+    floats_lost: names_of(falls.filter(item => item.grams < 0)),
+    enough_lift: -weight(kept) >= @required_lift_grams,
+    load: Flat(@load(kept)),
+  }
+}
+
 pub fn Craft.fits(self, plan: Plan) -> Bool {
   plan.releases.all(name => @releases.any(release => release.name == name))
     and (plan.sheds + plan.snagged).all(name => @items.any(item => item.name == name))
