@@ -32,6 +32,8 @@ None.
     approval.
 17. A plan is approved only if its rig and its lists are still those of the report that the request
     names.
+18. `after_cut` keeps exactly what a chain still joins to the hull, and its kept and dropped weights
+    add up to the starting weight.
 
 ## Other rules
 - One server is for one team. Roles don't include each other and never change, so someone with two

@@ -117,7 +117,10 @@ A report has:
 - `to_cut`: the fewest attachments that would have to be opened as well, when every release works,
   to free all that's snagged. They may be of any kind, even if no release opens them. Of the
   shortest lists, it's the one that drops the fewest items. **It takes no account of lift,** so
-  cutting them may lose a float that the craft needs.
+  cutting them may lose a float that the craft needs. Read `after_cut` first.
+- `after_cut`: how things end if every release works and `to_cut` is opened as well. It has what
+  `falls` by the cut, beyond what the releases dropped, the `floats_lost` among those, the load, and
+  `enough_lift`, which says whether the required lift is left. It raises no objection.
 - `failures`: for each release, if it alone stays shut, what `stays` that would have fallen, what's
   `still_snagged`, the final load, and whether the plan `survives`, which takes the required lift
   and nothing still snagged.
@@ -148,6 +151,9 @@ Proved of reports, for every rig and plan:
   nothing is still snagged and the required lift is left.
 - `still_held` lists exactly the items of `sheds` that don't fall, each with a chain that does hold
   it.
+- `after_cut` is for the very attachments that `to_cut` names. It keeps exactly what a chain still
+  joins to the hull once they're opened too, and its `falls` is exactly what they part from it.
+  `enough_lift` is true exactly when the required lift is left, so never when the craft would sink.
 - A report gives each objection that applies, and no other. It says that a plan can be approved
   exactly when the plan is **safe**, which takes all of these:
   - Every item starts out attached.

@@ -245,10 +245,9 @@ fn events(before: World, after: World) -> List<Text> {
       report = dive.craft.report(plan)
       for objection in report.objections { found.push(objection.code) }
       if report.to_cut.size > 1 { found.push("several to cut") }
-      after_cut = dive.craft.after_cut(plan.releases.map(name => Text(name)), report.to_cut)
-      if not after_cut.floats_lost.is_empty() { found.push("float cut") }
+      if not report.after_cut.floats_lost.is_empty() { found.push("float cut") }
       has_lift = not report.objections.any(objection => objection.code == "too_little_lift")
-      if has_lift != after_cut.enough_lift {
+      if has_lift != report.after_cut.enough_lift {
         found.push(if has_lift { "lift lost by a cut" } else { "lift gained by a cut" })
       }
 

@@ -2043,8 +2043,6 @@ fn Crew.compare(self, dive: model.Dive) -> Int {
     for edit held in shown.still_held { held.chain.clear() }
     expect shown == craft.report(plan) and reply.int_at("revision") == revision
     expect reply.int_at("plan_version") == dive.version(plan.name)
-    expect reply.json_at("after_cut")
-      == json.encode(craft.after_cut(plan.releases.map(name => Text(name)), shown.to_cut))
 
     // The harm that must never happen: an approval stands for a plan that isn't safe.
     expect shown.can_be_approved or status is not :approved

@@ -6,7 +6,7 @@ import ./attachments { Attachment }
 import ./items { Item }
 import ./plans { DistinctNames, Plan }
 import ./releases { Release }
-import ./report { Failure, Held, Load, NamedObjection, Report, Step }
+import ./report { AfterCut, Failure, Held, Load, NamedObjection, Report, Step }
 
 // All that an approval is given for. The lists are in the order that the API gives them.
 pub data Craft {
@@ -67,15 +67,8 @@ fn Craft.to_cut(self, fired: [Text], snagged: [Text]) -> List<Text> {
   best.map(link => Text(link.name)).sorted()
 }
 
-pub data AfterCut is Json {
-  falls: List<Text>,
-  floats_lost: List<Text>,
-  enough_lift: Bool,
-  load: Flat<Load>,
-}
-
 // What's cut is taken out of the craft.
-pub fn Craft.after_cut(self, fired: [Text], cut: [Text]) -> AfterCut {
+fn Craft.after_cut(self, fired: [Text], cut: [Text]) -> AfterCut {
   kept =
     Craft { ..self, attachments: @attachments.filter(link => not cut.has(link.name)) }.kept(fired)
   falls = without(@kept(fired), kept)
@@ -135,6 +128,7 @@ pub fn Craft.report(self, plan: Plan) -> Report {
     }
   }
 
+  to_cut = @to_cut(fired, snagged)
   Report {
     can_be_approved: objections.is_empty(),
     objections,
@@ -143,7 +137,8 @@ pub fn Craft.report(self, plan: Plan) -> Report {
     start: @load(start),
     steps,
     still_held: held.map(name => Held { item: name, chain: [] }),
-    to_cut: @to_cut(fired, snagged),
+    to_cut,
+    after_cut: @after_cut(fired, to_cut),
     failures,
   }
 }

@@ -1,5 +1,5 @@
 // What's left aboard once some releases have fired, and what that does to buoyancy and balance.
-import ./rig { Rig }
+import ./rig { Rig, hull }
 
 pub data Outcome {
   // For each item. A review holds hundreds of outcomes, so the chains themselves aren't kept.
@@ -46,6 +46,9 @@ pub spec fn Outcome.follows_from(self, rig: Rig, fired: [Size]) -> Bool {
 pub fn after(rig: Rig, fired: [Size]) -> Outcome {
   require every release in fired { release < rig.releases.size }
   claim result.follows_from(rig, fired)
+  claim result.is_kept[hull] and every at, link in rig.attachments {
+    rig.is_opened(fired, at) or result.is_kept[link.from] == result.is_kept[link.to]
+  }
 
   is_kept = rig.chains(fired).map(chain => chain is not none)
   var kept_grams = 0, dropped_grams = 0, pitch_gram_mm = 0, roll_gram_mm = 0

@@ -15,6 +15,7 @@ pub data Report {
   steps: List<Step>,
   still_held: List<Held>,
   to_cut: List<Text>,
+  after_cut: AfterCut,
   failures: List<Failure>,
 }
 
@@ -36,6 +37,15 @@ pub data Step { release: Text, falls: List<Text>, floats_lost: List<Text>, load:
 
 // An item that the plan should have shed, with attachments that still lead to it from the hull.
 pub data Held { item: Text, chain: List<Text> }
+
+// How the plan ends if every release works, and `to_cut` is opened as well. `falls` has just what
+// the cut drops.
+pub data AfterCut {
+  falls: List<Text>,
+  floats_lost: List<Text>,
+  enough_lift: Bool,
+  load: Flat<Load>,
+}
 
 // How the plan ends if this release stays shut. `stays` has the items that would otherwise fall.
 // `still_snagged` has every snagged item that's aboard, whether or not it would otherwise fall.
@@ -113,16 +123,29 @@ spec fn are_all_held(shown: [Held], rig: Rig, plan: Plan) -> Bool {
 }
 
 // It names attachments that haven't been opened, and that free all that's snagged. No fewer would.
-spec fn are_fewest_to_cut(shown: [Text], rig: Rig, plan: Plan) -> Bool {
-  any cut: [Size] {
-    cuts.is_fewest(rig, plan.releases, cut, plan.snagged)
-      and shown.size == cut.size
-      and every at, link in cut {
-        link < rig.attachments.size
-          and not rig.is_opened(plan.releases, link)
-          and shown[at] == rig.attachments[link].name
-      }
-  }
+spec fn are_fewest_to_cut(shown: [Text], rig: Rig, plan: Plan, cut: [Size]) -> Bool {
+  cuts.is_fewest(rig, plan.releases, cut, plan.snagged)
+    and shown.size == cut.size
+    and every at, link in cut {
+      link < rig.attachments.size
+        and not rig.is_opened(plan.releases, link)
+        and shown[at] == rig.attachments[link].name
+    }
+}
+
+// This is how the plan ends if the attachments of `cut` are opened as well.
+spec fn AfterCut.is_right(self, proposal: Proposal, cut: [Size]) -> Bool {
+  (rig, planned, shown) = (proposal.rig, proposal.plan.releases, @load.value)
+  fallen = range_list(0, rig.items.size)
+    .filter(item => rig.is_joined(planned, item) and not cuts.is_held(rig, planned, cut, item))
+  @falls == fallen.map(item => rig.items[item].name)
+    and @floats_lost == floats_among(rig, fallen)
+    and @enough_lift == (shown.lift_grams >= proposal.required_lift_grams)
+    and shown.kept_grams + shown.dropped_grams == rig.items.sum(item => item.grams)
+    and shown.lift_grams == -shown.kept_grams
+    and shown.kept_grams == cuts.held_grams(rig, planned, cut)
+    and shown.pitch_gram_mm == cuts.held_pitch(rig, planned, cut)
+    and shown.roll_gram_mm == cuts.held_roll(rig, planned, cut)
 }
 
 spec fn NamedObjection.stands_for(self, rig: Rig, objection: Objection) -> Bool {
@@ -168,7 +191,10 @@ pub fn of(proposal: Proposal) -> Report {
   claim every at, shown in result.steps { shown.is_right(proposal, at) }
   claim every at, shown in result.failures { shown.is_right(proposal, at) }
   claim are_all_held(result.still_held, proposal.rig, proposal.plan)
-  claim are_fewest_to_cut(result.to_cut, proposal.rig, proposal.plan)
+  claim any cut: [Size] {
+    are_fewest_to_cut(result.to_cut, proposal.rig, proposal.plan, cut)
+      and result.after_cut.is_right(proposal, cut)
+  }
 
   // It gives each objection that the plan deserves, and no other.
   claim every objection: Objection {
@@ -190,6 +216,7 @@ pub fn of(proposal: Proposal) -> Report {
 
   (rig, plan) = (proposal.rig, proposal.plan)
   review = proposal.review()
+  cut = cuts.fewest(rig, plan.releases, plan.snagged)
   Report {
     can_be_approved: review.objections.is_empty(),
     objections: review.objections.map(objection => named(rig, objection)),
@@ -198,7 +225,8 @@ pub fn of(proposal: Proposal) -> Report {
     start: load(review.stages[0]),
     steps: List.filled_by(plan.releases.size, at => step(proposal, review, at)),
     still_held: still_held(rig, plan),
-    to_cut: to_cut(proposal),
+    to_cut: cut.map(link => rig.attachments[link].name),
+    after_cut: after_cut(proposal, review, cut),
     failures: List.filled_by(plan.releases.size, at => failure(proposal, review, at)),
   }
 }
@@ -282,11 +310,24 @@ fn still_held(rig: Rig, plan: Plan) -> List<Held> {
   })
 }
 
-fn to_cut(proposal: Proposal) -> List<Text> {
-  claim are_fewest_to_cut(result, proposal.rig, proposal.plan)
+fn after_cut(proposal: Proposal, review: Review, cut: [Size]) -> AfterCut {
+  proved require review.follows_from(proposal)
+  claim result.is_right(proposal, cut)
 
-  (rig, plan) = (proposal.rig, proposal.plan)
-  cuts.fewest(rig, plan.releases, plan.snagged).map(link => rig.attachments[link].name)
+  // The harm that must never happen: the crew are told that the lift is enough, cut, and sink.
+  claim if result.enough_lift {
+    cuts.held_grams(proposal.rig, proposal.plan.releases, cut) < 0
+  }
+
+  (rig, planned) = (proposal.rig, proposal.plan.releases)
+  left = cuts.left_by(rig, planned, cut)
+  falls = kept_only_by(review.stages[planned.size], left)
+  AfterCut {
+    falls: item_names(rig, falls),
+    floats_lost: float_names(rig, falls),
+    enough_lift: proposal.has_enough_lift(left),
+    load: Flat(load(left)),
+  }
 }
 
 fn load(outcome: Outcome) -> Load {

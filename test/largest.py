@@ -117,6 +117,11 @@ def check_report(report, items, attachments, releases, snagged):
             "still_snagged": sorted(stuck & snagged),
             "survives": load["lift_grams"] >= 1 and not stuck & snagged, **load}
 
+    left, load = model(items, attachments, releases + [{"opens": report["to_cut"]}])
+    assert report["after_cut"] == {
+        "falls": sorted(kept - left), "floats_lost": sorted((kept - left) & floats),
+        "enough_lift": load["lift_grams"] >= 1, **load}
+
     assert 1 < len(kept) < len(items)
     assert [held["item"] for held in report["still_held"]] == sorted(kept - {"hull"})
     assert len(report["still_held"][-1]["chain"]) == len(kept) - 1
@@ -197,6 +202,7 @@ def snag_a_bundle(pool, technician, supervisor):
     call(supervisor, "POST", f"{dive}/plans", {"name": "none", "releases": [], "snagged": gear[:1]})
     report = timed("the bundle's report", supervisor, "GET", f"{dive}/plans/none/report")
     assert report["to_cut"] == [cable["name"] for cable in attachments[:1500]]
+    assert report["after_cut"]["falls"] == gear and report["after_cut"]["lift_grams"] == 999
 
     # Nothing limits a dive's plans. These are 300 copies of the largest, each approved.
     plans = [name("plan", n) for n in range(300)]
