@@ -1187,6 +1187,69 @@ test "the snags offer a plan just while its approval stands" {
   })
 }
 
+fn Crew.caught(self, items: Str) -> Reply { @scientist.get("/dives/d1/snags?caught={items}") }
+
+test "when two floats are caught, neither's own plan is offered, as firing both would sink" {
+  with_server(() => {
+    crew = new_crew()
+    _ = crew.technician.patch("/dives/d1/items/hull", `{"grams":10000}`)
+    _ = crew.send("d1", :require_lift(5_000))
+    sides = [("port", "left"), ("starboard", "right")]
+    for (side, plan) in sides {
+      _ = (crew.add_item(side, -20_000), crew.attach(side, "line", "hull", side))
+      _ = (crew.add_release(side, [side]), crew.add_release(plan, [side]))
+      _ = crew.add_snag_plan(plan, [side, plan], [side])
+    }
+
+    for (_, plan) in sides { expect crew.approve_as_read(plan).status() == 200 }
+    expect crew.scientist.get("/dives/d1/snags").body
+      == `{"items":[{"item":"port","plans":["left"]},{"item":"starboard","plans":["right"]}]}`
+    expect crew.caught("starboard,port").body
+      == `{"items":[{"item":"port","plans":[]},{"item":"starboard","plans":[]}]}`
+    expect crew.caught("port").body == `{"items":[{"item":"port","plans":["left"]}]}`
+  })
+}
+
+test "a plan is offered if it frees all that's caught, and just while its approval stands" {
+  with_server(() => {
+    crew = basket_crew()
+    _ = crew.add_snag_plan("pair", freeing, ["camera", "basket"])
+    _ = crew.add_snag_plan("free", freeing, ["basket"])
+    for plan in ["pair", "free"] { expect crew.approve_as_read(plan).status() == 200 }
+    expect crew.caught("basket").body == `{"items":[{"item":"basket","plans":["free","pair"]}]}`
+
+    both = `{"items":[{"item":"basket","plans":["pair"]},{"item":"camera","plans":["pair"]}]}`
+    for items in ["camera,basket", "basket%2Ccamera"] { expect crew.caught(items).body == both }
+    expect crew.send("d1", :withdraw("pair")).status() == 204
+    expect crew.caught("camera,basket").body == both.replace(`"pair"`, "")
+  })
+}
+
+test "what's caught has to be some of the dive's gear, in one list, each once" {
+  faults = [
+    "",
+    "basket,basket",
+    "hull",
+    "basket,hull",
+    "nothing",
+    "basket,nothing",
+    "basket,",
+    ",",
+    "Basket",
+    "basket,%20camera",
+    "basket&caught=camera",
+    "basket&caught=",
+  ]
+
+  with_server(() => {
+    crew = basket_crew()
+    for items in faults { expect crew.caught(items).status() == 400 }
+    expect crew.scientist.get("/dives/d1/snags?caught").status() == 400
+    expect crew.scientist.get("/dives/nothing/snags?caught=basket").status() == 404
+    expect anonymous().get("/dives/d1/snags?caught=basket").status() == 401
+  })
+}
+
 test "anyone with a token reads the snags of a dive that's there" {
   with_server(() => {
     crew = new_crew()
