@@ -60,6 +60,15 @@ pub fn of(seed: Seed) -> History {
       actions.push(:approve(name, 0, world.dives[dive].version(name) + 1))
     }
 
+    // A new release may give two items each a way out, by a plan of its own.
+    if action is :add_release(_) and rng.below(2) == 0 {
+      for at, item in some_of(edit rng, item_names[1..4], 2, 2) {
+        name = plan_names[at]
+        actions.push(:correct_plan(name, Lists { releases: release_names, snagged: [item] }))
+        actions.push(:approve(name, 0, world.dives[dive].version(name) + 1))
+      }
+    }
+
     // And the payload that both dives began with is reweighed while each has an approval.
     if world.dives.all(each => each.plans.any(entry => entry.1 is :approved))
         and rng.below(8) == 0 {
@@ -214,6 +223,14 @@ fn events(before: World, after: World) -> List<Text> {
       found.push(if found.has("lapse") { "lapse on both dives" } else { "lapse" })
     }
 
+    for caught in dive.craft.catches().filter(list => list.size > 1) {
+      if not dive.snags_when(caught)[0].plans.is_empty() {
+        found.push("several freed by one plan")
+      } else if caught.all(item => not dive.snags_when([item])[0].plans.is_empty()) {
+        found.push("several freed only apart")
+      }
+    }
+
     for (plan, status) in dive.plans {
       if not plan.snagged.is_empty() and was.has((plan, :approved)) {
         found.push("snag plan {status}")
@@ -298,6 +315,8 @@ test "the histories meet every refusal and objection, and approvals lapse in the
     "snag plan approved",
     "snag plan lapsed",
     "snag plan withdrawn",
+    "several freed by one plan",
+    "several freed only apart",
     "float lost",
     "lapse",
     "lapse on both dives",

@@ -2090,6 +2090,8 @@ fn Crew.compare(self, dive: model.Dive) -> Int {
   expect @scientist.get("{path}/plans").json_at("items")
     == json.encode(dive.plans.map(each => each.0).sorted_by(plan => plan.name[..]))
 
+  if dive.snags().any(snag => not snag.plans.is_empty()) { @compare_catches(dive) }
+
   for (plan, status) in dive.plans {
     standing = @scientist.get("{path}/plans/{plan.name}/approval")
     expect standing.text_at("status") == status.name
@@ -2112,6 +2114,17 @@ fn Crew.compare(self, dive: model.Dive) -> Int {
   }
 
   revision
+}
+
+fn Crew.compare_catches(self, dive: model.Dive) {
+  for caught in dive.craft.catches() {
+    reply = @scientist.get("/dives/{dive.name}/snags?caught={caught.join(",")}")
+    shown = json.decode<List<model.Snag>>(reply.json_at("items"))
+
+    // The harm that must never happen: the crew follow a plan that's offered, and can't rise.
+    expect shown.all(snag => snag.plans.all(plan => dive.is_way_out(plan, caught)))
+    expect shown == dive.snags_when(caught)
+  }
 }
 
 fn Crew.open(self, world: World) {

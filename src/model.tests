@@ -4,6 +4,7 @@ import format { Flat }
 import json { Json }
 import ./attachments { Attachment }
 import ./items { Item }
+import ./names { Name }
 import ./plans { DistinctNames, Plan }
 import ./releases { Release }
 import ./report { AfterCut, Failure, Held, Load, NamedObjection, Report, Step }
@@ -236,6 +237,26 @@ pub fn Dive.snags(self) -> List<Snag> {
       .map(((plan, _)) => Text(plan.name))
       .sorted(),
   })
+}
+
+// Returns every list of items that could be caught at once.
+pub fn Craft.catches(self) -> List<List<Name>> {
+  var lists: List<List<Name>> = [[]]
+  for item in @items[1..] { lists += lists.map(list => [item.name] + list) }
+  lists[1..]
+}
+
+// Those that are offered for all of the items are the ones that are offered for each.
+pub fn Dive.snags_when(self, caught: [Name]) -> List<Snag> {
+  each = @snags().filter(snag => caught.any(name => name == snag.item))
+  plans = each[0].plans.filter(plan => each.all(snag => snag.plans.has(plan)))
+  each.map(snag => Snag { item: snag.item, plans })
+}
+
+// Whether the plan is approved, and frees all of that with lift to rise, whichever release fails.
+pub fn Dive.is_way_out(self, name: Str, caught: [Name]) -> Bool {
+  (plan, status) = @plan(name) else return false
+  status is :approved and @craft.report(Plan { ..plan, snagged: copy caught }).can_be_approved
 }
 
 // Returns each reason to refuse the action, as an error's code or else its status.
