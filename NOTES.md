@@ -34,6 +34,8 @@ None.
     names.
 18. `after_cut` keeps exactly what a chain still joins to the hull, and its kept and dropped weights
     add up to the starting weight.
+19. When the crew say what's caught, they're offered only plans that are approved now, and that free
+    all of it whichever one release fails.
 
 ## Other rules
 - One server is for one team. Roles don't include each other and never change, so someone with two
@@ -47,7 +49,8 @@ None.
   least 1 gram.
 - A dive has at most 500 items (with the hull), 2,000 attachments and 200 releases. A release opens
   1 to 100 attachments.
-- A request's body is at most 64 KiB, or 128 KiB for a plan or its correction.
+- A request's body is at most 64 KiB, or 128 KiB for a plan or its correction. Its address and
+  headers together are at most 64 KiB, so that `caught` can name every item.
 - An item of exactly 0 grams falls like any other, and isn't a float.
 - An attachment weighs nothing and never breaks. Record a heavy cable as an item with two of them.
 - If several releases open an attachment, any one is enough. For two that must both work, record two
@@ -65,6 +68,7 @@ None.
 - An item of `sheds` has to fall only when every release works. If a failure would keep it aboard,
   the report says so, but that's no objection unless the item is in `snagged` too.
 - Being snagged changes no weight, lift or moment, nor what falls.
+- `caught` is one list. Giving it twice, or with a comma at its end, gets 400.
 - A plan that an earlier build stored has nothing snagged.
 - The required lift is needed only at the plan's end, and not between its releases.
 - Balance is reported, and never refuses a plan.

@@ -94,6 +94,12 @@ the hull, by name and on one page, each as `{"item":"basket","plans":["free"]}`.
 that have the item in `snagged` and are now `approved`, so an empty list shows gear that has no
 approved way out. A plan that only sheds or drops the item isn't listed.
 
+**Each plan is judged alone, from the whole rig, so plans can't be combined or used one after
+another.** Two that each leave enough lift may sink the craft together. So if several things are
+caught, name them all, as in `GET /dives/:dive/snags?caught=port,starboard`. That lists just those
+items, by name, each with only the approved plans whose `snagged` has all of them. An empty list, a
+repeated name, the hull or an unknown item gets 400.
+
 An admin is trusted with every account's token, and could therefore act as a supervisor.
 
 Anyone with a token can `GET` the lists of payloads, dives, and a dive's items, attachments, releases,
@@ -172,9 +178,10 @@ Proved of approvals, corrections and roles:
 - A plan is never shown as `approved` if a withdrawal is found for the current revision, or if its
   version isn't the one that was approved. (The database raises a plan's version when its lists
   change.) That a change to the rig makes it show as `lapsed` is only partly proved, and is tested.
-- The list of snags has each item but the hull. Of the plans that are found, it offers exactly those
-  that have the item in `snagged`, were approved for the current revision, and aren't found to be
-  corrected since or withdrawn.
+- The list of snags has each item but the hull, or just those that are caught. Of the plans that are
+  found, it offers exactly those that have the item and all that's caught in `snagged`, were
+  approved for the current revision, and aren't found to be corrected since or withdrawn. Reading
+  the names from `caught`, and refusing a bad list, are only tested.
 - A correction saves, and replies with, just the lists that were sent and the stored ones for the
   rest. Once the rig is read, it's saved exactly when every name is in the rig and the hull isn't
   shed or snagged. Refusing a repeated name or a `null`, and that each 400 is the one that a new
@@ -211,7 +218,7 @@ Only tested:
   objections and of names. Two dives with the same names and payloads are taken through 32 drawn
   histories of adding, correcting, removing, approving and withdrawing. After each step their items,
   attachments, releases, plans, reports, approvals and snags are compared with the plain model in
-  src/model.tests.
+  src/model.tests. While a plan is on offer, so are the snags for every set of caught items.
 - That a corrected plan has a new plan's report but for its version, and that a correction changes
   no revision, other plan or other approval. That corrections to different lists at once are all
   kept, and that a report's version goes with its lists even during one.

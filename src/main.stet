@@ -74,7 +74,12 @@ fn main() {
     fail config.invalid("ADMIN_TOKEN", "it's under 16 bytes, so it could be guessed")
   }
 
-  http_config = http.Config { max_body: 65_536, staff_role: Int(Role.admin) }
+  // The longest list of what's caught takes 33 KB of an address, which counts as a header.
+  http_config = http.Config {
+    max_body: 65_536,
+    max_header_bytes: 65_536,
+    staff_role: Int(Role.admin),
+  }
 
   // Check the settings first, since a migration can't be undone.
   http_config.validate(host)

@@ -1,4 +1,6 @@
-// Shows, for each item of a dive, which approved plans free it if it snags.
+// Shows, for each item of a dive, which approved plans free it if it snags. If the crew say what's
+// caught, it shows just those items, and just the plans that free them all.
+import error
 import json { Json }
 import sql { Row }
 import server/db { Tx }
@@ -41,11 +43,12 @@ fn candidates(edit tx: Tx, dive: Dive) -> List<Candidate> {
 data Snag { item: Name, plans: List<Name> }
 data SnagList is Json { items: List<Snag> }
 
-// The plans that have this item in `snagged`, and whose approval stands.
-spec fn offered(plans: [Candidate], dive: Dive, item: Name) -> [Name] {
+// The plans that have this item and all that's caught in `snagged`, and whose approval stands.
+spec fn offered(plans: [Candidate], dive: Dive, item: Name, caught: [Name]) -> [Name] {
   plans
     .filter(
       plan => plan.snagged.has(item)
+        and every name in caught { plan.snagged.has(name) }
         and plan.revision == dive.revision
         and not plan.is_corrected
         and not plan.is_withdrawn
@@ -53,29 +56,58 @@ spec fn offered(plans: [Candidate], dive: Dive, item: Name) -> [Name] {
     .map(plan => plan.name)
 }
 
-spec fn are_right(shown: [Snag], dive: Dive, aboard: [Item], plans: [Candidate]) -> Bool {
-  gear = aboard.filter(item => item.name != names.hull)
+spec fn are_right(
+  shown: [Snag],
+  dive: Dive,
+  aboard: [Item],
+  plans: [Candidate],
+  caught: [Name],
+) -> Bool {
+  gear =
+    aboard.filter(item => item.name != names.hull and (caught.is_empty() or caught.has(item.name)))
   shown.size == gear.size and every at, snag in shown {
-    snag.item == gear[at].name and snag.plans == offered(plans, dive, snag.item)
+    snag.item == gear[at].name and snag.plans == offered(plans, dive, snag.item, caught)
   }
 }
 
-fn list_snags(_: SignedIn<Bearer>, edit tx: Tx, dive: Name) -> SnagList {
+// `caught` has names with commas between them.
+data Asked { caught: Text? }
+Asked is http.Query { null_is_none = false }
+
+// Returns nothing if the crew haven't said what's caught.
+fn caught_among(aboard: [Item], asked: Asked) -> List<Name> {
+  list = asked.caught else return []
+  var caught = List<Name>()
+  for name in list.split(',') {
+    item = aboard.first_where(item => item.name == name)
+    caught.push(error.check_field("caught", item?.name, "must name only items of this dive"))
+  }
+
+  error.check(not caught.has(names.hull), "The hull can't be caught.")
+  error.check(names.are_distinct(caught), "An item can't be caught twice.")
+  caught
+}
+
+fn list_snags(_: SignedIn<Bearer>, edit tx: Tx, dive: Name, asked: Asked) -> SnagList {
   claim if succeeds {
     last dives.find(_, dive) returned found
       and last items.all(_, dive) returned aboard
+      and last caught_among(aboard, asked) returned caught
       and last candidates(_, found) returned plans
-      and are_right(result.items, found, aboard, plans)
+      and are_right(result.items, found, aboard, plans, caught)
   }
 
   found = dives.find(edit tx, dive)
-  SnagList { items: snags(found, items.all(edit tx, dive), candidates(edit tx, found)) }
+  aboard = items.all(edit tx, dive)
+  caught = caught_among(aboard, asked)
+  SnagList { items: snags(found, aboard, candidates(edit tx, found), caught) }
 }
 
-fn snags(dive: Dive, aboard: [Item], plans: [Candidate]) -> List<Snag> {
-  claim are_right(result, dive, aboard, plans)
+fn snags(dive: Dive, aboard: [Item], plans: [Candidate], caught: [Name]) -> List<Snag> {
+  claim are_right(result, dive, aboard, plans, caught)
 
-  // The harm that must never happen: the crew are sent to a plan whose approval has ended.
+  // The harm that must never happen: the crew are sent to a plan whose approval has ended, or that
+  // wasn't judged with all that's caught.
   claim every snag in result {
     every name in snag.plans {
       any plan in plans {
@@ -83,29 +115,37 @@ fn snags(dive: Dive, aboard: [Item], plans: [Candidate]) -> List<Snag> {
           and plan.revision == dive.revision
           and not plan.is_corrected
           and not plan.is_withdrawn
+          and every item in caught { plan.snagged.has(item) }
       }
     }
   }
 
-  var listed =
-    aboard.filter(item => item.name != names.hull).map(item => Snag { item: item.name, plans: [] })
+  var listed = aboard
+    .filter(item => item.name != names.hull and (caught.is_empty() or caught.has(item.name)))
+    .map(item => Snag { item: item.name, plans: [] })
   for plan in plans {
     if approvals.status(dive, plan.revision, plan.is_corrected, plan.is_withdrawn) is :approved {
-      offer(edit listed, plan)
+      offer(edit listed, plan, caught)
     }
   }
 
   listed
 }
 
-fn offer(edit listed: List<Snag>, plan: Candidate) {
+fn offer(edit listed: List<Snag>, plan: Candidate, caught: [Name]) {
+  spec frees_all = every name in caught { plan.snagged.has(name) }
   claim listed.size == old listed.size and every at, was in old listed {
     listed[at].item == was.item
       and listed[at].plans
-        == if plan.snagged.has(was.item) { was.plans + [plan.name] } else { was.plans }
+        == if frees_all and plan.snagged.has(was.item) {
+          was.plans + [plan.name]
+        } else {
+          was.plans
+        }
   }
 
   snagged = Set.of(plan.snagged)
+  if not caught.all(name => snagged.has(name)) { return }
   for edit snag in listed {
     if snagged.has(snag.item) { snag.plans.push(plan.name) }
   }

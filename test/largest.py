@@ -223,6 +223,11 @@ def snag_a_bundle(pool, technician, supervisor):
     snags = timed("listing snags", technician, "GET", f"{dive}/snags")
     assert snags == {"items": [{"item": item, "plans": plans} for item in gear]}
 
+    # The longest list of what's caught, even with its commas escaped.
+    for comma in [",", "%2C"]:
+        path = f"{dive}/snags?caught={comma.join(reversed(gear))}"
+        assert timed("listing them with all caught", technician, "GET", path) == snags
+
     timed("correcting an approved plan", supervisor, "PATCH", f"{dive}/plans/{plans[0]}", {"sheds": []})
     snags = call(technician, "GET", f"{dive}/snags")
     assert snags == {"items": [{"item": item, "plans": plans[1:]} for item in gear]}
