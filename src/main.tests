@@ -1683,6 +1683,68 @@ test "an unseen version is refused after an unseen revision, and before an unsaf
   })
 }
 
+// ## Withdrawing the approval that's meant
+
+fn Crew.withdraw_revision(self, revision: Int) -> Reply {
+  @supervisor.delete("{approval_path}?revision={revision}")
+}
+
+test "a withdrawal that names its revision, and is sent again, leaves a later approval alone" {
+  with_server(() => {
+    crew = approved_crew()
+    first = crew.revision()
+    expect crew.withdraw_revision(first).status() == 204
+    expect crew.withdraw_revision(first).status() == 404
+    expect crew.caught("camera,basket").json_at("items")
+      == `[{"item":"basket","plans":[]},{"item":"camera","plans":[]}]`
+
+    expect crew.send("d1", :require_lift(21_000)).status() == 200
+    later = crew.approve(crew.revision()).body
+    expect is_conflict(crew.withdraw_revision(first), "approval_changed")
+    for sent in ["x", "", "1.5", "{first}&revision={crew.revision()}"] {
+      expect crew.supervisor.delete("{approval_path}?revision={sent}").status() == 400
+    }
+
+    expect crew.scientist.get(approval_path).body == later and crew.status() == "approved"
+    expect crew.supervisor.delete(approval_path).status() == 204 and crew.status() == "withdrawn"
+
+    // It wouldn't withdraw anything now.
+    expect crew.withdraw_revision(first).status() == 404
+  })
+}
+
+test "a withdrawal that names its revision means the approval's, and not the dive's" {
+  with_server(() => {
+    crew = lamp_crew()
+    first = crew.revision()
+    none_given = crew.withdraw_revision(first)
+    expect none_given.status() == 404 and crew.approve(first).status() == 200
+    expect crew.send("d1", :require_lift(1)).status() == 200
+    expect is_conflict(crew.withdraw_revision(crew.revision()), "approval_changed")
+    expect crew.status() == "lapsed"
+    expect crew.withdraw_revision(first).status() == 204 and crew.status() == "withdrawn"
+    expect crew.withdraw_revision(first).body == none_given.body
+  })
+}
+
+test "a withdrawal that names its revision never ends a later approval that it races with" {
+  set_time_limit(120s)
+  approver = each(0, 1)  // which of the two tasks starts first
+  with_server(() => {
+    crew = lamp_crew()
+    first = crew.revision()
+    expect crew.approve(first).status() == 200
+    later = crew.send("d1", :require_lift(1)).int_at("revision")
+    replies = simulate(only: [], () => tasks.map_index(2, i => {
+      if i == approver { crew.approve(later) } else { crew.withdraw_revision(first) }
+    }))
+
+    expect replies[approver].status() == 200 and crew.status() == "approved"
+    withdrawal = replies[1 - approver]
+    expect withdrawal.status() == 204 or is_conflict(withdrawal, "approval_changed")
+  })
+}
+
 // ## The database's own rules
 // These go around the routes, as a repair by hand or a mistake in a new route would.
 
