@@ -147,13 +147,31 @@ fn save(
     """))
 }
 
+// The revision of the approval that the supervisor means. Without it, they mean the latest.
+data Meant { revision: Int? }
+Meant is http.Query { null_is_none = false }
+
 // Fails with 404 if there's no approval, or if it has been withdrawn already.
-fn withdraw(supervisor: Supervisor, edit tx: Tx, dive: Name, plan: Name) {
+fn withdraw(supervisor: Supervisor, edit tx: Tx, dive: Name, plan: Name, meant: Meant) {
+  // The harm that must never happen: an approval is withdrawn that the supervisor didn't mean.
+  claim before save_withdrawal(_, by, of, name, revision) {
+    by.name == supervisor.name
+      and of == dive
+      and name == plan
+      and last latest(_, dive, plan) returned some(saved)
+      and revision == saved.approval.revision
+      and (meant.revision is none or meant.revision == some(revision))
+  }
+
   approval = error.found(latest(edit tx, dive, plan)).approval
+  save_withdrawal(edit tx, supervisor, dive, plan, approval.revision)
+}
+
+fn save_withdrawal(edit tx: Tx, supervisor: Supervisor, dive: Name, plan: Name, revision: Int) {
   tx.must_change("""
     insert into {access.withdrawals_to_change(supervisor, dive)}
       (dive, plan, revision, withdrawn_by, withdrawn_at)
-    values ({dive}, {plan}, {approval.revision}, {supervisor.name}, now())
+    values ({dive}, {plan}, {revision}, {supervisor.name}, now())
     on conflict (dive, plan, revision) do nothing
     """)
 }

@@ -47,7 +47,7 @@ pub fn of(seed: Seed) -> History {
     var actions: List<Action> = [action]
 
     // An approval is often sent again just after it's withdrawn, which chance would seldom do.
-    if action is :withdraw(name) and rng.below(2) == 0 {
+    if action is :withdraw(name, _) and rng.below(2) == 0 {
       actions.push(:approve(name, 0, world.dives[dive].version(name)))
     }
 
@@ -55,7 +55,7 @@ pub fn of(seed: Seed) -> History {
     // approval is sent again as it was, and then for the next version.
     if action is :approve(name, _, version) and rng.below(4) == 0 {
       actions.push(correct_plan(edit rng, name, item_names[1..4]))
-      if rng.below(2) == 0 { actions.push(:withdraw(name)) }
+      if rng.below(2) == 0 { actions.push(withdraw(edit rng, name)) }
       actions.push(:approve(name, 0, version))
       actions.push(:approve(name, 0, world.dives[dive].version(name) + 1))
     }
@@ -119,6 +119,10 @@ fn correct_plan(edit rng: Rng, name: Name, sheddable: [Name]) -> Action {
   if rng.below(2) == 0 { sent.sheds = whole.sheds }
   if rng.below(2) == 0 { sent.snagged = whole.snagged }
   :correct_plan(name, sent)
+}
+
+fn withdraw(edit rng: Rng, name: Name) -> Action {
+  :withdraw(name, if rng.below(3) == 0 { none } else { pick(edit rng, [0, 0, -1, 1]) })
 }
 
 // Rigs a new dive, with the first payload aboard. Each dive gets the same names, joined otherwise.
@@ -196,7 +200,7 @@ fn draw(edit rng: Rng, dive: Dive, kind: ActionKind) -> Action {
       version = dive.version(plan_name) + usually_zero(edit rng)
       :approve(plan_name, usually_zero(edit rng), if rng.below(3) == 0 { none } else { version })
     }
-    :withdraw => :withdraw(plan_name)
+    :withdraw => withdraw(edit rng, plan_name)
   }
 }
 
@@ -302,6 +306,7 @@ test "the histories meet every refusal and objection, and approvals lapse in the
     "plan_changed",
     "plan_unsafe",
     "approval_withdrawn",
+    "approval_changed",
     "unattached",
     "not_shed",
     "too_little_lift",

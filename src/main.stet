@@ -44,6 +44,7 @@ claim before approvals.save(_, _, dive, plan, _, _) inside db.change {
 }
 
 claim never uses access.approvals_to_change except [approvals.save]
+claim never uses access.withdrawals_to_change except [approvals.withdraw]
 
 // What a release opens is written only when it's recorded.
 claim never uses access.openings_to_change except [releases.add_release]

@@ -866,7 +866,7 @@ test "a withdrawal holds against whoever made it, but not against a new plan" {
       == "approval_withdrawn"
 
     expect crew.add_plan("copy", ["cutter", "spare"]).status() == 201
-    expect crew.send("d1", :withdraw("copy")).status() == 404
+    expect crew.send("d1", :withdraw("copy", none)).status() == 404
     expect crew.send("d1", :approve("copy", 0, none)).text_at("status") == "approved"
   })
 }
@@ -1176,7 +1176,8 @@ test "the snags offer a plan just while its approval stands" {
     }
 
     expect crew.offers(`["alt","free"]`, `["free"]`)
-    expect crew.send("d1", :withdraw("alt")).status() == 204 and crew.offers(`["free"]`, `["free"]`)
+    expect crew.send("d1", :withdraw("alt", none)).status() == 204
+      and crew.offers(`["free"]`, `["free"]`)
     expect crew.send("d1", :require_lift(40_000)).status() == 200 and crew.offers("[]", "[]")
     expect crew.send("d1", :approve("free", 0, none)).status() == 200
     expect crew.offers(`["free"]`, `["free"]`)
@@ -1220,7 +1221,7 @@ test "a plan is offered if it frees all that's caught, and just while its approv
 
     both = `{"items":[{"item":"basket","plans":["pair"]},{"item":"camera","plans":["pair"]}]}`
     for items in ["camera,basket", "basket%2Ccamera"] { expect crew.caught(items).body == both }
-    expect crew.send("d1", :withdraw("pair")).status() == 204
+    expect crew.send("d1", :withdraw("pair", none)).status() == 204
     expect crew.caught("camera,basket").body == both.replace(`"pair"`, "")
   })
 }
@@ -1264,7 +1265,7 @@ test "anyone with a token reads the snags of a dive that's there" {
 
 test "snags that are read while an approval ends are those of before or after" {
   set_time_limit(120s)
-  ending: Action = each(Action.withdraw("free"), Action.remove_release("spare"))
+  ending: Action = each(Action.withdraw("free", none), Action.remove_release("spare"))
   reader = each(0, 1)  // which of the two tasks starts first
   with_server(() => {
     crew = basket_crew()
@@ -2121,7 +2122,13 @@ fn Crew.send(self, dive: Str, action: Action) -> Reply {
     :correct_plan(name, lists) => @supervisor.patch("{path}/plans/{name}", json.encode(lists))
     :approve(plan, offset, version) =>
       @approve_version(plan, @revision(dive) + offset, version, dive)
-    :withdraw(plan) => @supervisor.delete("{path}/plans/{plan}/approval")
+    :withdraw(plan, offset) => {
+      address = "{path}/plans/{plan}/approval"
+      distance = offset else return @supervisor.delete(address)
+      shown = @supervisor.get(address)
+      approved = if shown.contains("approved_by") { shown.int_at("approval.revision") } else { 1 }
+      @supervisor.delete("{address}?revision={approved + distance}")
+    }
   }
 }
 

@@ -193,7 +193,8 @@ pub type Action =
   // The first number is how far the revision that's sent is from the current one. The second is the
   // plan's version, if one is sent.
   | approve(Text, Int, Int?)
-  | withdraw(Text)
+  // If a revision is sent, the number is how far that is from the one that was last approved.
+  | withdraw(Text, Int?)
 
 pub type Status = unapproved | approved | lapsed | withdrawn
 
@@ -306,7 +307,10 @@ pub fn Dive.refusals(self, action: Action) -> List<Text> {
       if not craft.report(plan).can_be_approved { return ["plan_unsafe"] }
       [("approval_withdrawn", @barred.has(name))]
     }
-    :withdraw(name) => [("404", @plan(name) is none | some((_, :unapproved | :withdrawn)))]
+    :withdraw(name, offset) => {
+      if @plan(name) is none | some((_, :unapproved | :withdrawn)) { return ["404"] }
+      [("approval_changed", offset is some(sent) and sent != 0)]
+    }
   }
 
   reasons.filter(reason => reason.1).map(reason => reason.0)
@@ -368,7 +372,7 @@ fn Dive.apply(edit self, action: Action) {
       @passed.push(name)
       @set_status(name, :approved)
     }
-    :withdraw(name) => {
+    :withdraw(name, _) => {
       if @passed.has(name) { @barred.push(name) }
       @set_status(name, :withdrawn)
     }
