@@ -36,6 +36,7 @@ None.
     add up to the starting weight.
 19. When the crew say what's caught, they're offered only plans that are approved now, and that free
     all of it whichever one release fails.
+20. A withdrawal that names a revision never withdraws an approval for any other.
 
 ## Other rules
 - One server is for one team. Roles don't include each other and never change, so someone with two
@@ -89,7 +90,9 @@ None.
   several plans of a dive may be approved at once.
 - A lapsed approval can be withdrawn, which bars only the revision that it was for. If it lapsed by
   a correction, that may be the current one. Withdrawing one that's already withdrawn, or was never
-  given, gets 404 and changes nothing.
+  given, gets 404 and changes nothing, whatever revision is named.
+- A withdrawal's `?revision=` is compared with the approval's, and not the dive's. It covers every
+  version of the plan. An empty one gets 400, so that a blank can't withdraw a later approval.
 - A withdrawal doesn't change the dive's revision, any report, or another plan's approval.
 - Whoever withdraws an approval becomes known to the crew by it, as whoever approves does.
 - An earlier build kept no record of a withdrawal, so such a plan is `unapproved`, and isn't barred.

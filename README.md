@@ -72,7 +72,7 @@ dive has an item called `hull`. A name is 1 to 64 of `a-z`, `0-9`, `-` and `_`.
 | supervisor | `POST /dives/:dive/plans` | `name`, `releases` (in order), optional `sheds` (items that must fall) and `snagged` (items that are caught) |
 | supervisor | `PATCH /dives/:dive/plans/:plan` | any of `releases`, `sheds`, `snagged` |
 | supervisor | `PUT /dives/:dive/plans/:plan/approval` | the report's `revision` and `plan_version` (1 if it's left out) |
-| supervisor | `DELETE /dives/:dive/plans/:plan/approval` | |
+| supervisor | `DELETE /dives/:dive/plans/:plan/approval`, with an optional `?revision=` | |
 
 Removing an attachment that a release opens gets 409 `attachment_in_use`, whose `error` names every
 such release. To correct the attachment, remove those releases first, and then record them again.
@@ -88,6 +88,11 @@ until the plan is approved again, even if the rig changes. Until then `approval`
 was withdrawn, and `withdrawal` has `withdrawn_by` and `withdrawn_at`. Approving that plan for that
 revision gets 409 `approval_withdrawn`, whoever asks and however the plan is corrected. A later
 revision can be approved as usual, and so can a new plan with the same releases.
+
+A withdrawal may say which approval it means, by adding that approval's revision to its address, as
+in `?revision=13`. If it would withdraw one for any other revision, it gets 409 `approval_changed`.
+**Only a withdrawal with a revision is safe to send again.** One without takes whichever approval is
+the latest when it arrives.
 
 `GET /dives/:dive/snags` says which plan to use when something snags. Its `items` has every item but
 the hull, by name and on one page, each as `{"item":"basket","plans":["free"]}`. Those are the plans
@@ -186,6 +191,8 @@ Proved of approvals, corrections and roles:
   rest. Once the rig is read, it's saved exactly when every name is in the rig and the hull isn't
   shed or snagged. Refusing a repeated name or a `null`, and that each 400 is the one that a new
   plan gets, are only tested.
+- Once a plan's latest approval is found, it's withdrawn, in the caller's name, exactly when no
+  withdrawal of it is found, and the request names its revision or none.
 - A write that's for one role lets its caller in exactly when they signed in with that role, and
   their token is found to be still valid when the write begins.
 

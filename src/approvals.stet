@@ -163,7 +163,21 @@ fn withdraw(supervisor: Supervisor, edit tx: Tx, dive: Name, plan: Name, meant: 
       and (meant.revision is none or meant.revision == some(revision))
   }
 
+  // Withdrawing stays easy: nothing else keeps an approval from being withdrawn.
+  claim after latest(_, _, _) returned some(saved) {
+    revision = saved.approval.revision
+    withdrawal_of(_, dive, plan, revision) called
+      and (save_withdrawal called)
+        == (last withdrawal_of(_, dive, plan, revision) returned none
+          and (meant.revision is none or meant.revision == some(revision)))
+  }
+
   approval = error.found(latest(edit tx, dive, plan)).approval
+  if withdrawal_of(edit tx, dive, plan, approval.revision) is not none { fail error.not_found() }
+  if meant.revision is some(revision) and revision != approval.revision {
+    fail error.conflict("The approval is for another revision.", code: "approval_changed")
+  }
+
   save_withdrawal(edit tx, supervisor, dive, plan, approval.revision)
 }
 

@@ -280,6 +280,8 @@ def race_withdrawals(pool, supervisor):
         seen = {"revision": dive["revision"]}
         assert call(supervisor, "PUT", approval, seen)["status"] == "approved"
         repeats = [pool.submit(call, supervisor, "PUT", approval, seen, [200, 409]) for _ in range(3)]
+        stale = call(supervisor, "DELETE", f"{approval}?revision={seen['revision'] - 1}", expect=[409])
+        assert stale["code"] == "approval_changed", stale
         call(supervisor, "DELETE", approval)
         shown = call(supervisor, "GET", approval)
         for reply in [repeat.result() for repeat in repeats]:
