@@ -292,6 +292,30 @@ test "a payload is aboard once, at the weight that its scientist gives" {
   })
 }
 
+test "a payload that's mounted again gets name_taken, unless the name is free" {
+  with_server(() => {
+    crew = basket_crew()
+    _ = crew.scientist.post("/payloads", `{"name":"rocks","grams":12000}`)
+    expect crew.mount("sample", "rocks").status() == 201
+    (aboard, revision) = (crew.scientist.get("/dives/d1/items").body, crew.revision())
+    expect is_conflict(crew.mount("sample", "rocks"), "name_taken")
+    expect is_conflict(crew.mount("basket", "rocks"), "name_taken")
+    expect is_conflict(crew.mount("other", "rocks"), "already_aboard")
+    expect crew.scientist.get("/dives/d1/items").body == aboard and crew.revision() == revision
+  })
+}
+
+test "a payload that's mounted again before the first reply gets name_taken too" {
+  set_time_limit(120s)
+  with_server(() => {
+    crew = new_crew()
+    _ = crew.scientist.post("/payloads", `{"name":"rocks","grams":12000}`)
+    replies = simulate(only: [], () => tasks.map_index(2, _ => crew.mount("sample", "rocks")))
+    expect replies.count(reply => reply.status() == 201) == 1
+    expect replies.count(reply => is_conflict(reply, "name_taken")) == 1
+  })
+}
+
 // ## Attachments and releases
 
 fn Crew.attach(self, name: Str, kind: Str, from: Str, to: Str, dive: Str = "d1") -> Reply {
