@@ -154,7 +154,7 @@ fn next(edit rng: Rng, dive: Dive) -> Action {
   kind = pick(edit rng, kinds)
   for _ in 0..pick(edit rng, [0, 8, 8]) {
     action = draw(edit rng, dive, kind)
-    if dive.refusals(action).is_empty() { return action }
+    if dive.refusal(action) is none { return action }
   }
 
   draw(edit rng, dive, kind)
@@ -287,8 +287,8 @@ test "the histories meet every refusal and objection, and approvals lapse in the
     var world = start()
     for (dive, action) in history.opening + history.steps {
       before = copy world
-      refusals = world.act(dive, action)
-      for event in refusals + events(before, world) { seen.increment(event) }
+      if world.act(dive, action) is some(refusal) { seen.increment(refusal) }
+      for event in events(before, world) { seen.increment(event) }
     }
   }
 

@@ -2158,17 +2158,20 @@ fn Crew.send(self, dive: Str, action: Action) -> Reply {
 
 // Takes the action on the server and in the model, which have to accept or refuse it alike.
 fn Crew.act(self, edit world: World, dive: Size, action: Action) {
-  refusals = world.act(dive, action)
+  refusal = world.act(dive, action)
   reply = @send(world.dives[dive].name, action)
-  if refusals.is_empty() {
-    expect reply.status() < 300
+  if refusal is some(reason) {
+    expect reason == if reply.status() == 409 { reply.text_at("code") } else { "{reply.status()}" }
   } else {
-    expect refusals.has(
-      if reply.status() == 409 { reply.text_at("code") } else { "{reply.status()}" }
-    )
+    expect reply.status() < 300
   }
 
-  if action is :detach(name) and refusals.has("attachment_in_use") {
+  // Whatever was created, the very same request now finds its name taken.
+  if reply.status() == 201 {
+    expect is_conflict(@send(world.dives[dive].name, action), "name_taken")
+  }
+
+  if action is :detach(name) and refusal == some("attachment_in_use") {
     expect is_in_use(reply, world.dives[dive].craft.openers(name).join(", "))
   }
 }

@@ -260,8 +260,8 @@ pub fn Dive.is_way_out(self, name: Str, caught: [Name]) -> Bool {
   status is :approved and @craft.report(Plan { ..plan, snagged: copy caught }).can_be_approved
 }
 
-// Returns each reason to refuse the action, as an error's code or else its status.
-pub fn Dive.refusals(self, action: Action) -> List<Text> {
+// Returns the first reason to refuse the action, as an error's code or else its status.
+pub fn Dive.refusal(self, action: Action) -> Text? {
   craft = @craft
   reasons: List<(Text, Bool)> = match action {
     :add_item(new) => [
@@ -281,46 +281,47 @@ pub fn Dive.refusals(self, action: Action) -> List<Text> {
       ("still_attached", craft.attachments.any(link => link.from == name or link.to == name)),
     ]
     :attach(new) => [
-      ("name_taken", craft.has_attachment(new.name)),
       ("400", new.from == new.to or craft.item(new.from) is none or craft.item(new.to) is none),
+      ("name_taken", craft.has_attachment(new.name)),
     ]
     :detach(name) => [
       ("404", not craft.has_attachment(name)),
       ("attachment_in_use", not craft.openers(name).is_empty()),
     ]
     :add_release(new) => [
-      ("name_taken", craft.has_release(new.name)),
       ("400", new.opens.is_empty() or not new.opens.all(name => craft.has_attachment(name))),
+      ("name_taken", craft.has_release(new.name)),
     ]
     :remove_release(name) => [("404", not craft.has_release(name))]
     :reweigh_payload(_, _) | :require_lift(_) => []
-    :add_plan(new) => [("name_taken", @plan(new.name) is not none), ("400", not craft.takes(new))]
+    :add_plan(new) => [("400", not craft.takes(new)), ("name_taken", @plan(new.name) is not none)]
     :correct_plan(name, lists) => {
-      (plan, _) = @plan(name) else return ["404"]
+      (plan, _) = @plan(name) else return "404"
       [("400", not craft.takes(lists.put_in(plan)))]
     }
     :approve(name, offset, version) => {
-      (plan, _) = @plan(name) else return ["404"]
-      if not craft.fits(plan) { return ["plan_outdated"] }
-      if offset != 0 { return ["dive_changed"] }
-      if (version else 1) != @version(name) { return ["plan_changed"] }
-      if not craft.report(plan).can_be_approved { return ["plan_unsafe"] }
-      [("approval_withdrawn", @barred.has(name))]
+      (plan, _) = @plan(name) else return "404"
+      if not craft.fits(plan) { return "plan_outdated" }
+      [
+        ("dive_changed", offset != 0),
+        ("plan_changed", (version else 1) != @version(name)),
+        ("plan_unsafe", not craft.report(plan).can_be_approved),
+        ("approval_withdrawn", @barred.has(name)),
+      ]
     }
-    :withdraw(name, offset) => {
-      if @plan(name) is none | some((_, :unapproved | :withdrawn)) { return ["404"] }
-      [("approval_changed", offset is some(sent) and sent != 0)]
-    }
+    :withdraw(name, offset) => [
+      ("404", @plan(name) is none | some((_, :unapproved | :withdrawn))),
+      ("approval_changed", offset is some(sent) and sent != 0),
+    ]
   }
 
-  reasons.filter(reason => reason.1).map(reason => reason.0)
+  reasons.first_where(reason => reason.1).map(reason => reason.0)
 }
 
-// Takes the action, unless it has refusals, and returns those. Whichever craft is different
+// Takes the action, unless it has a refusal, and returns that. Whichever craft is different
 // afterward loses its approvals.
-pub fn World.act(edit self, dive: Size, action: Action) -> List<Text> {
-  refusals = @dives[dive].refusals(action)
-  if not refusals.is_empty() { return refusals }
+pub fn World.act(edit self, dive: Size, action: Action) -> Text? {
+  if @dives[dive].refusal(action) is some(refusal) { return refusal }
 
   before = @dives.map(each => each.craft)
   if action is :reweigh_payload(name, grams) { @payloads[name] = grams }
@@ -339,7 +340,7 @@ pub fn World.act(edit self, dive: Size, action: Action) -> List<Text> {
     }
   }
 
-  []
+  none
 }
 
 // A release is only ever added or removed whole, so each opens just what it was recorded with.

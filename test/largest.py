@@ -143,6 +143,7 @@ def fill(pool, technician, supervisor, dive, items, attachments, releases):
         print(f"adding {len(rows)} {path}: {time.monotonic() - began:.2f} s")
         extra = call(technician, "POST", f"{dive}/{path}", {**rows[0], "name": "extra"}, [409])
         assert "at most" in extra["error"], extra
+        assert call(technician, "POST", f"{dive}/{path}", rows[0], [409])["code"] == "name_taken"
         timed(f"listing {path}", technician, "GET", f"{dive}/{path}")
 
 
