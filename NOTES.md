@@ -56,8 +56,8 @@ None.
 - An attachment weighs nothing and never breaks. Record a heavy cable as an item with two of them.
 - If several releases open an attachment, any one is enough. For two that must both work, record two
   attachments side by side.
-- Creating something under a name that's taken gets 409 `name_taken`, and overwrites nothing. So it
-  can't be added twice by a retry, and the `idempotency-key` header is ignored.
+- Creating something under a name that's taken overwrites nothing. So it can't be added twice by a
+  retry, and the `idempotency-key` header is ignored. Any 400 comes before `name_taken`.
 - A payload can be on many dives, but on each only once. A dive is never frozen, and uses its
   payloads' latest weights. So changing one also rewrites the reports, and lapses the approvals, of
   past dives that carried it.

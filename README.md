@@ -74,6 +74,9 @@ dive has an item called `hull`. A name is 1 to 64 of `a-z`, `0-9`, `-` and `_`.
 | supervisor | `PUT /dives/:dive/plans/:plan/approval` | the report's `revision` and `plan_version` (1 if it's left out) |
 | supervisor | `DELETE /dives/:dive/plans/:plan/approval`, with an optional `?revision=` | |
 
+Creating something under a name that's taken gets 409 `name_taken`, as when a request is sent again.
+Mounting a payload that's already on the dive, under a name that's free, gets 409 `already_aboard`.
+
 Removing an attachment that a release opens gets 409 `attachment_in_use`, whose `error` names every
 such release. To correct the attachment, remove those releases first, and then record them again.
 

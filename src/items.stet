@@ -65,6 +65,9 @@ fn add_item(technician: Technician, edit tx: Tx, dive: Name, new: NewItem) -> Cr
   error.check((new.payload is none) != (new.grams is none), "Give either payload or grams.")
   if new.payload is some(payload) {
     _ = error.check_field("payload", payloads.find(edit tx, payload), "isn't registered")
+
+    // This comes first, since a request that's sent again finds its payload aboard too.
+    if find(edit tx, dive, new.name) is not none { fail names.taken() }
     if tx.one<Text>("select name from {access.items(dive)} where payload = {payload}") is not none {
       fail error.conflict("That payload is already aboard.", code: "already_aboard")
     }
