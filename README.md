@@ -16,8 +16,8 @@ Build it with `stet build`, and give it a Postgres database (14 or later). It ma
 Before you upgrade from a build that doesn't know of corrections, snags or withdrawals, stop every
 copy of it. It could show an approval as standing once it's withdrawn or its plan is corrected, or
 approve a plan that leaves the craft snagged. It refuses to start on the upgraded database. Stop a
-build whose reports have no `plan_version` too, since it approves lists that nobody has read. That
-one isn't kept from starting.
+build whose reports have no `plan_version` too. It approves lists that nobody has read, and ignores
+`?caught=` and `?revision=`. Nothing keeps that one from starting.
 
 ## A forgotten cable
 In another shell, with the same ADMIN_TOKEN:
@@ -232,6 +232,8 @@ Only tested:
 - That a corrected plan has a new plan's report but for its version, and that a correction changes
   no revision, other plan or other approval. That corrections to different lists at once are all
   kept, and that a report's version goes with its lists even during one.
+- Which refusal is given when several apply, and that a creation that's sent again gets
+  `name_taken`.
 - That an upgrade leaves revisions, approvals and withdrawals as they were.
 - That a release goes on opening just what it was recorded with, even if requests race.
 - That a withdrawal holds through races, crashes, restarts and corrections.
@@ -244,6 +246,6 @@ Only tested:
 
 `test/largest.py` fills two dives to every limit through two copies of the built server, and needs
 `psql` for its races with repairs by hand. Such a dive's report takes about 0.2 s, or up to 2 s until
-Postgres has analyzed the new rows. Its snags took 0.5 s with 2,000 approved plans that each name
-every item. With 3,000 of those, they exceed a request's memory and get a 507. No check can know of
-a cable that nobody recorded.
+Postgres has analyzed the new rows. Its snags took about 1 s with 2,000 approved plans that each
+name every item, even with all of them caught. With 3,000 of those, they exceed a request's memory
+and get a 507. No check can know of a cable that nobody recorded.

@@ -25,7 +25,7 @@ pub fn add_routes(edit router: http.Router<Bearer>) {
 data Approval is Row { revision: Int, approved_by: Name, approved_at: Moment }
 data Withdrawal is Row { withdrawn_by: Name, withdrawn_at: Moment }
 
-// An approval is shown without its version.
+// An approval is shown without its plan's version.
 data Saved is Row { approval: Approval, plan_version: Int }
 
 fn latest(edit tx: Tx, dive: Name, plan: Name) -> Saved? {

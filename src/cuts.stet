@@ -1,6 +1,6 @@
-// Finds the fewest attachments that still have to be opened to free what's snagged. That's a
-// minimum cut: if each attachment can carry one unit, it's as large as the greatest flow from the
-// snagged items to the hull.
+// Finds the fewest attachments that still have to be opened to free what's snagged, and what's left
+// once they are. That's a minimum cut: if each attachment can carry one unit, it's as large as the
+// greatest flow from the snagged items to the hull.
 import graph { Flow, Network }
 import ./outcome { Outcome }
 import ./rig { Release, Rig, hull }
