@@ -1,7 +1,6 @@
 // These tests run the real server beside an empty database, on a simulated network and clock.
 import error
 import json
-import keys { FakeKeys }
 import sql
 import tasks
 import server/access_test { Customer }
@@ -10,38 +9,18 @@ import server/request_search
 import server/scenarios { Call, Reply, TestClient, anonymous, as_user, kill, start, wait }
 import server/test_db
 import server/two_worlds
+import ./crews {
+  Crew, add_person, admin, approval_path, is_conflict, is_in_use, new_crew, one_field,
+  with_new_token, with_token,
+}
 import ./histories { Seed }
 import ./model { Action, World }
 import ./names { Name }
 import ./report { Report }
 
-with scenarios
-
-const admin_token: Str = "the admin's token for tests"
-
-// The test database accepts any client, so its password is empty.
-with Keys, KeyChecks =
-  FakeKeys.with_keys([("DATABASE_URL", "".bytes), ("ADMIN_TOKEN", admin_token.bytes)])
-
-fn with_server(scene: fn()) { test_db.run(main, database.Migrations.steps, scene) }
+with main
 
 // ## Accounts
-
-fn with_token(name: Str, token: Str) -> TestClient {
-  as_user(name).with_header("authorization", "Bearer {token}")
-}
-
-fn admin() -> TestClient { with_token("admin", admin_token) }
-
-fn with_new_token(name: Str) -> TestClient {
-  with_token(name, admin().post("/accounts/{name}/token", "").text_at("token"))
-}
-
-fn add_person(name: Str, role: Role) -> TestClient {
-  body = json.object().text("name", name).text("role", role.name).finish()
-  expect admin().post("/accounts", body).status() == 201
-  with_new_token(name)
-}
 
 test "only an admin adds accounts, and each has its own name" {
   with_server(() => {
@@ -196,49 +175,6 @@ test "a weight is a whole number of grams, within 100 tonnes" {
 
 // ## Dives and their items
 
-data Crew { scientist: TestClient, technician: TestClient, supervisor: TestClient }
-
-// Returns a crew who have opened the dive d1.
-fn new_crew() -> Crew {
-  crew = Crew {
-    scientist: add_person("sam", :scientist),
-    technician: add_person("tess", :technician),
-    supervisor: add_person("sue", :supervisor),
-  }
-
-  expect crew.open_dive("d1").status() == 201
-  crew
-}
-
-fn Crew.open_dive(self, name: Str) -> Reply {
-  @supervisor.post(
-    "/dives",
-    json.object()
-      .text("name", name)
-      .int("hull_grams", -50_000)
-      .int("required_lift_grams", 10_000)
-      .finish(),
-  )
-}
-
-fn Crew.add_item(self, name: Str, grams: Int, forward_mm: Int = 0, starboard_mm: Int = 0) -> Reply {
-  body = json.object()
-    .text("name", name)
-    .int("grams", grams)
-    .int("forward_mm", forward_mm)
-    .int("starboard_mm", starboard_mm)
-  @technician.post("/dives/d1/items", body.finish())
-}
-
-fn Crew.mount(self, name: Str, payload: Str) -> Reply {
-  body = json.object()
-    .text("name", name)
-    .text("payload", payload)
-    .int("forward_mm", 2_000)
-    .int("starboard_mm", 0)
-  @technician.post("/dives/d1/items", body.finish())
-}
-
 test "a dive starts with its hull, keeps it, and needs some lift" {
   with_server(() => {
     crew = new_crew()
@@ -318,11 +254,6 @@ test "a payload that's mounted again before the first reply gets name_taken too"
 
 // ## Attachments and releases
 
-fn Crew.attach(self, name: Str, kind: Str, from: Str, to: Str, dive: Str = "d1") -> Reply {
-  body = json.object().text("name", name).text("kind", kind).text("from", from).text("to", to)
-  @technician.post("/dives/{dive}/attachments", body.finish())
-}
-
 test "an attachment joins two items of its dive, and is never overwritten or lost with one" {
   with_server(() => {
     crew = new_crew()
@@ -340,11 +271,6 @@ test "an attachment joins two items of its dive, and is never overwritten or los
     expect crew.technician.delete("/dives/d1/attachments/power").status() == 204
     expect crew.technician.delete("/dives/d1/items/lamp").status() == 204
   })
-}
-
-fn Crew.add_release(self, name: Str, opens: [Str]) -> Reply {
-  body = json.object().text("name", name).put("opens", opens)
-  @technician.post("/dives/d1/releases", body.finish())
 }
 
 test "a release opens recorded attachments, and goes on opening them" {
@@ -397,11 +323,6 @@ fn rigged_crew() -> Crew {
   crew
 }
 
-fn Crew.add_plan(self, name: Str, releases: [Str], sheds: [Str] = []) -> Reply {
-  body = json.object().text("name", name).put("releases", releases).put("sheds", sheds)
-  @supervisor.post("/dives/d1/plans", body.finish())
-}
-
 test "a plan names the dive's own releases and items, each once" {
   with_server(() => {
     crew = rigged_crew()
@@ -424,8 +345,6 @@ test "a plan names the dive's own releases and items, each once" {
 // ## Reports
 
 const all_releases: List<Str> = ["latch", "port-burn", "starboard-burn"]
-
-fn Crew.report(self, plan: Str) -> Reply { @supervisor.get("/dives/d1/plans/{plan}/report") }
 
 // Has the latch cut the basket's cable too.
 fn Crew.mend_latch(self) {
@@ -520,15 +439,6 @@ fn tethered_crew() -> Crew {
   crew
 }
 
-fn Crew.detach(self, name: Str) -> Reply { @technician.delete("/dives/d1/attachments/{name}") }
-fn Crew.remove_release(self, name: Str) -> Reply { @technician.delete("/dives/d1/releases/{name}") }
-
-fn is_in_use(reply: Reply, releases: Str) -> Bool {
-  reply.status() == 409
-    and reply.text_at("code") == "attachment_in_use"
-    and reply.text_at("error") == "First remove each release that opens it: {releases}."
-}
-
 fn Crew.expect_float_lost(self) {
   report = @report("up")
   expect report.json_at("steps.0.floats_lost") == `["float"]`
@@ -592,10 +502,6 @@ test "a release that's recorded while its attachment is removed is whole, or isn
 
 // ## Revisions
 
-fn Crew.revision(self, dive: Str = "d1") -> Int {
-  @supervisor.get("/dives/{dive}").int_at("revision")
-}
-
 type Change =
   | add_item
   | move_forward
@@ -655,16 +561,6 @@ test "a request that changes nothing leaves the revision alone" {
 }
 
 // ## Approvals
-
-const approval_path: Str = "/dives/d1/plans/up/approval"
-
-fn Crew.approve(self, revision: Int) -> Reply {
-  @supervisor.put(approval_path, json.object().int("revision", revision).finish())
-}
-
-fn Crew.status(self, dive: Str = "d1") -> Text {
-  @technician.get("/dives/{dive}/plans/up/approval").text_at("status")
-}
 
 // Returns a crew whose plan, called up, is safe.
 fn ready_crew() -> Crew {
@@ -982,21 +878,6 @@ fn basket_crew() -> Crew {
   crew
 }
 
-fn Crew.add_snag_plan(
-  self,
-  name: Str,
-  releases: [Str],
-  snagged: [Str],
-  sheds: [Str] = [],
-) -> Reply {
-  body = json.object()
-    .text("name", name)
-    .put("releases", releases)
-    .put("sheds", sheds)
-    .put("snagged", snagged)
-  @supervisor.post("/dives/d1/plans", body.finish())
-}
-
 test "a plan names the dive's own items as snagged, each once, and is shown as it was given" {
   with_server(() => {
     crew = basket_crew()
@@ -1212,8 +1093,6 @@ test "the snags offer a plan just while its approval stands" {
   })
 }
 
-fn Crew.caught(self, items: Str) -> Reply { @scientist.get("/dives/d1/snags?caught={items}") }
-
 test "when two floats are caught, neither's own plan is offered, as firing both would sink" {
   with_server(() => {
     crew = new_crew()
@@ -1306,20 +1185,6 @@ test "snags that are read while an approval ends are those of before or after" {
 }
 
 // ## Correcting a plan
-
-fn Crew.correct(self, plan: Str, body: Str) -> Reply {
-  @supervisor.patch("/dives/d1/plans/{plan}", body)
-}
-
-fn Crew.plan(self, name: Str, dive: Str = "d1") -> Text {
-  @scientist.get("/dives/{dive}/plans/{name}").body
-}
-
-// Reads the plan's report, and approves just that.
-fn Crew.approve_as_read(self, plan: Str) -> Reply {
-  report = @report(plan)
-  @approve_version(plan, report.int_at("revision"), report.int_at("plan_version"))
-}
 
 // The plan called free leaves the basket snagged. Another dive has a plan of that name too.
 fn drafting_crew() -> Crew {
@@ -1626,26 +1491,6 @@ test "whatever fails, a correction and the end of its approval are saved togethe
 
 // ## Approving the lists that were read
 
-fn Crew.approve_version(
-  self,
-  plan: Str,
-  revision: Int,
-  version: Int? = none,
-  dive: Str = "d1",
-) -> Reply {
-  var body = json.object().int("revision", revision)
-  if version is some(sent) { body = body.int("plan_version", sent) }
-  @supervisor.put("/dives/{dive}/plans/{plan}/approval", body.finish())
-}
-
-fn Crew.status_of(self, plan: Str) -> Text {
-  @technician.get("/dives/d1/plans/{plan}/approval").text_at("status")
-}
-
-fn is_conflict(reply: Reply, code: Str) -> Bool {
-  reply.status() == 409 and reply.text_at("code") == code
-}
-
 // Sue has read the returned report of the plan called free. Since then, Sid has corrected that plan
 // so that it's still safe, but has nothing snagged.
 fn overtaken_crew() -> (Crew, Reply) {
@@ -1709,10 +1554,6 @@ test "an unseen version is refused after an unseen revision, and before an unsaf
 }
 
 // ## Withdrawing the approval that's meant
-
-fn Crew.withdraw_revision(self, revision: Int) -> Reply {
-  @supervisor.delete("{approval_path}?revision={revision}")
-}
 
 test "a withdrawal that names its revision, and is sent again, leaves a later approval alone" {
   with_server(() => {
@@ -2116,45 +1957,6 @@ test "no table or column has been added without thought for the revision" {
 }
 
 // ## Drawn histories
-
-fn one_field(name: Str, value: Int) -> Text { json.object().int(name, value).finish() }
-
-fn Crew.send(self, dive: Str, action: Action) -> Reply {
-  path = "/dives/{dive}"
-  match action {
-    :add_item(new) => {
-      body = json.object()
-        .text("name", new.name)
-        .int("forward_mm", new.forward_mm)
-        .int("starboard_mm", new.starboard_mm)
-      weighed = match new.payload {
-        some(payload) => body.text("payload", payload)
-        none => body.int("grams", new.grams)
-      }
-
-      @technician.post("{path}/items", weighed.finish())
-    }
-    :correct_item(name, new) => @technician.patch("{path}/items/{name}", json.encode(new))
-    :remove_item(name) => @technician.delete("{path}/items/{name}")
-    :attach(new) => @technician.post("{path}/attachments", json.encode(new))
-    :detach(name) => @technician.delete("{path}/attachments/{name}")
-    :add_release(new) => @technician.post("{path}/releases", json.encode(new))
-    :remove_release(name) => @technician.delete("{path}/releases/{name}")
-    :reweigh_payload(name, grams) => @scientist.patch("/payloads/{name}", one_field("grams", grams))
-    :require_lift(grams) => @supervisor.patch(path, one_field("required_lift_grams", grams))
-    :add_plan(new) => @supervisor.post("{path}/plans", json.encode(new))
-    :correct_plan(name, lists) => @supervisor.patch("{path}/plans/{name}", json.encode(lists))
-    :approve(plan, offset, version) =>
-      @approve_version(plan, @revision(dive) + offset, version, dive)
-    :withdraw(plan, offset) => {
-      address = "{path}/plans/{plan}/approval"
-      distance = offset else return @supervisor.delete(address)
-      shown = @supervisor.get(address)
-      approved = if shown.contains("approved_by") { shown.int_at("approval.revision") } else { 1 }
-      @supervisor.delete("{address}?revision={approved + distance}")
-    }
-  }
-}
 
 // Takes the action on the server and in the model, which have to accept or refuse it alike.
 fn Crew.act(self, edit world: World, dive: Size, action: Action) {
