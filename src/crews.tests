@@ -4,7 +4,6 @@ import json
 import server/scenarios { Reply, TestClient, as_user }
 import ./access { Role }
 import ./main { admin_token }
-import ./model { Action }
 
 // ## People
 
@@ -57,6 +56,10 @@ pub fn Crew.revision(self, dive: Str = "d1") -> Int {
   @supervisor.get("/dives/{dive}").int_at("revision")
 }
 
+pub fn Crew.require_lift(self, grams: Int, dive: Str = "d1") -> Reply {
+  @supervisor.patch("/dives/{dive}", one_field("required_lift_grams", grams))
+}
+
 pub fn Crew.add_item(
   self,
   name: Str,
@@ -72,13 +75,13 @@ pub fn Crew.add_item(
   @technician.post("/dives/d1/items", body.finish())
 }
 
-pub fn Crew.mount(self, name: Str, payload: Str) -> Reply {
+pub fn Crew.mount(self, name: Str, payload: Str, dive: Str = "d1") -> Reply {
   body = json.object()
     .text("name", name)
     .text("payload", payload)
     .int("forward_mm", 2_000)
     .int("starboard_mm", 0)
-  @technician.post("/dives/d1/items", body.finish())
+  @technician.post("/dives/{dive}/items", body.finish())
 }
 
 pub fn Crew.attach(self, name: Str, kind: Str, from: Str, to: Str, dive: Str = "d1") -> Reply {
@@ -99,24 +102,19 @@ pub fn Crew.remove_release(self, name: Str) -> Reply {
 
 // ## Plans
 
-pub fn Crew.add_plan(self, name: Str, releases: [Str], sheds: [Str] = []) -> Reply {
-  body = json.object().text("name", name).put("releases", releases).put("sheds", sheds)
-  @supervisor.post("/dives/d1/plans", body.finish())
-}
-
-pub fn Crew.add_snag_plan(
+// An empty `sheds` or `snagged` is left out of the request.
+pub fn Crew.add_plan(
   self,
   name: Str,
   releases: [Str],
-  snagged: [Str],
   sheds: [Str] = [],
+  snagged: [Str] = [],
+  dive: Str = "d1",
 ) -> Reply {
-  body = json.object()
-    .text("name", name)
-    .put("releases", releases)
-    .put("sheds", sheds)
-    .put("snagged", snagged)
-  @supervisor.post("/dives/d1/plans", body.finish())
+  var body = json.object().text("name", name).put("releases", releases)
+  if not sheds.is_empty() { body = body.put("sheds", sheds) }
+  if not snagged.is_empty() { body = body.put("snagged", snagged) }
+  @supervisor.post("/dives/{dive}/plans", body.finish())
 }
 
 pub fn Crew.correct(self, plan: Str, body: Str) -> Reply {
@@ -129,81 +127,35 @@ pub fn Crew.plan(self, name: Str, dive: Str = "d1") -> Text {
 
 pub fn Crew.report(self, plan: Str) -> Reply { @supervisor.get("/dives/d1/plans/{plan}/report") }
 
+pub fn Crew.version(self, plan: Str) -> Int { @report(plan).int_at("plan_version") }
+
 pub fn Crew.caught(self, items: Str) -> Reply { @scientist.get("/dives/d1/snags?caught={items}") }
 
 // ## Approvals
 
 pub const approval_path: Str = "/dives/d1/plans/up/approval"
 
-pub fn Crew.approve(self, revision: Int) -> Reply {
-  @supervisor.put(approval_path, json.object().int("revision", revision).finish())
-}
-
-pub fn Crew.approve_version(
+// Sends the dive's current revision unless it's given another, and a version only if it's given
+// one.
+pub fn Crew.approve(
   self,
   plan: Str,
-  revision: Int,
+  revision: Int? = none,
   version: Int? = none,
   dive: Str = "d1",
 ) -> Reply {
-  var body = json.object().int("revision", revision)
+  var body = json.object().int("revision", revision else @revision(dive))
   if version is some(sent) { body = body.int("plan_version", sent) }
   @supervisor.put("/dives/{dive}/plans/{plan}/approval", body.finish())
 }
 
-// Reads the plan's report, and approves just that.
-pub fn Crew.approve_as_read(self, plan: Str) -> Reply {
-  report = @report(plan)
-  @approve_version(plan, report.int_at("revision"), report.int_at("plan_version"))
+pub fn Crew.withdraw(self, plan: Str, revision: Int? = none, dive: Str = "d1") -> Reply {
+  query = if revision is some(meant) { "?revision={meant}" } else { "" }
+  @supervisor.delete("/dives/{dive}/plans/{plan}/approval{query}")
 }
 
-pub fn Crew.withdraw_revision(self, revision: Int) -> Reply {
-  @supervisor.delete("{approval_path}?revision={revision}")
-}
-
-pub fn Crew.status(self, dive: Str = "d1") -> Text {
-  @technician.get("/dives/{dive}/plans/up/approval").text_at("status")
-}
-
-pub fn Crew.status_of(self, plan: Str) -> Text {
-  @technician.get("/dives/d1/plans/{plan}/approval").text_at("status")
-}
-
-pub fn Crew.send(self, dive: Str, action: Action) -> Reply {
-  path = "/dives/{dive}"
-  match action {
-    :add_item(new) => {
-      body = json.object()
-        .text("name", new.name)
-        .int("forward_mm", new.forward_mm)
-        .int("starboard_mm", new.starboard_mm)
-      weighed = match new.payload {
-        some(payload) => body.text("payload", payload)
-        none => body.int("grams", new.grams)
-      }
-
-      @technician.post("{path}/items", weighed.finish())
-    }
-    :correct_item(name, new) => @technician.patch("{path}/items/{name}", json.encode(new))
-    :remove_item(name) => @technician.delete("{path}/items/{name}")
-    :attach(new) => @technician.post("{path}/attachments", json.encode(new))
-    :detach(name) => @technician.delete("{path}/attachments/{name}")
-    :add_release(new) => @technician.post("{path}/releases", json.encode(new))
-    :remove_release(name) => @technician.delete("{path}/releases/{name}")
-    :reweigh_payload(name, grams) => @scientist.patch("/payloads/{name}", one_field("grams", grams))
-    :require_lift(grams) => @supervisor.patch(path, one_field("required_lift_grams", grams))
-    :add_plan(new) => @supervisor.post("{path}/plans", json.encode(new))
-    :correct_plan(name, lists) => @supervisor.patch("{path}/plans/{name}", json.encode(lists))
-    :approve(plan, offset, version) =>
-      @approve_version(plan, @revision(dive) + offset, version, dive)
-    :withdraw(plan, offset) => {
-      address = "{path}/plans/{plan}/approval"
-      distance = offset else return @supervisor.delete(address)
-      shown = @supervisor.get(address)
-      approved = if shown.contains("approved_by") { shown.int_at("approval.revision") } else { 1 }
-      @supervisor.delete("{address}?revision={approved + distance}")
-    }
-  }
+pub fn Crew.status(self, plan: Str, dive: Str = "d1") -> Text {
+  @technician.get("/dives/{dive}/plans/{plan}/approval").text_at("status")
 }
 
 // ## Replies

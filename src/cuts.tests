@@ -1,14 +1,5 @@
 import random
-import ./rig { Attachment, Item, Release }
-
-// Returns a rig of `size` items, in which release n opens attachment n.
-fn linked(size: Size, links: [(Size, Size)]) -> Rig {
-  Rig {
-    items: List.filled(size, Item { name: "item", grams: 1, forward_mm: 0, starboard_mm: 0 }),
-    attachments: links.map(((from, to)) => Attachment { name: "line", from, to }),
-    releases: List.filled_by(links.size, n => Release { name: "release", opens: [n] }),
-  }
-}
+import ./rig { linked }
 
 test "a string is cut next to the snagged item that's nearest the hull" {
   rig = linked(4, [(hull, 1), (2, 1), (2, 3)])

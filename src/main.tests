@@ -15,7 +15,6 @@ import ./crews {
 }
 import ./histories { Seed }
 import ./model { Action, World }
-import ./names { Name }
 import ./report { Report }
 
 with main
@@ -327,11 +326,11 @@ test "a plan names the dive's own releases and items, each once" {
   with_server(() => {
     crew = rigged_crew()
     expect crew.add_plan("up", ["latch", "cutter"]).text_at("field") == "releases[1]"
-    expect crew.add_plan("up", ["latch"], ["rocks"]).text_at("field") == "sheds[0]"
+    expect crew.add_plan("up", ["latch"], sheds: ["rocks"]).text_at("field") == "sheds[0]"
     expect crew.add_plan("up", ["latch", "latch"]).status() == 400
-    expect crew.add_plan("up", ["latch"], ["hull"]).status() == 400
+    expect crew.add_plan("up", ["latch"], sheds: ["hull"]).status() == 400
 
-    expect crew.add_plan("up", ["port-burn", "latch"], ["basket"]).status() == 201
+    expect crew.add_plan("up", ["port-burn", "latch"], sheds: ["basket"]).status() == 201
     expect crew.add_plan("up", []).text_at("code") == "name_taken"
     expect crew.technician.get("/dives/d1/plans/up").body
       == `{"name":"up","releases":["port-burn","latch"],"sheds":["basket"],"snagged":[]}`
@@ -355,7 +354,7 @@ fn Crew.mend_latch(self) {
 test "a report names the forgotten cable that keeps the basket" {
   with_server(() => {
     crew = rigged_crew()
-    _ = crew.add_plan("up", all_releases, ["basket", "port"])
+    _ = crew.add_plan("up", all_releases, sheds: ["basket", "port"])
     report = crew.report("up")
     expect report.json_at("can_be_approved") == "false"
     expect report.json_at("objections") == `[{"code":"not_shed","item":"basket"}]`
@@ -368,7 +367,7 @@ test "a report shows what falls at each step, the floats lost, the lift and the 
   with_server(() => {
     crew = rigged_crew()
     crew.mend_latch()
-    _ = crew.add_plan("up", all_releases, ["basket"])
+    _ = crew.add_plan("up", all_releases, sheds: ["basket"])
     report = crew.report("up")
     expect report.json_at("can_be_approved") == "true" and report.json_at("still_held") == "[]"
     expect report.int_at("starting_grams") == 18_000
@@ -445,7 +444,7 @@ fn Crew.expect_float_lost(self) {
   expect report.int_at("steps.1.lift_grams") == -5_000
   expect report.json_at("objections")
     == `[{"code":"too_little_lift"},{"code":"too_little_lift_if_fails","release":"spare"}]`
-  expect @approve(@revision()).text_at("code") == "plan_unsafe"
+  expect @approve("up").text_at("code") == "plan_unsafe"
 }
 
 test "removing and adding a float's tether doesn't hide that the cutter loses the float" {
@@ -566,21 +565,22 @@ test "a request that changes nothing leaves the revision alone" {
 fn ready_crew() -> Crew {
   crew = rigged_crew()
   crew.mend_latch()
-  expect crew.add_plan("up", all_releases, ["basket"]).status() == 201
+  expect crew.add_plan("up", all_releases, sheds: ["basket"]).status() == 201
   crew
 }
 
 test "a supervisor approves a safe plan, which outlasts a restart, and can withdraw that" {
   with_server(() => {
     crew = ready_crew()
-    expect crew.add_plan("other", all_releases).status() == 201 and crew.status() == "unapproved"
-    expect crew.approve(crew.revision()).text_at("approval.approved_by") == "sue"
-    expect crew.technician.get("/dives/d1/plans/other/approval").text_at("status") == "unapproved"
+    expect crew.add_plan("other", all_releases).status() == 201
+      and crew.status("up") == "unapproved"
+    expect crew.approve("up").text_at("approval.approved_by") == "sue"
+    expect crew.status("other") == "unapproved"
 
     kill()
     start([])
-    expect crew.status() == "approved"
-    expect crew.supervisor.delete(approval_path).status() == 204 and crew.status() == "withdrawn"
+    expect crew.status("up") == "approved"
+    expect crew.withdraw("up").status() == 204 and crew.status("up") == "withdrawn"
   })
 }
 
@@ -588,11 +588,11 @@ test "a plan is refused if one failed release leaves a gram less than the requir
   with_server(() => {
     crew = ready_crew()
     _ = crew.supervisor.patch("/dives/d1", `{"required_lift_grams":20001}`)
-    expect crew.approve(crew.revision()).text_at("code") == "plan_unsafe"
-    expect crew.status() == "unapproved"
+    expect crew.approve("up").text_at("code") == "plan_unsafe"
+    expect crew.status("up") == "unapproved"
 
     _ = crew.supervisor.patch("/dives/d1", `{"required_lift_grams":20000}`)
-    expect crew.approve(crew.revision()).text_at("status") == "approved"
+    expect crew.approve("up").text_at("status") == "approved"
   })
 }
 
@@ -600,25 +600,26 @@ test "a change ends an approval, and the supervisor has to read the new report" 
   with_server(() => {
     crew = ready_crew()
     seen = crew.report("up").int_at("revision")
-    expect crew.approve(seen).status() == 200
+    expect crew.approve("up", revision: seen).status() == 200
 
-    expect crew.make(:reweigh_payload).status() == 200 and crew.status() == "lapsed"
-    expect crew.approve(seen).text_at("code") == "dive_changed" and crew.status() == "lapsed"
-    expect crew.approve(crew.revision()).status() == 200 and crew.status() == "approved"
+    expect crew.make(:reweigh_payload).status() == 200 and crew.status("up") == "lapsed"
+    expect crew.approve("up", revision: seen).text_at("code") == "dive_changed"
+      and crew.status("up") == "lapsed"
+    expect crew.approve("up").status() == 200 and crew.status("up") == "approved"
 
-    expect crew.make(:attach).status() == 201 and crew.status() == "lapsed"
-    expect crew.approve(crew.revision()).text_at("code") == "plan_unsafe"
-    expect crew.make(:detach).status() == 204 and crew.status() == "lapsed"
+    expect crew.make(:attach).status() == 201 and crew.status("up") == "lapsed"
+    expect crew.approve("up").text_at("code") == "plan_unsafe"
+    expect crew.make(:detach).status() == 204 and crew.status("up") == "lapsed"
   })
 }
 
 test "moving an item sideways ends an approval, and moving it back doesn't restore that" {
   with_server(() => {
     crew = ready_crew()
-    expect crew.approve(crew.revision()).status() == 200
+    expect crew.approve("up").status() == 200
     for body in [`{"starboard_mm":501}`, `{"starboard_mm":500}`] {
       expect crew.technician.patch("/dives/d1/items/starboard", body).status() == 200
-      expect crew.status() == "lapsed"
+      expect crew.status("up") == "lapsed"
     }
   })
 }
@@ -626,12 +627,11 @@ test "moving an item sideways ends an approval, and moving it back doesn't resto
 // Opens a dive whose plan, called up, fires nothing. It's safe with up to 40 kg aboard.
 fn Crew.open_safe_dive(self, dive: Str) {
   expect @open_dive(dive).status() == 201
-  expect @send(dive, :add_plan(plans.Plan { name: "up", releases: [] })).status() == 201
+  expect @add_plan("up", [], dive: dive).status() == 201
 }
 
-fn Crew.carry(self, dive: Str, payload: Name) {
-  box = items.Item { name: "box", payload, grams: 0, forward_mm: 0, starboard_mm: 0 }
-  expect @send(dive, :add_item(box)).status() == 201
+fn Crew.carry(self, dive: Str, payload: Str) {
+  expect @mount("box", payload, dive).status() == 201
   expect @attach("tie", "line", "hull", "box", dive).status() == 201
 }
 
@@ -645,12 +645,10 @@ test "reweighing a payload ends the approvals of every dive that carries it, and
     }
 
     dives = ["d1", "d2", "d3"]
-    for dive in dives {
-      expect crew.send(dive, :approve("up", 0, none)).status() == 200
-    }
+    for dive in dives { expect crew.approve("up", dive: dive).status() == 200 }
 
     expect crew.make(:reweigh_payload).status() == 200
-    expect dives.map(dive => crew.status(dive)) == ["lapsed", "approved", "lapsed"]
+    expect dives.map(dive => crew.status("up", dive: dive)) == ["lapsed", "approved", "lapsed"]
   })
 }
 
@@ -672,14 +670,15 @@ test "a payload that's reweighed while it's mounted is never approved at its old
       }
 
       crew.carry("d2", "rocks")
-      crew.send("d2", :approve("up", 0, none))
+      crew.approve("up", dive: "d2")
     }))
 
     expect replies[scientist].status() == 200
     if replies[1 - scientist].status() == 200 {
-      expect crew.status("d2") == "lapsed"
+      expect crew.status("up", dive: "d2") == "lapsed"
     } else {
-      expect replies[1 - scientist].status() == 409 and crew.status("d2") == "unapproved"
+      expect replies[1 - scientist].status() == 409
+        and crew.status("up", dive: "d2") == "unapproved"
     }
   })
 }
@@ -692,14 +691,15 @@ test "an approval that races with a change never stands afterward" {
     crew = ready_crew()
     seen = crew.revision()
     replies = simulate(only: [], () => tasks.map_index(2, i => {
-      if i == approver { crew.approve(seen) } else { crew.make(change) }
+      if i == approver { crew.approve("up", revision: seen) } else { crew.make(change) }
     }))
 
     expect replies[1 - approver].status() < 300
     if replies[approver].status() == 200 {
-      expect crew.status() == "lapsed"
+      expect crew.status("up") == "lapsed"
     } else {
-      expect replies[approver].text_at("code") == "dive_changed" and crew.status() == "unapproved"
+      expect replies[approver].text_at("code") == "dive_changed"
+        and crew.status("up") == "unapproved"
     }
   })
 }
@@ -728,7 +728,7 @@ fn withdrawn_crew() -> (Crew, TestClient) {
       expect crew.report(plan).int_at("failures.{at}.lift_grams") == 25_000
     }
 
-    expect crew.send("d1", :approve(plan, 0, none)).status() == 200
+    expect crew.approve(plan).status() == 200
   }
 
   (revision, report) = (crew.revision(), crew.report("up"))
@@ -742,7 +742,7 @@ test "an approval that's sent again doesn't undo its withdrawal" {
   with_server(() => {
     (crew, _) = withdrawn_crew()
     revision = crew.revision()
-    again = crew.approve(revision)
+    again = crew.approve("up", revision: revision)
     expect again.status() == 409 and again.text_at("code") == "approval_withdrawn"
 
     shown = crew.scientist.get(approval_path)
@@ -762,12 +762,12 @@ test "a withdrawal stays as it was made, until a later revision is approved" {
   with_server(() => {
     (crew, sid) = withdrawn_crew()
     (revision, shown) = (crew.revision(), crew.scientist.get(approval_path).body)
-    expect crew.supervisor.delete(approval_path).status() == 404
+    expect crew.withdraw("up").status() == 404
     expect crew.supervisor.patch("/dives/d1", `{"required_lift_grams":25000}`).status() == 200
-    expect crew.scientist.get(approval_path).body == shown and crew.status() == "withdrawn"
+    expect crew.scientist.get(approval_path).body == shown and crew.status("up") == "withdrawn"
 
-    expect crew.approve(revision).text_at("code") == "dive_changed"
-    for reply in [crew.approve(crew.revision()), crew.scientist.get(approval_path)] {
+    expect crew.approve("up", revision: revision).text_at("code") == "dive_changed"
+    for reply in [crew.approve("up"), crew.scientist.get(approval_path)] {
       expect reply.text_at("status") == "approved" and not reply.contains("withdrawal")
     }
 
@@ -775,7 +775,7 @@ test "a withdrawal stays as it was made, until a later revision is approved" {
     expect sid.get(other_path).text_at("status") == "lapsed"
     expect sid.delete(other_path).status() == 204
     expect sid.get(other_path).text_at("status") == "withdrawn"
-    expect crew.send("d1", :approve("other", 0, none)).text_at("status") == "approved"
+    expect crew.approve("other").text_at("status") == "approved"
   })
 }
 
@@ -786,15 +786,15 @@ test "a withdrawal holds against whoever made it, but not against a new plan" {
       == "approval_withdrawn"
 
     expect crew.add_plan("copy", ["cutter", "spare"]).status() == 201
-    expect crew.send("d1", :withdraw("copy", none)).status() == 404
-    expect crew.send("d1", :approve("copy", 0, none)).text_at("status") == "approved"
+    expect crew.withdraw("copy").status() == 404
+    expect crew.approve("copy").text_at("status") == "approved"
   })
 }
 
 // Sue has approved the plan called up. Returns her request, and Sid's to withdraw that.
 fn approval_and_withdrawal() -> (Crew, List<Call>) {
   crew = new_crew()
-  expect crew.add_plan("up", []).status() == 201 and crew.approve(crew.revision()).status() == 200
+  expect crew.add_plan("up", []).status() == 201 and crew.approve("up").status() == 200
   calls: List<Call> = [
     crew.supervisor.new_request("PUT", approval_path, one_field("revision", crew.revision())),
     add_person("sid", :supervisor).new_request("DELETE", approval_path, ""),
@@ -812,7 +812,7 @@ test "whichever wins a race with a repeated approval, the withdrawal is what sta
       calls[if i == approver { 0 } else { 1 }].send()
     }))
 
-    expect replies[1 - approver].status() == 204 and crew.status() == "withdrawn"
+    expect replies[1 - approver].status() == 204 and crew.status("up") == "withdrawn"
     if replies[approver].status() != 200 {
       expect replies[approver].text_at("code") == "approval_withdrawn"
     }
@@ -824,7 +824,7 @@ test "of two supervisors who withdraw at once, the one who's told so is the one 
   with_server(() => {
     (crew, calls) = approval_and_withdrawal()
     statuses = simulate(only: [], () => tasks.map_index(2, i => {
-      if i == 0 { crew.supervisor.delete(approval_path) } else { calls[1].send() }
+      if i == 0 { crew.withdraw("up") } else { calls[1].send() }
     })).map(reply => reply.status())
 
     expect statuses.sorted() == [204, 404]
@@ -844,7 +844,8 @@ test "whatever fails, a withdrawn approval doesn't come back, even after a resta
 
     kill()
     start([])
-    expect calls[0].send().text_at("code") == "approval_withdrawn" and crew.status() == "withdrawn"
+    expect calls[0].send().text_at("code") == "approval_withdrawn"
+      and crew.status("up") == "withdrawn"
   })
 }
 
@@ -856,7 +857,7 @@ fn basket_crew() -> Crew {
   crew = new_crew()
   replies = [
     crew.technician.patch("/dives/d1/items/hull", `{"grams":-100000}`),
-    crew.send("d1", :require_lift(20_000)),
+    crew.require_lift(20_000),
     crew.add_item("ballast", 60_000),
     crew.add_item("basket", 30_000),
     crew.add_item("foam", -10_000),
@@ -881,14 +882,15 @@ fn basket_crew() -> Crew {
 test "a plan names the dive's own items as snagged, each once, and is shown as it was given" {
   with_server(() => {
     crew = basket_crew()
-    expect crew.add_snag_plan("up", [], ["hull"]).status() == 400
-    expect crew.add_snag_plan("up", [], ["foam", "foam"]).status() == 400
-    unknown = crew.add_snag_plan("up", [], ["nothing"])
+    expect crew.add_plan("up", [], snagged: ["hull"]).status() == 400
+    expect crew.add_plan("up", [], snagged: ["foam", "foam"]).status() == 400
+    unknown = crew.add_plan("up", [], snagged: ["nothing"])
     expect unknown.status() == 400 and unknown.text_at("field") == "snagged[0]"
     expect crew.scientist.get("/dives/d1/plans").json_at("items") == "[]"
 
     shown = `{"name":"up","releases":["knife"],"sheds":["foam"],"snagged":["foam","camera"]}`
-    expect crew.add_snag_plan("up", ["knife"], ["foam", "camera"], sheds: ["foam"]).body == shown
+    expect crew.add_plan("up", ["knife"], sheds: ["foam"], snagged: ["foam", "camera"]).body
+      == shown
     expect crew.scientist.get("/dives/d1/plans/up").body == shown
     expect crew.scientist.get("/dives/d1/plans").json_at("items.0") == shown
   })
@@ -904,7 +906,7 @@ fn failures(reply: Reply) -> List<(Text, Bool, Int, List<Text>)> {
 test "a craft whose basket is still snagged doesn't survive, whatever its lift" {
   with_server(() => {
     crew = basket_crew()
-    _ = crew.add_snag_plan("one", ["drop", "latch"], ["basket"])
+    _ = crew.add_plan("one", ["drop", "latch"], snagged: ["basket"])
     report = crew.report("one")
     expect report.int_at("start.lift_grams") == 18_000
     expect report.int_at("steps.1.lift_grams") == 78_000 and report.json_at("still_held") == "[]"
@@ -919,12 +921,12 @@ test "a craft whose basket is still snagged doesn't survive, whatever its lift" 
 test "objections go by the order of snagged, and a failure's items by name" {
   with_server(() => {
     crew = basket_crew()
-    _ = crew.add_snag_plan("none", [], ["foam", "camera"])
+    _ = crew.add_plan("none", [], snagged: ["foam", "camera"])
     expect crew.report("none").json_at("objections")
       == `[{"code":"too_little_lift"},`
         + `{"code":"still_snagged","item":"foam"},{"code":"still_snagged","item":"camera"}]`
 
-    _ = crew.add_snag_plan("mixed", ["drop", "knife"], ["foam", "camera"])
+    _ = crew.add_plan("mixed", ["drop", "knife"], snagged: ["foam", "camera"])
     mixed = crew.report("mixed")
     expect mixed.json_at("objections")
       == `[{"code":"too_little_lift_if_fails","release":"drop"},`
@@ -938,7 +940,7 @@ test "objections go by the order of snagged, and a failure's items by name" {
 test "a plan is refused if one stuck release keeps what's snagged, but not what's only shed" {
   with_server(() => {
     (crew, fired) = (basket_crew(), ["drop", "latch", "cutter"])
-    _ = crew.add_snag_plan("two", fired, ["basket"])
+    _ = crew.add_plan("two", fired, snagged: ["basket"])
     two = crew.report("two")
     expect two.int_at("steps.2.lift_grams") == 100_000
     expect failures(two) == [
@@ -949,15 +951,15 @@ test "a plan is refused if one stuck release keeps what's snagged, but not what'
     expect two.json_at("objections")
       == `[{"code":"still_snagged_if_fails","release":"latch"},`
         + `{"code":"still_snagged_if_fails","release":"cutter"}]`
-    refusal = crew.send("d1", :approve("two", 0, none))
+    refusal = crew.approve("two")
     expect refusal.status() == 409 and refusal.text_at("code") == "plan_unsafe"
 
-    expect crew.add_plan("shed", fired, ["basket"]).json_at("snagged") == "[]"
+    expect crew.add_plan("shed", fired, sheds: ["basket"]).json_at("snagged") == "[]"
     shed = crew.report("shed")
     expect failures(shed)
       == [("drop", true, 40_000, []), ("latch", true, 78_000, []), ("cutter", true, 78_000, [])]
     expect shed.json_at("steps") == two.json_at("steps")
-    expect crew.send("d1", :approve("shed", 0, none)).text_at("status") == "approved"
+    expect crew.approve("shed").text_at("status") == "approved"
   })
 }
 
@@ -975,7 +977,7 @@ test "a report lists the fewest attachments left to cut, and of those what drops
     ]
 
     for at, (releases, snagged, to_cut) in cases {
-      expect crew.add_snag_plan("plan-{at}", releases, snagged).status() == 201
+      expect crew.add_plan("plan-{at}", releases, snagged: snagged).status() == 201
       expect crew.report("plan-{at}").json_at("to_cut") == to_cut
     }
   })
@@ -986,7 +988,7 @@ test "after the cut, a report shows that the foam is lost and that the craft wou
     crew = new_crew()
     replies = [
       crew.technician.patch("/dives/d1/items/hull", `{"grams":10000}`),
-      crew.send("d1", :require_lift(5_000)),
+      crew.require_lift(5_000),
       crew.add_item("frame", 1_000),
       crew.add_item("foam", -30_000),
       crew.add_item("net", 100),
@@ -994,7 +996,7 @@ test "after the cut, a report shows that the foam is lost and that the craft wou
       crew.attach("strap", "line", "foam", "frame"),
       crew.attach("top", "line", "net", "frame"),
       crew.attach("bottom", "line", "net", "frame"),
-      crew.add_snag_plan("up", [], ["net"]),
+      crew.add_plan("up", [], snagged: ["net"]),
     ]
 
     expect replies.all(reply => reply.status() < 300)
@@ -1012,7 +1014,7 @@ test "after the cut, only what that drops falls, and exactly the required lift i
   with_server(() => {
     crew = basket_crew()
     _ = crew.technician.patch("/dives/d1/items/camera", `{"forward_mm":1500,"starboard_mm":-200}`)
-    _ = crew.add_snag_plan("cut", ["drop", "latch"], ["basket"])
+    _ = crew.add_plan("cut", ["drop", "latch"], snagged: ["basket"])
     expect crew.report("cut").json_at("to_cut") == `["clamp"]`
     expect crew.report("cut").json_at("after_cut")
       == `{"falls":["basket","foam"],"floats_lost":["foam"],"enough_lift":true,`
@@ -1027,7 +1029,7 @@ test "after the cut, only what that drops falls, and exactly the required lift i
         + `"pitch_gram_mm":0,"roll_gram_mm":0}`
 
     for (required, is_enough) in [(98_000, "true"), (98_001, "false")] {
-      expect crew.send("d1", :require_lift(required)).status() == 200
+      expect crew.require_lift(required).status() == 200
       expect crew.report("cut").json_at("after_cut.enough_lift") == is_enough
     }
   })
@@ -1042,9 +1044,9 @@ fn Crew.remove_foam(self) {
 test "a plan is outdated while its snagged item is removed" {
   with_server(() => {
     crew = basket_crew()
-    expect crew.add_snag_plan("up", ["latch"], ["foam"]).status() == 201
+    expect crew.add_plan("up", ["latch"], snagged: ["foam"]).status() == 201
     crew.remove_foam()
-    for reply in [crew.report("up"), crew.approve(crew.revision())] {
+    for reply in [crew.report("up"), crew.approve("up")] {
       expect reply.status() == 409 and reply.text_at("code") == "plan_outdated"
       expect reply.text_at("field") == "snagged[0]"
     }
@@ -1070,25 +1072,24 @@ fn Crew.offers(self, basket: Str, camera: Str) -> Bool {
 test "the snags offer a plan just while its approval stands" {
   with_server(() => {
     crew = basket_crew()
-    _ = crew.add_snag_plan("free", freeing, ["camera", "basket"])
-    _ = crew.add_snag_plan("alt", freeing.reversed(), ["basket"], sheds: ["basket"])
-    _ = crew.add_plan("shed", ["drop", "latch", "cutter"], ["basket"])
-    expect crew.send("d1", :approve("shed", 0, none)).status() == 200 and crew.offers("[]", "[]")
+    _ = crew.add_plan("free", freeing, snagged: ["camera", "basket"])
+    _ = crew.add_plan("alt", freeing.reversed(), sheds: ["basket"], snagged: ["basket"])
+    _ = crew.add_plan("shed", ["drop", "latch", "cutter"], sheds: ["basket"])
+    expect crew.approve("shed").status() == 200 and crew.offers("[]", "[]")
 
     for plan in ["free", "alt"] {
       expect crew.report(plan).json_at("objections") == "[]"
-      expect crew.send("d1", :approve(plan, 0, none)).status() == 200
+      expect crew.approve(plan).status() == 200
     }
 
     expect crew.offers(`["alt","free"]`, `["free"]`)
-    expect crew.send("d1", :withdraw("alt", none)).status() == 204
-      and crew.offers(`["free"]`, `["free"]`)
-    expect crew.send("d1", :require_lift(40_000)).status() == 200 and crew.offers("[]", "[]")
-    expect crew.send("d1", :approve("free", 0, none)).status() == 200
+    expect crew.withdraw("alt").status() == 204 and crew.offers(`["free"]`, `["free"]`)
+    expect crew.require_lift(40_000).status() == 200 and crew.offers("[]", "[]")
+    expect crew.approve("free").status() == 200
     expect crew.offers(`["free"]`, `["free"]`)
 
     // A withdrawal only holds for its own revision.
-    expect crew.send("d1", :approve("alt", 0, none)).status() == 200
+    expect crew.approve("alt").status() == 200
     expect crew.offers(`["alt","free"]`, `["free"]`)
   })
 }
@@ -1097,15 +1098,15 @@ test "when two floats are caught, neither's own plan is offered, as firing both 
   with_server(() => {
     crew = new_crew()
     _ = crew.technician.patch("/dives/d1/items/hull", `{"grams":10000}`)
-    _ = crew.send("d1", :require_lift(5_000))
+    _ = crew.require_lift(5_000)
     sides = [("port", "left"), ("starboard", "right")]
     for (side, plan) in sides {
       _ = (crew.add_item(side, -20_000), crew.attach(side, "line", "hull", side))
       _ = (crew.add_release(side, [side]), crew.add_release(plan, [side]))
-      _ = crew.add_snag_plan(plan, [side, plan], [side])
+      _ = crew.add_plan(plan, [side, plan], snagged: [side])
     }
 
-    for (_, plan) in sides { expect crew.approve_as_read(plan).status() == 200 }
+    for (_, plan) in sides { expect crew.approve(plan).status() == 200 }
     expect crew.scientist.get("/dives/d1/snags").body
       == `{"items":[{"item":"port","plans":["left"]},{"item":"starboard","plans":["right"]}]}`
     expect crew.caught("starboard,port").body
@@ -1117,14 +1118,14 @@ test "when two floats are caught, neither's own plan is offered, as firing both 
 test "a plan is offered if it frees all that's caught, and just while its approval stands" {
   with_server(() => {
     crew = basket_crew()
-    _ = crew.add_snag_plan("pair", freeing, ["camera", "basket"])
-    _ = crew.add_snag_plan("free", freeing, ["basket"])
-    for plan in ["pair", "free"] { expect crew.approve_as_read(plan).status() == 200 }
+    _ = crew.add_plan("pair", freeing, snagged: ["camera", "basket"])
+    _ = crew.add_plan("free", freeing, snagged: ["basket"])
+    for plan in ["pair", "free"] { expect crew.approve(plan).status() == 200 }
     expect crew.caught("basket").body == `{"items":[{"item":"basket","plans":["free","pair"]}]}`
 
     both = `{"items":[{"item":"basket","plans":["pair"]},{"item":"camera","plans":["pair"]}]}`
     for items in ["camera,basket", "basket%2Ccamera"] { expect crew.caught(items).body == both }
-    expect crew.send("d1", :withdraw("pair", none)).status() == 204
+    expect crew.withdraw("pair").status() == 204
     expect crew.caught("camera,basket").body == both.replace(`"pair"`, "")
   })
 }
@@ -1168,15 +1169,16 @@ test "anyone with a token reads the snags of a dive that's there" {
 
 test "snags that are read while an approval ends are those of before or after" {
   set_time_limit(120s)
-  ending: Action = each(Action.withdraw("free", none), Action.remove_release("spare"))
+  is_withdrawn = each(true, false)
   reader = each(0, 1)  // which of the two tasks starts first
   with_server(() => {
     crew = basket_crew()
-    _ = crew.add_snag_plan("free", freeing, ["camera", "basket"])
-    expect crew.send("d1", :approve("free", 0, none)).status() == 200
+    _ = crew.add_plan("free", freeing, snagged: ["camera", "basket"])
+    expect crew.approve("free").status() == 200
     before = crew.scientist.get("/dives/d1/snags").body
     replies = simulate(only: [], () => tasks.map_index(2, i => {
-      if i == reader { crew.scientist.get("/dives/d1/snags") } else { crew.send("d1", ending) }
+      if i == reader { return crew.scientist.get("/dives/d1/snags") }
+      if is_withdrawn { crew.withdraw("free") } else { crew.remove_release("spare") }
     }))
 
     expect replies[1 - reader].status() == 204 and crew.offers("[]", "[]")
@@ -1190,7 +1192,7 @@ test "snags that are read while an approval ends are those of before or after" {
 fn drafting_crew() -> Crew {
   crew = basket_crew()
   replies = [
-    crew.add_snag_plan("free", ["drop", "latch"], ["basket"]),
+    crew.add_plan("free", ["drop", "latch"], snagged: ["basket"]),
     crew.open_dive("d2"),
     crew.supervisor.post("/dives/d2/plans", `{"name":"free","releases":[]}`),
   ]
@@ -1217,7 +1219,7 @@ test "a corrected plan is shown, listed and reported as a new one with those lis
       == `[{"code":"still_snagged_if_fails","release":"latch"},`
         + `{"code":"still_snagged_if_fails","release":"cutter"}]`
 
-    expect crew.add_snag_plan("new", ["drop", "latch", "cutter"], ["basket"]).status() == 201
+    expect crew.add_plan("new", ["drop", "latch", "cutter"], snagged: ["basket"]).status() == 201
     expect crew.report("new").body == report.body.replace(`"plan_version":2`, `"plan_version":1`)
     expect crew.add_plan("free", []).text_at("code") == "name_taken"
   })
@@ -1229,8 +1231,8 @@ test "any supervisor corrects a plan, and no other plan or approval changes" {
   with_server(() => {
     (crew, sid) = (drafting_crew(), add_person("sid", :supervisor))
     up = crew.add_plan("up", ["drop", "spare"]).body
-    approval = crew.approve(crew.revision()).body
-    expect crew.send("d2", :approve("free", 0, none)).status() == 200
+    approval = crew.approve("up").body
+    expect crew.approve("free", dive: "d2").status() == 200
     expect sid.patch("/dives/d1/plans/free", four_releases).status() == 200
 
     report = crew.report("free")
@@ -1238,7 +1240,7 @@ test "any supervisor corrects a plan, and no other plan or approval changes" {
     expect report.json_at("steps.0.falls") == `["basket","camera","foam"]`
     expect report.int_at("steps.0.lift_grams") == 40_000
 
-    expect crew.status() == "approved" and sid.get(approval_path).body == approval
+    expect crew.status("up") == "approved" and sid.get(approval_path).body == approval
     expect sid.get("/dives/d1/plans").json_at("items") == "[{crew.plan("free")},{up}]"
     expect crew.plan("free", "d2") == `{"name":"free","releases":[],"sheds":[],"snagged":[]}`
     expect sid.get("/dives/d2/plans/free/approval").text_at("status") == "approved"
@@ -1260,7 +1262,7 @@ test "a correction replaces just the lists that it has, and the snags go by thos
       expect crew.plan("free") == reply.body
     }
 
-    expect crew.approve_as_read("free").status() == 200
+    expect crew.approve("free", version: crew.version("free")).status() == 200
     expect crew.offers(`["free"]`, `["free"]`)
   })
 }
@@ -1285,8 +1287,8 @@ test "a correction gets a new plan's 400 for the same fault, and changes nothing
 
   with_server(() => {
     crew = basket_crew()
-    before = crew.add_snag_plan("up", freeing, ["basket"]).body
-    expect crew.approve(crew.revision()).status() == 200
+    before = crew.add_plan("up", freeing, snagged: ["basket"]).body
+    expect crew.approve("up").status() == 200
     for fault in faults {
       rest = if fault.contains("releases") { "" } else { `"releases":[],` }
       new = crew.supervisor.post("/dives/d1/plans", `{"name":"new",` + rest + fault + "}")
@@ -1298,7 +1300,7 @@ test "a correction gets a new plan's 400 for the same fault, and changes nothing
       expect crew.correct("up", body).status() == 400
     }
 
-    expect crew.plan("up") == before and crew.status() == "approved"
+    expect crew.plan("up") == before and crew.status("up") == "approved"
   })
 }
 
@@ -1343,8 +1345,8 @@ test "an outdated plan can be corrected, if that leaves out what was removed" {
 // Sue has approved the plan called up, which frees the camera and the basket.
 fn approved_crew() -> Crew {
   crew = basket_crew()
-  expect crew.add_snag_plan("up", freeing, ["camera", "basket"]).status() == 201
-  expect crew.approve(crew.revision()).status() == 200
+  expect crew.add_plan("up", freeing, snagged: ["camera", "basket"]).status() == 201
+  expect crew.approve("up").status() == 200
   crew
 }
 
@@ -1363,12 +1365,12 @@ test "a correction ends the plan's approval, and undoing it doesn't bring that b
       approval = crew.scientist.get(approval_path).json_at("approval")
       for sent in [body, as_approved] {
         expect crew.correct("up", sent).status() == 200
-        expect crew.status() == "lapsed" and crew.offers("[]", "[]")
+        expect crew.status("up") == "lapsed" and crew.offers("[]", "[]")
         expect crew.scientist.get(approval_path).json_at("approval") == approval
       }
 
-      expect crew.approve_as_read("up").text_at("status") == "approved"
-      expect crew.status() == "approved" and crew.offers(`["up"]`, `["up"]`)
+      expect crew.approve("up", version: crew.version("up")).text_at("status") == "approved"
+      expect crew.status("up") == "approved" and crew.offers(`["up"]`, `["up"]`)
     }
 
     expect crew.revision() == revision
@@ -1394,17 +1396,17 @@ test "a correction doesn't get around a withdrawal, whichever came first" {
       expect crew.correct("up", `{"sheds":["foam"]}`).status() == 200
     }
 
-    expect crew.supervisor.delete(approval_path).status() == 204
+    expect crew.withdraw("up").status() == 204
     withdrawn = crew.scientist.get(approval_path).body
     for body in [four_releases, as_approved] {
       expect crew.correct("up", body).status() == 200
-      expect crew.approve_as_read("up").text_at("code") == "approval_withdrawn"
-      expect crew.approve(crew.revision()).text_at("code") == "plan_changed"
+      expect crew.approve("up", version: crew.version("up")).text_at("code") == "approval_withdrawn"
+      expect crew.approve("up").text_at("code") == "plan_changed"
       expect crew.scientist.get(approval_path).body == withdrawn and crew.offers("[]", "[]")
     }
 
-    expect crew.send("d1", :require_lift(20_001)).status() == 200
-    expect crew.approve_as_read("up").text_at("status") == "approved"
+    expect crew.require_lift(20_001).status() == 200
+    expect crew.approve("up", version: crew.version("up")).text_at("status") == "approved"
   })
 }
 
@@ -1429,15 +1431,20 @@ test "an approval that races with a correction never stands afterward, even if t
     _ = crew.add_release("knife", ["mount"])
     seen = crew.revision()
     replies = simulate(only: [], () => tasks.map_index(2, i => {
-      if i == approver { crew.approve(seen) } else { crew.correct("up", correction) }
+      if i == approver {
+        crew.approve("up", revision: seen)
+      } else {
+        crew.correct("up", correction)
+      }
     }))
 
     expect replies[1 - approver].status() == 200
     expect crew.scientist.get("/dives/d1/snags").json_at("items") == `[{"item":"lamp","plans":[]}]`
     if replies[approver].status() == 200 {
-      expect crew.status() == "lapsed"
+      expect crew.status("up") == "lapsed"
     } else {
-      expect replies[approver].text_at("code") == "plan_changed" and crew.status() == "unapproved"
+      expect replies[approver].text_at("code") == "plan_changed"
+        and crew.status("up") == "unapproved"
     }
   })
 }
@@ -1475,16 +1482,16 @@ test "whatever fails, a correction and the end of its approval are saved togethe
   with_server(() => {
     crew = lamp_crew()
     before = crew.plan("up")
-    expect crew.approve(crew.revision()).status() == 200
+    expect crew.approve("up").status() == 200
     reply = simulate(() => crew.correct("up", `{"sheds":["lamp"],"snagged":["lamp"]}`))
 
     kill()
     start([])
     if crew.plan("up") == before {
-      expect crew.status() == "approved" and reply.end is not :status(200)
+      expect crew.status("up") == "approved" and reply.end is not :status(200)
     } else {
       expect crew.plan("up") == `{"name":"up","releases":[],"sheds":["lamp"],"snagged":["lamp"]}`
-      expect crew.status() == "lapsed"
+      expect crew.status("up") == "lapsed"
     }
   })
 }
@@ -1495,7 +1502,7 @@ test "whatever fails, a correction and the end of its approval are saved togethe
 // so that it's still safe, but has nothing snagged.
 fn overtaken_crew() -> (Crew, Reply) {
   (crew, sid) = (basket_crew(), add_person("sid", :supervisor))
-  expect crew.add_snag_plan("free", ["spare", "drop", "latch", "cutter"], ["basket"]).status()
+  expect crew.add_plan("free", ["spare", "drop", "latch", "cutter"], snagged: ["basket"]).status()
     == 201
   report = crew.report("free")
   correction = `{"releases":["drop","spare"],"snagged":[]}`
@@ -1507,40 +1514,40 @@ test "lists that were corrected after their report was read aren't approved unse
   with_server(() => {
     (crew, first) = overtaken_crew()
     revision = first.int_at("revision")
-    expect is_conflict(crew.approve_version("free", revision), "plan_changed")
-    expect is_conflict(crew.approve_version("free", revision, 1), "plan_changed")
-    expect crew.status_of("free") == "unapproved" and first.int_at("plan_version") == 1
+    expect is_conflict(crew.approve("free", revision), "plan_changed")
+    expect is_conflict(crew.approve("free", revision, version: 1), "plan_changed")
+    expect crew.status("free") == "unapproved" and first.int_at("plan_version") == 1
 
     second = crew.report("free")
     version = second.int_at("plan_version")
     expect second.int_at("revision") == revision and version > 1
-    expect crew.approve_version("free", revision, version).status() == 200
+    expect crew.approve("free", revision, version).status() == 200
 
-    expect crew.correct("free", `{}`).status() == 200 and crew.status_of("free") == "approved"
-    expect crew.report("free").int_at("plan_version") == version
+    expect crew.correct("free", `{}`).status() == 200 and crew.status("free") == "approved"
+    expect crew.version("free") == version
 
     expect crew.add_plan("up", ["drop", "spare"]).status() == 201
-    expect crew.approve(revision).text_at("status") == "approved"
+    expect crew.approve("up", revision: revision).text_at("status") == "approved"
   })
 }
 
 test "an unseen version is refused after an unseen revision, and before an unsafe plan" {
   with_server(() => {
     (crew, _) = overtaken_crew()
-    (revision, seen) = (crew.revision(), crew.report("free").int_at("plan_version"))
-    expect crew.approve_version("free", revision, seen).status() == 200
+    (revision, seen) = (crew.revision(), crew.version("free"))
+    expect crew.approve("free", revision, seen).status() == 200
 
     expect crew.correct("free", `{"releases":[]}`).status() == 200
-    unsafe = crew.report("free").int_at("plan_version")
-    expect is_conflict(crew.approve_version("free", revision, seen), "plan_changed")
-    expect is_conflict(crew.approve_version("free", revision - 1, seen), "dive_changed")
-    expect is_conflict(crew.approve_version("free", revision, unsafe), "plan_unsafe")
+    unsafe = crew.version("free")
+    expect is_conflict(crew.approve("free", revision, seen), "plan_changed")
+    expect is_conflict(crew.approve("free", revision - 1, seen), "dive_changed")
+    expect is_conflict(crew.approve("free", revision, unsafe), "plan_unsafe")
 
     first_lists = `{"releases":["spare","drop","latch","cutter"],"snagged":["basket"]}`
     expect crew.correct("free", first_lists).status() == 200
-    current = crew.report("free").int_at("plan_version")
+    current = crew.version("free")
     for version in [1, seen, current + 1, 0, -1] {
-      expect is_conflict(crew.approve_version("free", revision, version), "plan_changed")
+      expect is_conflict(crew.approve("free", revision, version), "plan_changed")
     }
 
     for version in [`"x"`, "null", "1.5"] {
@@ -1548,8 +1555,8 @@ test "an unseen version is refused after an unseen revision, and before an unsaf
       expect crew.supervisor.put("/dives/d1/plans/free/approval", body).status() == 400
     }
 
-    expect crew.status_of("free") == "lapsed"
-    expect crew.approve_version("free", revision, current).status() == 200
+    expect crew.status("free") == "lapsed"
+    expect crew.approve("free", revision, current).status() == 200
   })
 }
 
@@ -1559,23 +1566,23 @@ test "a withdrawal that names its revision, and is sent again, leaves a later ap
   with_server(() => {
     crew = approved_crew()
     first = crew.revision()
-    expect crew.withdraw_revision(first).status() == 204
-    expect crew.withdraw_revision(first).status() == 404
+    expect crew.withdraw("up", revision: first).status() == 204
+    expect crew.withdraw("up", revision: first).status() == 404
     expect crew.caught("camera,basket").json_at("items")
       == `[{"item":"basket","plans":[]},{"item":"camera","plans":[]}]`
 
-    expect crew.send("d1", :require_lift(21_000)).status() == 200
-    later = crew.approve(crew.revision()).body
-    expect is_conflict(crew.withdraw_revision(first), "approval_changed")
+    expect crew.require_lift(21_000).status() == 200
+    later = crew.approve("up").body
+    expect is_conflict(crew.withdraw("up", revision: first), "approval_changed")
     for sent in ["x", "", "1.5", "{first}&revision={crew.revision()}"] {
       expect crew.supervisor.delete("{approval_path}?revision={sent}").status() == 400
     }
 
-    expect crew.scientist.get(approval_path).body == later and crew.status() == "approved"
-    expect crew.supervisor.delete(approval_path).status() == 204 and crew.status() == "withdrawn"
+    expect crew.scientist.get(approval_path).body == later and crew.status("up") == "approved"
+    expect crew.withdraw("up").status() == 204 and crew.status("up") == "withdrawn"
 
     // It wouldn't withdraw anything now.
-    expect crew.withdraw_revision(first).status() == 404
+    expect crew.withdraw("up", revision: first).status() == 404
   })
 }
 
@@ -1583,13 +1590,13 @@ test "a withdrawal that names its revision means the approval's, and not the div
   with_server(() => {
     crew = lamp_crew()
     first = crew.revision()
-    none_given = crew.withdraw_revision(first)
-    expect none_given.status() == 404 and crew.approve(first).status() == 200
-    expect crew.send("d1", :require_lift(1)).status() == 200
-    expect is_conflict(crew.withdraw_revision(crew.revision()), "approval_changed")
-    expect crew.status() == "lapsed"
-    expect crew.withdraw_revision(first).status() == 204 and crew.status() == "withdrawn"
-    expect crew.withdraw_revision(first).body == none_given.body
+    none_given = crew.withdraw("up", revision: first)
+    expect none_given.status() == 404 and crew.approve("up", revision: first).status() == 200
+    expect crew.require_lift(1).status() == 200
+    expect is_conflict(crew.withdraw("up", revision: crew.revision()), "approval_changed")
+    expect crew.status("up") == "lapsed"
+    expect crew.withdraw("up", revision: first).status() == 204 and crew.status("up") == "withdrawn"
+    expect crew.withdraw("up", revision: first).body == none_given.body
   })
 }
 
@@ -1599,13 +1606,17 @@ test "a withdrawal that names its revision never ends a later approval that it r
   with_server(() => {
     crew = lamp_crew()
     first = crew.revision()
-    expect crew.approve(first).status() == 200
-    later = crew.send("d1", :require_lift(1)).int_at("revision")
+    expect crew.approve("up", revision: first).status() == 200
+    later = crew.require_lift(1).int_at("revision")
     replies = simulate(only: [], () => tasks.map_index(2, i => {
-      if i == approver { crew.approve(later) } else { crew.withdraw_revision(first) }
+      if i == approver {
+        crew.approve("up", revision: later)
+      } else {
+        crew.withdraw("up", revision: first)
+      }
     }))
 
-    expect replies[approver].status() == 200 and crew.status() == "approved"
+    expect replies[approver].status() == 200 and crew.status("up") == "approved"
     withdrawal = replies[1 - approver]
     expect withdrawal.status() == 204 or is_conflict(withdrawal, "approval_changed")
   })
@@ -1640,12 +1651,12 @@ test "the database takes only a supervisor's approval, of the current revision" 
       "insert into approval select name, 'up', revision - 1, 'sue', now() from dive"
     )
     expect is_refused("insert into approval select name, 'up', revision, 'tess', now() from dive")
-    expect crew.status() == "unapproved"
+    expect crew.status("up") == "unapproved"
 
     by_hand("insert into approval select name, 'up', revision, 'sue', now() from dive")
     expect is_refused("update approval set revision = revision + 1")
     expect is_refused("update approval set approved_by = 'admin'")
-    expect crew.status() == "approved"
+    expect crew.status("up") == "approved"
   })
 }
 
@@ -1691,7 +1702,7 @@ test "releases that an earlier build stored stay as they are, even one that open
     expect is_in_use(crew.detach("mount"), "cutter")
     expect crew.scientist.get("/dives/d1/releases").json_at("items")
       == `[{"name":"burn","opens":[]},{"name":"cutter","opens":["mount"]}]`
-    expect crew.report("up").json_at("steps.0.falls") == "[]" and crew.status() == "approved"
+    expect crew.report("up").json_at("steps.0.falls") == "[]" and crew.status("up") == "approved"
   })
 }
 
@@ -1783,8 +1794,8 @@ test "the database keeps an attachment that a release opens" {
 
 test "an approval that an earlier build stored can be withdrawn, for good" {
   with_old_dive(crew => {
-    expect crew.supervisor.delete(approval_path).status() == 204 and crew.status() == "withdrawn"
-    expect crew.approve(crew.revision()).text_at("code") == "approval_withdrawn"
+    expect crew.withdraw("up").status() == 204 and crew.status("up") == "withdrawn"
+    expect crew.approve("up").text_at("code") == "approval_withdrawn"
   })
 }
 
@@ -1795,11 +1806,11 @@ test "the database keeps a withdrawal, and takes no approval of its revision" {
     expect is_refused("delete from withdrawal")
     expect by_hand("truncate withdrawal") fails error.Error { code: "55000", .. }
     expect is_refused("update approval set approved_at = now() where plan = 'up'")
-    expect crew.status() == "withdrawn"
+    expect crew.status("up") == "withdrawn"
 
     by_hand("delete from approval where plan = 'up'")
     expect is_refused("insert into approval select name, 'up', revision, 'sue', now() from dive")
-    expect crew.approve(crew.revision()).text_at("code") == "approval_withdrawn"
+    expect crew.approve("up").text_at("code") == "approval_withdrawn"
   })
 }
 
@@ -1813,12 +1824,12 @@ test "a change by hand to a plan's lists ends its approval, and its version can'
   with_server(() => {
     crew = approved_crew()
     for change in changes {
-      expect crew.approve_as_read("up").text_at("status") == "approved"
-      expect crew.status() == "approved" and crew.offers(`["up"]`, `["up"]`)
+      expect crew.approve("up", version: crew.version("up")).text_at("status") == "approved"
+      expect crew.status("up") == "approved" and crew.offers(`["up"]`, `["up"]`)
       by_hand(change)
-      expect crew.status() == "lapsed" and crew.offers("[]", "[]")
+      expect crew.status("up") == "lapsed" and crew.offers("[]", "[]")
       by_hand("update plan set version = (select plan_version from approval)")
-      expect crew.status() == "lapsed"
+      expect crew.status("up") == "lapsed"
     }
   })
 }
@@ -1831,7 +1842,7 @@ test "the database takes an approval only of a plan's current version" {
     expect is_refused("insert into approval select name, 'up', revision, 'sue', now(), 3 from dive")
     by_hand("insert into approval select name, 'up', revision, 'sue', now(), 2 from dive")
     expect is_refused("update approval set plan_version = 3")
-    expect crew.status() == "approved"
+    expect crew.status("up") == "approved"
   })
 }
 
@@ -1841,12 +1852,12 @@ test "the database keeps a plan's name and dive, and never takes a revision back
     _ = crew.open_dive("d2")
     expect is_refused("update plan set name = 'other'")
     expect is_refused("update plan set dive = 'd2'")
-    expect crew.approve(crew.revision()).status() == 200
+    expect crew.approve("up").status() == 200
     expect crew.make(:reweigh_payload).status() == 200
 
     before = crew.revision()
     by_hand("update dive set revision = (select revision from approval)")
-    expect crew.revision() > before and crew.status() == "lapsed"
+    expect crew.revision() > before and crew.status("up") == "lapsed"
   })
 }
 
@@ -1876,9 +1887,9 @@ test "a change by hand that no route can make raises the revision too" {
 test "a plan isn't still approved once its releases open nothing" {
   with_server(() => {
     crew = ready_crew()
-    expect crew.approve(crew.revision()).status() == 200
+    expect crew.approve("up").status() == 200
     by_hand("truncate opening")
-    expect crew.report("up").json_at("can_be_approved") == "false" and crew.status() == "lapsed"
+    expect crew.report("up").json_at("can_be_approved") == "false" and crew.status("up") == "lapsed"
   })
 }
 
@@ -1886,7 +1897,7 @@ test "a plan isn't still approved once its releases open nothing" {
 test "no approval stands once any table has been emptied" {
   with_server(() => {
     crew = ready_crew()
-    expect crew.approve(crew.revision()).status() == 200
+    expect crew.approve("up").status() == 200
 
     // Each is undone by the error that's raised after it. The other error is from db_rules, which
     // refuses to empty a table that a rule reads.
@@ -1957,6 +1968,41 @@ test "no table or column has been added without thought for the revision" {
 }
 
 // ## Drawn histories
+
+fn Crew.send(self, dive: Str, action: Action) -> Reply {
+  path = "/dives/{dive}"
+  match action {
+    :add_item(new) => {
+      body = json.object()
+        .text("name", new.name)
+        .int("forward_mm", new.forward_mm)
+        .int("starboard_mm", new.starboard_mm)
+      weighed = match new.payload {
+        some(payload) => body.text("payload", payload)
+        none => body.int("grams", new.grams)
+      }
+
+      @technician.post("{path}/items", weighed.finish())
+    }
+    :correct_item(name, new) => @technician.patch("{path}/items/{name}", json.encode(new))
+    :remove_item(name) => @technician.delete("{path}/items/{name}")
+    :attach(new) => @technician.post("{path}/attachments", json.encode(new))
+    :detach(name) => @technician.delete("{path}/attachments/{name}")
+    :add_release(new) => @technician.post("{path}/releases", json.encode(new))
+    :remove_release(name) => @technician.delete("{path}/releases/{name}")
+    :reweigh_payload(name, grams) => @scientist.patch("/payloads/{name}", one_field("grams", grams))
+    :require_lift(grams) => @require_lift(grams, dive)
+    :add_plan(new) => @supervisor.post("{path}/plans", json.encode(new))
+    :correct_plan(name, lists) => @supervisor.patch("{path}/plans/{name}", json.encode(lists))
+    :approve(plan, offset, version) => @approve(plan, @revision(dive) + offset, version, dive)
+    :withdraw(plan, offset) => {
+      distance = offset else return @withdraw(plan, dive: dive)
+      shown = @supervisor.get("{path}/plans/{plan}/approval")
+      approved = if shown.contains("approved_by") { shown.int_at("approval.revision") } else { 1 }
+      @withdraw(plan, approved + distance, dive)
+    }
+  }
+}
 
 // Takes the action on the server and in the model, which have to accept or refuse it alike.
 fn Crew.act(self, edit world: World, dive: Size, action: Action) {
@@ -2103,10 +2149,10 @@ fn set_up_crew(name: Str) -> Customer {
   expect replies.all(reply => reply.status() < 300)
 
   (crew, approval) = (Crew { scientist, technician, supervisor }, "{dive}/plans/up/approval")
-  expect crew.send(name, :approve("up", 0, 2)).status() == 200
+  expect crew.approve("up", version: 2, dive: name).status() == 200
   expect supervisor.delete(approval).status() == 204
-  expect crew.send(name, :require_lift(2)).status() == 200
-  expect crew.send(name, :approve("up", 0, 2)).status() == 200
+  expect crew.require_lift(2, dive: name).status() == 200
+  expect crew.approve("up", version: 2, dive: name).status() == 200
 
   rigging = "/dives/:dive/items/* /dives/:dive/attachments/* /dives/:dive/releases/*"
   Customer {
@@ -2185,9 +2231,8 @@ test "the crew can't tell who else has an account and a token" {
     sue = add_person("sue", :supervisor)
     _ = sue.post("/dives", `{"name":"d1","hull_grams":-9,"required_lift_grams":1}`)
     _ = sue.post("/dives/d1/plans", `{"name":"up","releases":[]}`)
-    expect sue.put(approval_path, one_field("revision", sue.get("/dives/d1").int_at("revision")))
-        .status()
-      == 200
+    seen = one_field("revision", sue.get("/dives/d1").int_at("revision"))
+    expect sue.put(approval_path, seen).status() == 200
     _ = worlds.secretly(owner: admin(), outsiders: [sue, anonymous()], () => {
       _ = admin().post("/accounts", `{"name":"sal","role":"supervisor"}`)
       admin().post("/accounts/sal/token", "")

@@ -1,5 +1,5 @@
 // Returns a rig of `size` items, in which release n opens attachment n.
-fn linked(size: Size, links: [(Size, Size)]) -> Rig {
+pub fn linked(size: Size, links: [(Size, Size)]) -> Rig {
   Rig {
     items: List.filled(size, Item { name: "item", grams: 1, forward_mm: 0, starboard_mm: 0 }),
     attachments: links.map(((from, to)) => Attachment { name: "line", from, to }),
