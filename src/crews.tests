@@ -1,6 +1,7 @@
 // The people who call the server in tests, and the requests that they send. A request is for the
 // dive d1, unless it names another.
 import json
+import tasks
 import server/scenarios { Reply, TestClient, as_user }
 import ./access { Role }
 import ./main { admin_token }
@@ -168,4 +169,17 @@ pub fn is_in_use(reply: Reply, releases: Str) -> Bool {
   reply.status() == 409
     and reply.text_at("code") == "attachment_in_use"
     and reply.text_at("error") == "First remove each release that opens it: {releases}."
+}
+
+// ## Races
+
+// Runs the two at once, and returns their replies in that order. The test is run with each of them
+// starting first, and with many orders of what follows.
+pub fn race(one: concurrent fn() -> Reply, other: concurrent fn() -> Reply) -> (Reply, Reply) {
+  task_of_one = each(0, 1)
+  replies = simulate(only: [], () => tasks.map_index(2, task => {
+    if task == task_of_one { one() } else { other() }
+  }))
+
+  (replies[task_of_one], replies[1 - task_of_one])
 }

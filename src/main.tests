@@ -10,7 +10,7 @@ import server/scenarios { Call, Reply, TestClient, anonymous, as_user, kill, sta
 import server/test_db
 import server/two_worlds
 import ./crews {
-  Crew, add_person, admin, approval_path, is_conflict, is_in_use, new_crew, one_field,
+  Crew, add_person, admin, approval_path, is_conflict, is_in_use, new_crew, one_field, race,
   with_new_token, with_token,
 }
 import ./histories { Seed }
@@ -130,14 +130,12 @@ test "an admin whose token is revoked can't get another by a request that they'd
 
 test "of two admins who revoke each other at once, just one does" {
   with_server(() => {
-    (admins, others) = ([add_person("ann", :admin), add_person("bo", :admin)], ["bo", "ann"])
-    statuses = simulate(only: [], () => tasks.map_index(2, i => {
-      admins[i].delete("/accounts/{others[i]}/token").status()
-    }))
-
-    expect statuses.sorted() == [204, 401]
-    for at, status in statuses {
-      expect admins[at].get("/dives").status() == if status == 204 { 200 } else { 401 }
+    (ann, bo) = (add_person("ann", :admin), add_person("bo", :admin))
+    (by_ann, by_bo) =
+      race(() => ann.delete("/accounts/bo/token"), () => bo.delete("/accounts/ann/token"))
+    expect [by_ann.status(), by_bo.status()].sorted() == [204, 401]
+    for (person, reply) in [(ann, by_ann), (bo, by_bo)] {
+      expect person.get("/dives").status() == if reply.status() == 204 { 200 } else { 401 }
     }
   })
 }
@@ -479,22 +477,20 @@ test "an attachment is corrected by removing its releases first, and recording t
 
 test "a release that's recorded while its attachment is removed is whole, or isn't there" {
   set_time_limit(120s)
-  remover = each(0, 1)  // which of the two tasks starts first
   with_server(() => {
     crew = new_crew()
     _ = crew.add_item("lamp", 900)
     for name in ["mount", "power"] { _ = crew.attach(name, "cable", "hull", "lamp") }
-    replies = simulate(only: [], () => tasks.map_index(2, i => {
-      if i == remover { crew.detach("power") } else { crew.add_release("cut", ["mount", "power"]) }
-    }))
+    (removal, recording) =
+      race(() => crew.detach("power"), () => crew.add_release("cut", ["mount", "power"]))
 
     stored = crew.scientist.get("/dives/d1/releases").json_at("items")
-    if replies[1 - remover].status() == 201 {
+    if recording.status() == 201 {
       expect stored == `[{"name":"cut","opens":["mount","power"]}]`
-      expect is_in_use(replies[remover], "cut")
+      expect is_in_use(removal, "cut")
     } else {
-      expect stored == "[]" and replies[1 - remover].text_at("field") == "opens[1]"
-      expect replies[remover].status() == 204
+      expect stored == "[]" and recording.text_at("field") == "opens[1]"
+      expect removal.status() == 204
     }
   })
 }
@@ -655,7 +651,6 @@ test "reweighing a payload ends the approvals of every dive that carries it, and
 // The worst order needs a lock to be held, so that one is in test/largest.py.
 test "a payload that's reweighed while it's mounted is never approved at its old weight" {
   set_time_limit(120s)
-  scientist = each(0, 1)  // which of the two tasks starts first
 
   // The other task sends four requests, so it needs a head start to win.
   delay = each(0ms, 3ms, 1s)
@@ -663,22 +658,22 @@ test "a payload that's reweighed while it's mounted is never approved at its old
     crew = new_crew()
     _ = crew.scientist.post("/payloads", `{"name":"rocks","grams":1}`)
     crew.open_safe_dive("d2")
-    replies = simulate(only: [], () => tasks.map_index(2, i => {
-      if i == scientist {
+    (reweighing, approval) = race(
+      () => {
         wait(delay)
-        return crew.scientist.patch("/payloads/rocks", `{"grams":99000}`)
-      }
+        crew.scientist.patch("/payloads/rocks", `{"grams":99000}`)
+      },
+      () => {
+        crew.carry("d2", "rocks")
+        crew.approve("up", dive: "d2")
+      },
+    )
 
-      crew.carry("d2", "rocks")
-      crew.approve("up", dive: "d2")
-    }))
-
-    expect replies[scientist].status() == 200
-    if replies[1 - scientist].status() == 200 {
+    expect reweighing.status() == 200
+    if approval.status() == 200 {
       expect crew.status("up", dive: "d2") == "lapsed"
     } else {
-      expect replies[1 - scientist].status() == 409
-        and crew.status("up", dive: "d2") == "unapproved"
+      expect approval.status() == 409 and crew.status("up", dive: "d2") == "unapproved"
     }
   })
 }
@@ -686,20 +681,16 @@ test "a payload that's reweighed while it's mounted is never approved at its old
 test "an approval that races with a change never stands afterward" {
   set_time_limit(120s)
   change = each(Change.attach, Change.reweigh_payload, Change.require_more_lift)
-  approver = each(0, 1)  // which of the two tasks starts first
   with_server(() => {
     crew = ready_crew()
     seen = crew.revision()
-    replies = simulate(only: [], () => tasks.map_index(2, i => {
-      if i == approver { crew.approve("up", revision: seen) } else { crew.make(change) }
-    }))
+    (approval, changed) = race(() => crew.approve("up", revision: seen), () => crew.make(change))
 
-    expect replies[1 - approver].status() < 300
-    if replies[approver].status() == 200 {
+    expect changed.status() < 300
+    if approval.status() == 200 {
       expect crew.status("up") == "lapsed"
     } else {
-      expect replies[approver].text_at("code") == "dive_changed"
-        and crew.status("up") == "unapproved"
+      expect approval.text_at("code") == "dive_changed" and crew.status("up") == "unapproved"
     }
   })
 }
@@ -792,59 +783,48 @@ test "a withdrawal holds against whoever made it, but not against a new plan" {
 }
 
 // Sue has approved the plan called up. Returns her request, and Sid's to withdraw that.
-fn approval_and_withdrawal() -> (Crew, List<Call>) {
+fn approval_and_withdrawal() -> (Crew, Call, Call) {
   crew = new_crew()
   expect crew.add_plan("up", []).status() == 201 and crew.approve("up").status() == 200
-  calls: List<Call> = [
-    crew.supervisor.new_request("PUT", approval_path, one_field("revision", crew.revision())),
-    add_person("sid", :supervisor).new_request("DELETE", approval_path, ""),
-  ]
-
-  (crew, calls)
+  (seen, sid) = (one_field("revision", crew.revision()), add_person("sid", :supervisor))
+  approving = crew.supervisor.new_request("PUT", approval_path, seen)
+  (crew, approving, sid.new_request("DELETE", approval_path, ""))
 }
 
 test "whichever wins a race with a repeated approval, the withdrawal is what stands" {
   set_time_limit(120s)
-  approver = each(0, 1)  // which of the two tasks starts first
   with_server(() => {
-    (crew, calls) = approval_and_withdrawal()
-    replies = simulate(only: [], () => tasks.map_index(2, i => {
-      calls[if i == approver { 0 } else { 1 }].send()
-    }))
+    (crew, approving, withdrawing) = approval_and_withdrawal()
+    (approval, withdrawal) = race(() => approving.send(), () => withdrawing.send())
 
-    expect replies[1 - approver].status() == 204 and crew.status("up") == "withdrawn"
-    if replies[approver].status() != 200 {
-      expect replies[approver].text_at("code") == "approval_withdrawn"
-    }
+    expect withdrawal.status() == 204 and crew.status("up") == "withdrawn"
+    if approval.status() != 200 { expect approval.text_at("code") == "approval_withdrawn" }
   })
 }
 
 test "of two supervisors who withdraw at once, the one who's told so is the one who's shown" {
   set_time_limit(120s)
   with_server(() => {
-    (crew, calls) = approval_and_withdrawal()
-    statuses = simulate(only: [], () => tasks.map_index(2, i => {
-      if i == 0 { crew.withdraw("up") } else { calls[1].send() }
-    })).map(reply => reply.status())
-
-    expect statuses.sorted() == [204, 404]
+    (crew, _, withdrawing) = approval_and_withdrawal()
+    (by_sue, by_sid) = race(() => crew.withdraw("up"), () => withdrawing.send())
+    expect [by_sue.status(), by_sid.status()].sorted() == [204, 404]
     expect crew.scientist.get(approval_path).text_at("withdrawal.withdrawn_by")
-      == if statuses[0] == 204 { "sue" } else { "sid" }
+      == if by_sue.status() == 204 { "sue" } else { "sid" }
   })
 }
 
 test "whatever fails, a withdrawn approval doesn't come back, even after a restart" {
   set_time_limit(5m)
   with_server(() => {
-    (crew, calls) = approval_and_withdrawal()
-    first = simulate(() => calls[1].send())
+    (crew, approving, withdrawing) = approval_and_withdrawal()
+    first = simulate(() => withdrawing.send())
 
     // With no answer, it may or may not have been saved, so Sid sends it again.
-    if first.end is not :status(204) { expect calls[1].send().status() is 204 | 404 }
+    if first.end is not :status(204) { expect withdrawing.send().status() is 204 | 404 }
 
     kill()
     start([])
-    expect calls[0].send().text_at("code") == "approval_withdrawn"
+    expect approving.send().text_at("code") == "approval_withdrawn"
       and crew.status("up") == "withdrawn"
   })
 }
@@ -1170,19 +1150,18 @@ test "anyone with a token reads the snags of a dive that's there" {
 test "snags that are read while an approval ends are those of before or after" {
   set_time_limit(120s)
   is_withdrawn = each(true, false)
-  reader = each(0, 1)  // which of the two tasks starts first
   with_server(() => {
     crew = basket_crew()
     _ = crew.add_plan("free", freeing, snagged: ["camera", "basket"])
     expect crew.approve("free").status() == 200
     before = crew.scientist.get("/dives/d1/snags").body
-    replies = simulate(only: [], () => tasks.map_index(2, i => {
-      if i == reader { return crew.scientist.get("/dives/d1/snags") }
-      if is_withdrawn { crew.withdraw("free") } else { crew.remove_release("spare") }
-    }))
+    (snags, ending) = race(
+      () => crew.scientist.get("/dives/d1/snags"),
+      () => if is_withdrawn { crew.withdraw("free") } else { crew.remove_release("spare") },
+    )
 
-    expect replies[1 - reader].status() == 204 and crew.offers("[]", "[]")
-    expect replies[reader].body == before or replies[reader].body == before.replace(`"free"`, "")
+    expect ending.status() == 204 and crew.offers("[]", "[]")
+    expect snags.body == before or snags.body == before.replace(`"free"`, "")
   })
 }
 
@@ -1424,43 +1403,34 @@ fn lamp_crew() -> Crew {
 
 test "an approval that races with a correction never stands afterward, even if that's safe" {
   set_time_limit(120s)
-  approver = each(0, 1)  // which of the two tasks starts first
   correction = each(`{"snagged":["lamp"]}`, `{"releases":["knife"]}`)
   with_server(() => {
     crew = lamp_crew()
     _ = crew.add_release("knife", ["mount"])
     seen = crew.revision()
-    replies = simulate(only: [], () => tasks.map_index(2, i => {
-      if i == approver {
-        crew.approve("up", revision: seen)
-      } else {
-        crew.correct("up", correction)
-      }
-    }))
+    (approval, corrected) =
+      race(() => crew.approve("up", revision: seen), () => crew.correct("up", correction))
 
-    expect replies[1 - approver].status() == 200
+    expect corrected.status() == 200
     expect crew.scientist.get("/dives/d1/snags").json_at("items") == `[{"item":"lamp","plans":[]}]`
-    if replies[approver].status() == 200 {
+    if approval.status() == 200 {
       expect crew.status("up") == "lapsed"
     } else {
-      expect replies[approver].text_at("code") == "plan_changed"
-        and crew.status("up") == "unapproved"
+      expect approval.text_at("code") == "plan_changed" and crew.status("up") == "unapproved"
     }
   })
 }
 
 test "a report that's read during a correction has the version of the lists that it shows" {
   set_time_limit(120s)
-  reader = each(0, 1)  // which of the two tasks starts first
   with_server(() => {
     crew = lamp_crew()
     before = crew.report("up").body
-    replies = simulate(only: [], () => tasks.map_index(2, i => {
-      if i == reader { crew.report("up") } else { crew.correct("up", `{"sheds":["lamp"]}`) }
-    }))
+    (report, corrected) =
+      race(() => crew.report("up"), () => crew.correct("up", `{"sheds":["lamp"]}`))
 
-    expect replies[1 - reader].status() == 200
-    expect replies[reader].body == before or replies[reader].body == crew.report("up").body
+    expect corrected.status() == 200
+    expect report.body == before or report.body == crew.report("up").body
   })
 }
 
@@ -1602,22 +1572,15 @@ test "a withdrawal that names its revision means the approval's, and not the div
 
 test "a withdrawal that names its revision never ends a later approval that it races with" {
   set_time_limit(120s)
-  approver = each(0, 1)  // which of the two tasks starts first
   with_server(() => {
     crew = lamp_crew()
     first = crew.revision()
     expect crew.approve("up", revision: first).status() == 200
     later = crew.require_lift(1).int_at("revision")
-    replies = simulate(only: [], () => tasks.map_index(2, i => {
-      if i == approver {
-        crew.approve("up", revision: later)
-      } else {
-        crew.withdraw("up", revision: first)
-      }
-    }))
+    (approval, withdrawal) =
+      race(() => crew.approve("up", revision: later), () => crew.withdraw("up", revision: first))
 
-    expect replies[approver].status() == 200 and crew.status("up") == "approved"
-    withdrawal = replies[1 - approver]
+    expect approval.status() == 200 and crew.status("up") == "approved"
     expect withdrawal.status() == 204 or is_conflict(withdrawal, "approval_changed")
   })
 }
