@@ -2,7 +2,7 @@
 // dive d1, unless it names another.
 import json
 import tasks
-import server/scenarios { Reply, TestClient, as_user }
+import server/scenarios { Call, Reply, TestClient, as_user, wait }
 import ./access { Role }
 import ./main { admin_token }
 
@@ -182,4 +182,17 @@ pub fn race(one: concurrent fn() -> Reply, other: concurrent fn() -> Reply) -> (
   }))
 
   (replies[task_of_one], replies[1 - task_of_one])
+}
+
+// Sends the request so slowly that `meanwhile` runs after its headers, and before its body ends.
+pub fn send_around(take call: Call, meanwhile: concurrent fn() -> Reply) -> Reply {
+  call.send_duration = 1s
+  replies = tasks.map_index(2, i => {
+    if i == 0 { return call.send() }
+    wait(500ms)
+    meanwhile()
+  })
+
+  expect replies[1].status() < 300
+  replies[0]
 }

@@ -3,15 +3,16 @@ import error
 import json
 import sql
 import tasks
-import server/access_test { Customer }
 import server/db { Schema }
-import server/request_search
-import server/scenarios { Call, Reply, TestClient, anonymous, as_user, kill, start, wait }
+import server/scenarios { Call, Reply, anonymous, kill, start, wait }
 import server/test_db
-import server/two_worlds
 import ./crews {
   Crew, add_person, admin, approval_path, is_conflict, is_in_use, new_crew, one_field, race,
-  with_new_token, with_token,
+  send_around, with_new_token, with_token,
+}
+import ./fixtures {
+  Change, all_releases, approved_crew, basket_crew, freeing, lamp_crew, make, mend_latch, offers,
+  ready_crew, rigged_crew, tethered_crew, withdrawn_crew,
 }
 import ./histories { Seed }
 import ./model { Action, World }
@@ -106,19 +107,6 @@ test "the accounts come 100 at a time, by name" {
     expect admin().get("/accounts?after={page.text_at("next")}").body
       == `{"items":[{"name":"p100","role":"scientist","has_token":false}]}`
   })
-}
-
-// Sends the request so slowly that `meanwhile` runs after its headers, and before its body ends.
-fn send_around(take call: Call, meanwhile: concurrent fn() -> Reply) -> Reply {
-  call.send_duration = 1s
-  replies = tasks.map_index(2, i => {
-    if i == 0 { return call.send() }
-    wait(500ms)
-    meanwhile()
-  })
-
-  expect replies[1].status() < 300
-  replies[0]
 }
 
 test "an admin whose token is revoked can't get another by a request that they'd begun" {
@@ -296,30 +284,6 @@ test "a release opens recorded attachments, and goes on opening them" {
 
 // ## Plans
 
-// The hull has 50 kg of lift, and needs 10. It carries two weights of 30 kg, and a basket of 12 kg
-// with a float of 4 tied to it. The basket's latch doesn't open its cable.
-fn rigged_crew() -> Crew {
-  crew = new_crew()
-  replies = [
-    crew.scientist.post("/payloads", `{"name":"rocks","grams":12000}`),
-    crew.mount("basket", "rocks"),
-    crew.add_item("float", -4_000, 2_000, 100),
-    crew.add_item("port", 30_000, 0, -500),
-    crew.add_item("starboard", 30_000, 0, 500),
-    crew.attach("basket-mount", "bracket", "hull", "basket"),
-    crew.attach("camera-cable", "cable", "basket", "hull"),
-    crew.attach("float-line", "line", "float", "basket"),
-    crew.attach("port-hook", "bracket", "hull", "port"),
-    crew.attach("starboard-hook", "bracket", "hull", "starboard"),
-    crew.add_release("latch", ["basket-mount"]),
-    crew.add_release("port-burn", ["port-hook"]),
-    crew.add_release("starboard-burn", ["starboard-hook"]),
-  ]
-
-  expect replies.all(reply => reply.status() == 201)
-  crew
-}
-
 test "a plan names the dive's own releases and items, each once" {
   with_server(() => {
     crew = rigged_crew()
@@ -341,14 +305,6 @@ test "a plan names the dive's own releases and items, each once" {
 
 // ## Reports
 
-const all_releases: List<Str> = ["latch", "port-burn", "starboard-burn"]
-
-// Has the latch cut the basket's cable too.
-fn Crew.mend_latch(self) {
-  expect @technician.delete("/dives/d1/releases/latch").status() == 204
-  expect @add_release("latch", ["basket-mount", "camera-cable"]).status() == 201
-}
-
 test "a report names the forgotten cable that keeps the basket" {
   with_server(() => {
     crew = rigged_crew()
@@ -364,7 +320,7 @@ test "a report names the forgotten cable that keeps the basket" {
 test "a report shows what falls at each step, the floats lost, the lift and the balance" {
   with_server(() => {
     crew = rigged_crew()
-    crew.mend_latch()
+    mend_latch(crew)
     _ = crew.add_plan("up", all_releases, sheds: ["basket"])
     report = crew.report("up")
     expect report.json_at("can_be_approved") == "true" and report.json_at("still_held") == "[]"
@@ -417,24 +373,6 @@ test "a plan whose release has been removed has no report" {
 }
 
 // ## Correcting an attachment
-
-// The hull weighs 5 kg, and needs 10 of lift. The cutter drops the ballast, and with it the float.
-fn tethered_crew() -> Crew {
-  crew = new_crew()
-  replies = [
-    crew.technician.patch("/dives/d1/items/hull", `{"grams":5000}`),
-    crew.add_item("float", -30_000),
-    crew.add_item("ballast", 40_000),
-    crew.attach("tether", "line", "hull", "float"),
-    crew.attach("hook", "bracket", "hull", "ballast"),
-    crew.add_release("cutter", ["hook", "tether"]),
-    crew.add_release("spare", ["hook"]),
-    crew.add_plan("up", ["cutter", "spare"]),
-  ]
-
-  expect replies.all(reply => reply.status() < 300)
-  crew
-}
 
 fn Crew.expect_float_lost(self) {
   report = @report("up")
@@ -497,38 +435,6 @@ test "a release that's recorded while its attachment is removed is whole, or isn
 
 // ## Revisions
 
-type Change =
-  | add_item
-  | move_forward
-  | move_to_starboard
-  | reweigh_item
-  | reweigh_hull
-  | remove_item
-  | attach
-  | detach
-  | add_release
-  | remove_release
-  | reweigh_payload
-  | require_more_lift
-
-// Taken in order, each of these works on a `rigged_crew`.
-fn Crew.make(self, change: Change) -> Reply {
-  match change {
-    :add_item => @add_item("lamp", 900)
-    :move_forward => @technician.patch("/dives/d1/items/lamp", `{"forward_mm":1}`)
-    :move_to_starboard => @technician.patch("/dives/d1/items/lamp", `{"starboard_mm":1}`)
-    :reweigh_item => @technician.patch("/dives/d1/items/lamp", `{"grams":901}`)
-    :reweigh_hull => @technician.patch("/dives/d1/items/hull", `{"grams":-50001}`)
-    :remove_item => @technician.delete("/dives/d1/items/lamp")
-    :attach => @attach("lanyard", "line", "port", "hull")
-    :detach => @technician.delete("/dives/d1/attachments/lanyard")
-    :add_release => @add_release("cutter", ["camera-cable"])
-    :remove_release => @technician.delete("/dives/d1/releases/cutter")
-    :reweigh_payload => @scientist.patch("/payloads/rocks", `{"grams":12001}`)
-    :require_more_lift => @supervisor.patch("/dives/d1", `{"required_lift_grams":10001}`)
-  }
-}
-
 test "each change to what a review reads raises the revision of that dive alone" {
   with_server(() => {
     crew = rigged_crew()
@@ -536,7 +442,7 @@ test "each change to what a review reads raises the revision of that dive alone"
     other = crew.revision("d2")
     for change in Change.all {
       before = crew.revision()
-      expect crew.make(change).status() < 300 and crew.revision() > before
+      expect make(crew, change).status() < 300 and crew.revision() > before
     }
 
     expect crew.revision("d2") == other and crew.report("up").int_at("revision") == crew.revision()
@@ -547,23 +453,15 @@ test "a request that changes nothing leaves the revision alone" {
   with_server(() => {
     crew = rigged_crew()
     changes: List<Change> = [:reweigh_hull, :reweigh_payload, :require_more_lift]
-    for change in changes { _ = crew.make(change) }
+    for change in changes { _ = make(crew, change) }
     before = crew.revision()
-    for change in changes { expect crew.make(change).status() == 200 }
+    for change in changes { expect make(crew, change).status() == 200 }
     expect crew.add_item("port", 1).status() == 409 and crew.add_plan("up", []).status() == 201
     expect crew.revision() == before
   })
 }
 
 // ## Approvals
-
-// Returns a crew whose plan, called up, is safe.
-fn ready_crew() -> Crew {
-  crew = rigged_crew()
-  crew.mend_latch()
-  expect crew.add_plan("up", all_releases, sheds: ["basket"]).status() == 201
-  crew
-}
 
 test "a supervisor approves a safe plan, which outlasts a restart, and can withdraw that" {
   with_server(() => {
@@ -598,14 +496,14 @@ test "a change ends an approval, and the supervisor has to read the new report" 
     seen = crew.report("up").int_at("revision")
     expect crew.approve("up", revision: seen).status() == 200
 
-    expect crew.make(:reweigh_payload).status() == 200 and crew.status("up") == "lapsed"
+    expect make(crew, :reweigh_payload).status() == 200 and crew.status("up") == "lapsed"
     expect crew.approve("up", revision: seen).text_at("code") == "dive_changed"
       and crew.status("up") == "lapsed"
     expect crew.approve("up").status() == 200 and crew.status("up") == "approved"
 
-    expect crew.make(:attach).status() == 201 and crew.status("up") == "lapsed"
+    expect make(crew, :attach).status() == 201 and crew.status("up") == "lapsed"
     expect crew.approve("up").text_at("code") == "plan_unsafe"
-    expect crew.make(:detach).status() == 204 and crew.status("up") == "lapsed"
+    expect make(crew, :detach).status() == 204 and crew.status("up") == "lapsed"
   })
 }
 
@@ -643,7 +541,7 @@ test "reweighing a payload ends the approvals of every dive that carries it, and
     dives = ["d1", "d2", "d3"]
     for dive in dives { expect crew.approve("up", dive: dive).status() == 200 }
 
-    expect crew.make(:reweigh_payload).status() == 200
+    expect make(crew, :reweigh_payload).status() == 200
     expect dives.map(dive => crew.status("up", dive: dive)) == ["lapsed", "approved", "lapsed"]
   })
 }
@@ -684,7 +582,7 @@ test "an approval that races with a change never stands afterward" {
   with_server(() => {
     crew = ready_crew()
     seen = crew.revision()
-    (approval, changed) = race(() => crew.approve("up", revision: seen), () => crew.make(change))
+    (approval, changed) = race(() => crew.approve("up", revision: seen), () => make(crew, change))
 
     expect changed.status() < 300
     if approval.status() == 200 {
@@ -707,27 +605,6 @@ test "of two attachments recorded at once under one name, one is refused" {
 // ## Withdrawals
 
 const other_path: Str = "/dives/d1/plans/other/approval"
-
-// Sue has approved the plans up and other, and Sid has withdrawn her approval of up.
-fn withdrawn_crew() -> (Crew, TestClient) {
-  (crew, sid) = (tethered_crew(), add_person("sid", :supervisor))
-  expect crew.remove_release("cutter").status() == 204
-  expect crew.add_release("cutter", ["hook"]).status() == 201
-  expect crew.add_plan("other", ["spare", "cutter"]).status() == 201
-  for plan in ["up", "other"] {
-    for at in 0..2 {
-      expect crew.report(plan).int_at("failures.{at}.lift_grams") == 25_000
-    }
-
-    expect crew.approve(plan).status() == 200
-  }
-
-  (revision, report) = (crew.revision(), crew.report("up"))
-  wait(1m)
-  expect sid.delete(approval_path).status() == 204
-  expect crew.revision() == revision and crew.report("up").body == report.body
-  (crew, sid)
-}
 
 test "an approval that's sent again doesn't undo its withdrawal" {
   with_server(() => {
@@ -830,34 +707,6 @@ test "whatever fails, a withdrawn approval doesn't come back, even after a resta
 }
 
 // ## Snagged gear
-
-// The hull has 100 kg of lift, and needs 20. It carries ballast, and a basket with foam and a
-// camera on it. The camera's two cables lead to the hull.
-fn basket_crew() -> Crew {
-  crew = new_crew()
-  replies = [
-    crew.technician.patch("/dives/d1/items/hull", `{"grams":-100000}`),
-    crew.require_lift(20_000),
-    crew.add_item("ballast", 60_000),
-    crew.add_item("basket", 30_000),
-    crew.add_item("foam", -10_000),
-    crew.add_item("camera", 2_000),
-    crew.attach("hook", "bracket", "ballast", "hull"),
-    crew.attach("pin", "bracket", "basket", "hull"),
-    crew.attach("strap", "line", "foam", "basket"),
-    crew.attach("clamp", "bracket", "camera", "basket"),
-    crew.attach("power", "cable", "camera", "hull"),
-    crew.attach("video", "cable", "camera", "hull"),
-    crew.add_release("drop", ["hook"]),
-    crew.add_release("latch", ["pin"]),
-    crew.add_release("cutter", ["power", "video"]),
-    crew.add_release("spare", ["pin", "power", "video"]),
-    crew.add_release("knife", ["strap"]),
-  ]
-
-  expect replies.all(reply => reply.status() < 300)
-  crew
-}
 
 test "a plan names the dive's own items as snagged, each once, and is shown as it was given" {
   with_server(() => {
@@ -1037,40 +886,28 @@ test "a plan is outdated while its snagged item is removed" {
   })
 }
 
-const freeing: List<Str> = ["drop", "latch", "cutter", "spare"]
-
-// The ballast and the foam never have a plan, though both fall.
-fn Crew.offers(self, basket: Str, camera: Str) -> Bool {
-  @scientist.get("/dives/d1/snags").body
-    == `{"items":[{"item":"ballast","plans":[]},{"item":"basket","plans":`
-      + basket
-      + `},{"item":"camera","plans":`
-      + camera
-      + `},{"item":"foam","plans":[]}]}`
-}
-
 test "the snags offer a plan just while its approval stands" {
   with_server(() => {
     crew = basket_crew()
     _ = crew.add_plan("free", freeing, snagged: ["camera", "basket"])
     _ = crew.add_plan("alt", freeing.reversed(), sheds: ["basket"], snagged: ["basket"])
     _ = crew.add_plan("shed", ["drop", "latch", "cutter"], sheds: ["basket"])
-    expect crew.approve("shed").status() == 200 and crew.offers("[]", "[]")
+    expect crew.approve("shed").status() == 200 and offers(crew, "[]", "[]")
 
     for plan in ["free", "alt"] {
       expect crew.report(plan).json_at("objections") == "[]"
       expect crew.approve(plan).status() == 200
     }
 
-    expect crew.offers(`["alt","free"]`, `["free"]`)
-    expect crew.withdraw("alt").status() == 204 and crew.offers(`["free"]`, `["free"]`)
-    expect crew.require_lift(40_000).status() == 200 and crew.offers("[]", "[]")
+    expect offers(crew, `["alt","free"]`, `["free"]`)
+    expect crew.withdraw("alt").status() == 204 and offers(crew, `["free"]`, `["free"]`)
+    expect crew.require_lift(40_000).status() == 200 and offers(crew, "[]", "[]")
     expect crew.approve("free").status() == 200
-    expect crew.offers(`["free"]`, `["free"]`)
+    expect offers(crew, `["free"]`, `["free"]`)
 
     // A withdrawal only holds for its own revision.
     expect crew.approve("alt").status() == 200
-    expect crew.offers(`["alt","free"]`, `["free"]`)
+    expect offers(crew, `["alt","free"]`, `["free"]`)
   })
 }
 
@@ -1160,7 +997,7 @@ test "snags that are read while an approval ends are those of before or after" {
       () => if is_withdrawn { crew.withdraw("free") } else { crew.remove_release("spare") },
     )
 
-    expect ending.status() == 204 and crew.offers("[]", "[]")
+    expect ending.status() == 204 and offers(crew, "[]", "[]")
     expect snags.body == before or snags.body == before.replace(`"free"`, "")
   })
 }
@@ -1242,7 +1079,7 @@ test "a correction replaces just the lists that it has, and the snags go by thos
     }
 
     expect crew.approve("free", version: crew.version("free")).status() == 200
-    expect crew.offers(`["free"]`, `["free"]`)
+    expect offers(crew, `["free"]`, `["free"]`)
   })
 }
 
@@ -1321,14 +1158,6 @@ test "an outdated plan can be corrected, if that leaves out what was removed" {
   })
 }
 
-// Sue has approved the plan called up, which frees the camera and the basket.
-fn approved_crew() -> Crew {
-  crew = basket_crew()
-  expect crew.add_plan("up", freeing, snagged: ["camera", "basket"]).status() == 201
-  expect crew.approve("up").status() == 200
-  crew
-}
-
 const as_approved: Str =
   `{"releases":["drop","latch","cutter","spare"],"sheds":[],"snagged":["camera","basket"]}`
 
@@ -1344,12 +1173,12 @@ test "a correction ends the plan's approval, and undoing it doesn't bring that b
       approval = crew.scientist.get(approval_path).json_at("approval")
       for sent in [body, as_approved] {
         expect crew.correct("up", sent).status() == 200
-        expect crew.status("up") == "lapsed" and crew.offers("[]", "[]")
+        expect crew.status("up") == "lapsed" and offers(crew, "[]", "[]")
         expect crew.scientist.get(approval_path).json_at("approval") == approval
       }
 
       expect crew.approve("up", version: crew.version("up")).text_at("status") == "approved"
-      expect crew.status("up") == "approved" and crew.offers(`["up"]`, `["up"]`)
+      expect crew.status("up") == "approved" and offers(crew, `["up"]`, `["up"]`)
     }
 
     expect crew.revision() == revision
@@ -1362,7 +1191,7 @@ test "a correction that leaves the lists as they were leaves the approval too" {
     before = crew.scientist.get(approval_path).body
     for body in [`{}`, `{"sheds":[]}`, as_approved] {
       expect crew.correct("up", body).status() == 200
-      expect crew.scientist.get(approval_path).body == before and crew.offers(`["up"]`, `["up"]`)
+      expect crew.scientist.get(approval_path).body == before and offers(crew, `["up"]`, `["up"]`)
     }
   })
 }
@@ -1381,24 +1210,12 @@ test "a correction doesn't get around a withdrawal, whichever came first" {
       expect crew.correct("up", body).status() == 200
       expect crew.approve("up", version: crew.version("up")).text_at("code") == "approval_withdrawn"
       expect crew.approve("up").text_at("code") == "plan_changed"
-      expect crew.scientist.get(approval_path).body == withdrawn and crew.offers("[]", "[]")
+      expect crew.scientist.get(approval_path).body == withdrawn and offers(crew, "[]", "[]")
     }
 
     expect crew.require_lift(20_001).status() == 200
     expect crew.approve("up", version: crew.version("up")).text_at("status") == "approved"
   })
-}
-
-// The smallest rig whose plan, called up, can be made unsafe. It lets a simulation try more orders.
-fn lamp_crew() -> Crew {
-  crew = new_crew()
-  replies = [
-    crew.add_item("lamp", 900),
-    crew.attach("mount", "bracket", "hull", "lamp"),
-    crew.add_plan("up", []),
-  ]
-  expect replies.all(reply => reply.status() == 201)
-  crew
 }
 
 test "an approval that races with a correction never stands afterward, even if that's safe" {
@@ -1788,9 +1605,9 @@ test "a change by hand to a plan's lists ends its approval, and its version can'
     crew = approved_crew()
     for change in changes {
       expect crew.approve("up", version: crew.version("up")).text_at("status") == "approved"
-      expect crew.status("up") == "approved" and crew.offers(`["up"]`, `["up"]`)
+      expect crew.status("up") == "approved" and offers(crew, `["up"]`, `["up"]`)
       by_hand(change)
-      expect crew.status("up") == "lapsed" and crew.offers("[]", "[]")
+      expect crew.status("up") == "lapsed" and offers(crew, "[]", "[]")
       by_hand("update plan set version = (select plan_version from approval)")
       expect crew.status("up") == "lapsed"
     }
@@ -1816,7 +1633,7 @@ test "the database keeps a plan's name and dive, and never takes a revision back
     expect is_refused("update plan set name = 'other'")
     expect is_refused("update plan set dive = 'd2'")
     expect crew.approve("up").status() == 200
-    expect crew.make(:reweigh_payload).status() == 200
+    expect make(crew, :reweigh_payload).status() == 200
 
     before = crew.revision()
     by_hand("update dive set revision = (select revision from approval)")
@@ -2069,154 +1886,4 @@ test "two dives with the same names agree with a plain model after each step" (s
       }
     }
   })
-}
-
-// ## Every route
-
-// The server has one team, so each call adds more people and another dive to it.
-fn set_up_crew(name: Str) -> Customer {
-  scientist = add_person("{name}-scientist", :scientist)
-  technician = add_person("{name}-technician", :technician)
-  supervisor = add_person("{name}-supervisor", :supervisor)
-  dive = "/dives/{name}"
-  replies = [
-    scientist.post("/payloads", `{"name":"NAME","grams":5}`.replace("NAME", name)),
-    scientist.patch("/payloads/{name}", `{"grams":4}`),
-    supervisor.post(
-      "/dives",
-      `{"name":"NAME","hull_grams":-9,"required_lift_grams":1}`.replace("NAME", name),
-    ),
-    technician.post(
-      "{dive}/items",
-      `{"name":"box","payload":"NAME","forward_mm":1,"starboard_mm":2}`.replace("NAME", name),
-    ),
-    technician.post("{dive}/items", `{"name":"spare","grams":1,"forward_mm":1,"starboard_mm":2}`),
-    technician.patch("{dive}/items/spare", `{"grams":2}`),
-    technician.post(
-      "{dive}/attachments",
-      `{"name":"tape","kind":"line","from":"box","to":"spare"}`,
-    ),
-    technician.delete("{dive}/attachments/tape"),
-    technician.delete("{dive}/items/spare"),
-    technician.post("{dive}/attachments", `{"name":"tie","kind":"line","from":"hull","to":"box"}`),
-    technician.post("{dive}/items", `{"name":"lid","grams":1,"forward_mm":1,"starboard_mm":2}`),
-    technician.post("{dive}/attachments", `{"name":"pin","kind":"line","from":"lid","to":"box"}`),
-    technician.post("{dive}/releases", `{"name":"burn","opens":["tie"]}`),
-    technician.post("{dive}/releases", `{"name":"cut","opens":["tie","pin"]}`),
-    supervisor.post(
-      "{dive}/plans",
-      `{"name":"up","releases":["burn","cut"],"sheds":["box","lid"]}`,
-    ),
-    supervisor.patch("{dive}/plans/up", `{"snagged":["lid","box"]}`),
-  ]
-  expect replies.all(reply => reply.status() < 300)
-
-  (crew, approval) = (Crew { scientist, technician, supervisor }, "{dive}/plans/up/approval")
-  expect crew.approve("up", version: 2, dive: name).status() == 200
-  expect supervisor.delete(approval).status() == 204
-  expect crew.require_lift(2, dive: name).status() == 200
-  expect crew.approve("up", version: 2, dive: name).status() == 200
-
-  rigging = "/dives/:dive/items/* /dives/:dive/attachments/* /dives/:dive/releases/*"
-  Customer {
-    people: [supervisor, technician, scientist],
-    staff: [admin()],
-    staff_only: ["/accounts/*"],
-    refused: [
-      (scientist, "POST PUT PATCH DELETE /* except /payloads/*"),
-      (technician, "POST PUT PATCH DELETE /* except {rigging}"),
-      (supervisor, "POST PUT PATCH DELETE /payloads/* {rigging}"),
-      (admin(), "POST PUT PATCH DELETE /* except /accounts/*"),
-    ],
-  }
-}
-
-// This finds each route by itself, including any that's added later.
-test "each role writes only what's theirs to write" {
-  set_time_limit(5m)
-  access_test.run(with_server, set_up_crew, [:shared("/*")])
-}
-
-// Who sends it, its method, its path and its body. In this order, each works on a `ready_crew`. One
-// that takes no body still has one, so that it can be sent slowly.
-const every_write: List<(Str, Str, Str, Str)> = [
-  ("ann", "POST", "/accounts", `{"name":"bo","role":"admin"}`),
-  ("ann", "POST", "/accounts/bo/token", `{}`),
-  ("ann", "DELETE", "/accounts/bo/token", `{}`),
-  ("sue", "PUT", approval_path, `{"revision":REVISION}`),
-  ("sue", "DELETE", approval_path, `{}`),
-  ("sue", "POST", "/dives", `{"name":"d2","hull_grams":-9,"required_lift_grams":1}`),
-  ("sue", "PATCH", "/dives/d1", `{"required_lift_grams":1}`),
-  ("sue", "POST", "/dives/d1/plans", `{"name":"other","releases":[]}`),
-  ("sue", "PATCH", "/dives/d1/plans/other", `{"releases":["latch"]}`),
-  ("sam", "POST", "/payloads", `{"name":"water","grams":1}`),
-  ("sam", "PATCH", "/payloads/rocks", `{"grams":1}`),
-  ("tess", "POST", "/dives/d1/items", `{"name":"lamp","grams":1,"forward_mm":0,"starboard_mm":0}`),
-  ("tess", "PATCH", "/dives/d1/items/lamp", `{"grams":2}`),
-  (
-    "tess",
-    "POST",
-    "/dives/d1/attachments",
-    `{"name":"tie","kind":"line","from":"hull","to":"lamp"}`,
-  ),
-  ("tess", "POST", "/dives/d1/releases", `{"name":"cutter","opens":["tie"]}`),
-  ("tess", "DELETE", "/dives/d1/releases/cutter", `{}`),
-  ("tess", "DELETE", "/dives/d1/attachments/tie", `{}`),
-  ("tess", "DELETE", "/dives/d1/items/lamp", `{}`),
-]
-
-test "every write is refused if its token is revoked or replaced while it's being sent" {
-  set_time_limit(120s)
-  ending = each("DELETE", "POST")
-  with_server(() => {
-    _ = (ready_crew(), add_person("ann", :admin))
-    var accepted = List<Text>()
-    for (name, method, path, template) in every_write {
-      body = template.replace("REVISION", "{admin().get("/dives/d1").int_at("revision")}")
-      late = with_new_token(name).new_request(method, path, body)
-      if send_around(late, () => admin().call(ending, "/accounts/{name}/token", "")).status()
-          != 401 {
-        accepted.push("{method} {path}")
-      } else {
-        // It was refused for its token alone.
-        expect with_new_token(name).call(method, path, body).status() < 300
-      }
-    }
-
-    expect accepted == []
-  })
-}
-
-// The accounts are all that the crew may not read, and every role reads alike.
-test "the crew can't tell who else has an account and a token" {
-  set_time_limit(5m)
-  two_worlds.run(with_server, worlds => {
-    sue = add_person("sue", :supervisor)
-    _ = sue.post("/dives", `{"name":"d1","hull_grams":-9,"required_lift_grams":1}`)
-    _ = sue.post("/dives/d1/plans", `{"name":"up","releases":[]}`)
-    seen = one_field("revision", sue.get("/dives/d1").int_at("revision"))
-    expect sue.put(approval_path, seen).status() == 200
-    _ = worlds.secretly(owner: admin(), outsiders: [sue, anonymous()], () => {
-      _ = admin().post("/accounts", `{"name":"sal","role":"supervisor"}`)
-      admin().post("/accounts/sal/token", "")
-    })
-  })
-}
-
-fn crew_alone(name: Str) -> Customer { Customer { people: set_up_crew(name).people } }
-
-// Each seed takes a minute or two, so all 128 of the library's would take too long.
-type FewSeeds = u8 where it < 8
-
-test "no run of requests breaks a rule of the database, or gets a 500" (seed: FewSeeds) {
-  set_time_limit(10m)
-
-  // The admin is left out, or the search soon revokes the crew's tokens and gets no further.
-  admin_routes = [
-    "GET /accounts",
-    "POST /accounts",
-    "POST /accounts/:name/token",
-    "DELETE /accounts/:name/token",
-  ]
-  request_search.run(with_server, seed, crew_alone, except: admin_routes, requests: 300)
 }
