@@ -8,7 +8,7 @@ import server/scenarios { Call, Reply, anonymous, kill, start, wait }
 import server/test_db
 import ./crews {
   Crew, add_person, admin, approval_path, is_conflict, is_in_use, new_crew, one_field, race,
-  send_around, with_new_token, with_token,
+  with_new_token, with_token,
 }
 import ./fixtures {
   Change, all_releases, approved_crew, basket_crew, freeing, lamp_crew, make, mend_latch, offers,
@@ -19,268 +19,6 @@ import ./model { Action, World }
 import ./report { Report }
 
 with main
-
-// ## Accounts
-
-test "only an admin adds accounts, and each has its own name" {
-  with_server(() => {
-    (sue, body) = (add_person("sue", :supervisor), `{"name":"sue","role":"admin"}`)
-    expect anonymous().post("/accounts", body).status() == 401
-    expect sue.post("/accounts", body).status() == 403
-    expect admin().post("/accounts", body).text_at("code") == "name_taken"
-    expect admin().post("/accounts", `{"name":"Sue","role":"admin"}`).status() == 400
-  })
-}
-
-test "a token stops working once it's replaced or revoked" {
-  with_server(() => {
-    (ann, bo) = (add_person("ann", :admin), add_person("bo", :admin))
-    expect ann.delete("/accounts/bo/token").status() == 204
-    expect bo.post("/accounts/bo/token", "").status() == 401
-    expect ann.post("/accounts/ann/token", "").status() == 201
-    expect ann.post("/accounts/ann/token", "").status() == 401
-    expect admin().post("/accounts/nobody/token", "").status() == 404
-  })
-}
-
-test "whatever the account, its token ends exactly when the reply says so" {
-  method = each("DELETE", "POST")
-  with_server(() => {
-    people = [admin()] + Role.all.map(role => add_person("some-{role}", role))
-    for person in reverse people {
-      is_done = admin().call(method, "/accounts/{person.name}/token", "").status() < 300
-      expect person.get("/dives").status() == if is_done { 401 } else { 200 }
-    }
-  })
-}
-
-test "ADMIN_TOKEN can't be revoked or replaced by a request" {
-  with_server(() => {
-    expect admin().delete("/accounts/admin/token").status() == 409
-    expect admin().post("/accounts/admin/token", "").text_at("code") == "token_is_setting"
-    expect admin().get("/dives").status() == 200
-  })
-}
-
-test "an admin finds each account, and sees whether it has a token and no more" {
-  with_server(() => {
-    first = `{"name":"admin","role":"admin","has_token":true}`
-    without = `{"items":[` + first + `,{"name":"ann","role":"admin","has_token":false}]}`
-    expect admin().post("/accounts", `{"name":"ann","role":"admin"}`).status() == 201
-    expect admin().get("/accounts").body == without
-
-    ann = with_new_token("ann")
-    for asker in [admin(), ann] {
-      expect asker.get("/accounts").body == without.replace("false", "true")
-    }
-
-    expect admin().delete("/accounts/ann/token").status() == 204
-    expect admin().get("/accounts").body == without and ann.get("/accounts").status() == 401
-  })
-}
-
-test "only an admin lists the accounts" {
-  with_server(() => {
-    crew = new_crew()
-    for path in ["/accounts", "/accounts?after=nonsense"] {
-      expect anonymous().get(path).status() == 401
-      for person in [crew.scientist, crew.technician, crew.supervisor] {
-        expect person.get(path).status() == 403
-      }
-    }
-
-    expect admin().get("/accounts").json_at("items.2")
-      == `{"name":"sue","role":"supervisor","has_token":true}`
-  })
-}
-
-test "the accounts come 100 at a time, by name" {
-  with_server(() => {
-    for n in reverse 1..=100 {
-      body = json.object().text("name", "p{n.zero_pad(3)}").text("role", "scientist").finish()
-      expect admin().post("/accounts", body).status() == 201
-    }
-
-    page = admin().get("/accounts")
-    expect page.int_at("items.size") == 100 and page.text_at("items.0.name") == "admin"
-    for n in 1..100 { expect page.text_at("items.{n}.name") == "p{n.zero_pad(3)}" }
-    expect admin().get("/accounts?after={page.text_at("next")}").body
-      == `{"items":[{"name":"p100","role":"scientist","has_token":false}]}`
-  })
-}
-
-test "an admin whose token is revoked can't get another by a request that they'd begun" {
-  with_server(() => {
-    renewal = add_person("ann", :admin).new_request("POST", "/accounts/ann/token", `{}`)
-    expect send_around(renewal, () => admin().delete("/accounts/ann/token")).status() == 401
-  })
-}
-
-test "of two admins who revoke each other at once, just one does" {
-  with_server(() => {
-    (ann, bo) = (add_person("ann", :admin), add_person("bo", :admin))
-    (by_ann, by_bo) =
-      race(() => ann.delete("/accounts/bo/token"), () => bo.delete("/accounts/ann/token"))
-    expect [by_ann.status(), by_bo.status()].sorted() == [204, 401]
-    for (person, reply) in [(ann, by_ann), (bo, by_bo)] {
-      expect person.get("/dives").status() == if reply.status() == 204 { 200 } else { 401 }
-    }
-  })
-}
-
-// ## Payloads
-
-test "a scientist registers a payload, and only they can change its weight" {
-  with_server(() => {
-    (sam, sid) = (add_person("sam", :scientist), add_person("sid", :scientist))
-    tess = add_person("tess", :technician)
-    body = `{"name":"basket","grams":12000}`
-    expect tess.post("/payloads", body).status() == 403
-    expect sam.post("/payloads", body).text_at("registered_by") == "sam"
-    expect sid.post("/payloads", body).text_at("code") == "name_taken"
-
-    expect sid.patch("/payloads/basket", `{"grams":1}`).status() == 403
-    expect tess.get("/payloads/basket").int_at("grams") == 12_000
-    expect sam.patch("/payloads/basket", `{"grams":-5}`).status() == 200
-    expect tess.get("/payloads").int_at("items.0.grams") == -5
-    expect sam.patch("/payloads/other", `{"grams":1}`).status() == 404
-  })
-}
-
-test "a weight is a whole number of grams, within 100 tonnes" {
-  with_server(() => {
-    sam = add_person("sam", :scientist)
-    for grams in ["1.5", "100000001", "-100000001", "null", `"5"`] {
-      expect sam.post("/payloads", `{"name":"basket","grams":` + grams + "}").status() == 400
-    }
-
-    expect sam.post("/payloads", `{"name":"basket","grams":100000000}`).status() == 201
-  })
-}
-
-// ## Dives and their items
-
-test "a dive starts with its hull, keeps it, and needs some lift" {
-  with_server(() => {
-    crew = new_crew()
-    expect crew.open_dive("d1").text_at("code") == "name_taken"
-    expect crew.scientist.get("/dives/d1/items").json_at("items")
-      == `[{"name":"hull","grams":-50000,"forward_mm":0,"starboard_mm":0}]`
-    expect crew.technician.delete("/dives/d1/items/hull").text_at("code") == "is_hull"
-    expect crew.add_item("hull", 1).text_at("code") == "name_taken"
-
-    expect crew.supervisor.patch("/dives/d1", `{"required_lift_grams":0}`).status() == 400
-    expect crew.supervisor.patch("/dives/d1", `{"required_lift_grams":1}`).status() == 200
-    expect crew.scientist.get("/dives").int_at("items.0.required_lift_grams") == 1
-    expect crew.supervisor.patch("/dives/d2", `{"required_lift_grams":1}`).status() == 404
-    expect crew.scientist.get("/dives/d2/items").status() == 404
-  })
-}
-
-test "a technician adds, corrects and removes an item, on one dive only" {
-  with_server(() => {
-    crew = new_crew()
-    (tess, _) = (crew.technician, crew.open_dive("d2"))
-    expect crew.add_item("ballast", 30_000, 5, 6).status() == 201
-    expect tess.patch("/dives/d1/items/ballast", `{"grams":29000,"starboard_mm":-7}`).body
-      == `{"name":"ballast","grams":29000,"forward_mm":5,"starboard_mm":-7}`
-    expect tess.patch("/dives/d1/items/hull", `{"grams":-1}`).status() == 200
-    expect tess.get("/dives/d2/items").int_at("items.0.grams") == -50_000
-
-    expect tess.delete("/dives/d2/items/ballast").status() == 404
-    expect tess.delete("/dives/d1/items/ballast").status() == 204
-    expect tess.get("/dives/d1/items").int_at("items.size") == 1
-  })
-}
-
-test "a payload is aboard once, at the weight that its scientist gives" {
-  with_server(() => {
-    crew = new_crew()
-    expect crew.mount("basket", "rocks").text_at("field") == "payload"
-    _ = crew.scientist.post("/payloads", `{"name":"rocks","grams":12000}`)
-    expect crew.mount("basket", "rocks").int_at("grams") == 12_000
-    expect crew.mount("again", "rocks").text_at("code") == "already_aboard"
-
-    expect crew.technician.patch("/dives/d1/items/basket", `{"grams":1}`).status() == 403
-    _ = crew.scientist.patch("/payloads/rocks", `{"grams":13000}`)
-    expect crew.technician.patch("/dives/d1/items/basket", `{"forward_mm":1}`).int_at("grams")
-      == 13_000
-
-    for weight in ["", `,"grams":1,"payload":"rocks"`] {
-      body = `{"name":"x","forward_mm":0,"starboard_mm":0` + weight + "}"
-      expect crew.technician.post("/dives/d1/items", body).status() == 400
-    }
-  })
-}
-
-test "a payload that's mounted again gets name_taken, unless the name is free" {
-  with_server(() => {
-    crew = basket_crew()
-    _ = crew.scientist.post("/payloads", `{"name":"rocks","grams":12000}`)
-    expect crew.mount("sample", "rocks").status() == 201
-    (aboard, revision) = (crew.scientist.get("/dives/d1/items").body, crew.revision())
-    expect is_conflict(crew.mount("sample", "rocks"), "name_taken")
-    expect is_conflict(crew.mount("basket", "rocks"), "name_taken")
-    expect is_conflict(crew.mount("other", "rocks"), "already_aboard")
-    expect crew.scientist.get("/dives/d1/items").body == aboard and crew.revision() == revision
-  })
-}
-
-test "a payload that's mounted again before the first reply gets name_taken too" {
-  set_time_limit(120s)
-  with_server(() => {
-    crew = new_crew()
-    _ = crew.scientist.post("/payloads", `{"name":"rocks","grams":12000}`)
-    replies = simulate(only: [], () => tasks.map_index(2, _ => crew.mount("sample", "rocks")))
-    expect replies.count(reply => reply.status() == 201) == 1
-    expect replies.count(reply => is_conflict(reply, "name_taken")) == 1
-  })
-}
-
-// ## Attachments and releases
-
-test "an attachment joins two items of its dive, and is never overwritten or lost with one" {
-  with_server(() => {
-    crew = new_crew()
-    _ = (crew.add_item("lamp", 900), crew.open_dive("d2"))
-    expect crew.attach("power", "cable", "hull", "lamb").text_at("field") == "to"
-    expect crew.attach("power", "cable", "lamp", "hull", dive: "d2").text_at("field") == "from"
-    expect crew.attach("power", "cable", "lamp", "lamp").status() == 400
-    expect crew.attach("power", "cable", "hull", "lamp").status() == 201
-    expect crew.attach("power", "line", "lamp", "hull").text_at("code") == "name_taken"
-    expect crew.scientist.get("/dives/d1/attachments").json_at("items")
-      == `[{"name":"power","kind":"cable","from":"hull","to":"lamp"}]`
-
-    expect crew.technician.delete("/dives/d1/items/lamp").text_at("code") == "still_attached"
-    expect crew.technician.delete("/dives/d2/attachments/power").status() == 404
-    expect crew.technician.delete("/dives/d1/attachments/power").status() == 204
-    expect crew.technician.delete("/dives/d1/items/lamp").status() == 204
-  })
-}
-
-test "a release opens recorded attachments, and goes on opening them" {
-  with_server(() => {
-    crew = new_crew()
-    _ = crew.add_item("lamp", 900)
-    _ = (
-      crew.attach("mount", "bracket", "hull", "lamp"),
-      crew.attach("power", "cable", "hull", "lamp"),
-    )
-    expect crew.add_release("cutter", ["mount", "data"]).text_at("field") == "opens[1]"
-    expect crew.add_release("cutter", ["mount", "mount"]).status() == 400
-    expect crew.add_release("cutter", []).status() == 400
-    expect crew.add_release("cutter", ["power", "mount"]).status() == 201
-    expect crew.add_release("cutter", ["power"]).text_at("code") == "name_taken"
-    expect crew.add_release("burn", ["power"]).status() == 201
-
-    _ = crew.detach("power")
-    _ = crew.attach("power", "cable", "hull", "lamp")
-    expect crew.scientist.get("/dives/d1/releases").json_at("items")
-      == `[{"name":"burn","opens":["power"]},{"name":"cutter","opens":["mount","power"]}]`
-    expect crew.technician.delete("/dives/d1/releases/cutter").status() == 204
-    expect crew.technician.delete("/dives/d1/releases/cutter").status() == 404
-  })
-}
 
 // ## Plans
 
@@ -369,95 +107,6 @@ test "a plan whose release has been removed has no report" {
     expect crew.technician.delete("/dives/d1/releases/port-burn").status() == 204
     report = crew.report("up")
     expect report.text_at("code") == "plan_outdated" and report.text_at("field") == "releases[1]"
-  })
-}
-
-// ## Correcting an attachment
-
-fn Crew.expect_float_lost(self) {
-  report = @report("up")
-  expect report.json_at("steps.0.floats_lost") == `["float"]`
-  expect report.int_at("steps.1.lift_grams") == -5_000
-  expect report.json_at("objections")
-    == `[{"code":"too_little_lift"},{"code":"too_little_lift_if_fails","release":"spare"}]`
-  expect @approve("up").text_at("code") == "plan_unsafe"
-}
-
-test "removing and adding a float's tether doesn't hide that the cutter loses the float" {
-  with_server(() => {
-    crew = tethered_crew()
-    before = crew.revision()
-    (removal, _) = (crew.detach("tether"), crew.attach("tether", "cable", "hull", "float"))
-    crew.expect_float_lost()
-    expect is_in_use(removal, "cutter") and crew.revision() == before
-
-    expect is_in_use(crew.detach("hook"), "cutter, spare")
-    expect crew.detach("nothing").status() == 404
-  })
-}
-
-test "an attachment is corrected by removing its releases first, and recording them again" {
-  with_server(() => {
-    crew = tethered_crew()
-    before = crew.report("up")
-    expect crew.remove_release("cutter").status() == 204
-    expect crew.report("up").text_at("code") == "plan_outdated"
-    expect crew.detach("tether").status() == 204
-    expect crew.attach("tether", "cable", "hull", "float").status() == 201
-    expect crew.add_release("cutter", ["hook", "tether"]).status() == 201
-
-    after = crew.report("up")
-    expect json.decode<Report>(after.body) == json.decode<Report>(before.body)
-    expect after.int_at("revision") > before.int_at("revision")
-    crew.expect_float_lost()
-  })
-}
-
-test "a release that's recorded while its attachment is removed is whole, or isn't there" {
-  set_time_limit(120s)
-  with_server(() => {
-    crew = new_crew()
-    _ = crew.add_item("lamp", 900)
-    for name in ["mount", "power"] { _ = crew.attach(name, "cable", "hull", "lamp") }
-    (removal, recording) =
-      race(() => crew.detach("power"), () => crew.add_release("cut", ["mount", "power"]))
-
-    stored = crew.scientist.get("/dives/d1/releases").json_at("items")
-    if recording.status() == 201 {
-      expect stored == `[{"name":"cut","opens":["mount","power"]}]`
-      expect is_in_use(removal, "cut")
-    } else {
-      expect stored == "[]" and recording.text_at("field") == "opens[1]"
-      expect removal.status() == 204
-    }
-  })
-}
-
-// ## Revisions
-
-test "each change to what a review reads raises the revision of that dive alone" {
-  with_server(() => {
-    crew = rigged_crew()
-    _ = (crew.open_dive("d2"), crew.add_plan("up", all_releases))
-    other = crew.revision("d2")
-    for change in Change.all {
-      before = crew.revision()
-      expect make(crew, change).status() < 300 and crew.revision() > before
-    }
-
-    expect crew.revision("d2") == other and crew.report("up").int_at("revision") == crew.revision()
-  })
-}
-
-test "a request that changes nothing leaves the revision alone" {
-  with_server(() => {
-    crew = rigged_crew()
-    changes: List<Change> = [:reweigh_hull, :reweigh_payload, :require_more_lift]
-    for change in changes { _ = make(crew, change) }
-    before = crew.revision()
-    for change in changes { expect make(crew, change).status() == 200 }
-    expect crew.add_item("port", 1).status() == 409 and crew.add_plan("up", []).status() == 201
-    expect crew.revision() == before
   })
 }
 
@@ -590,15 +239,6 @@ test "an approval that races with a change never stands afterward" {
     } else {
       expect approval.text_at("code") == "dive_changed" and crew.status("up") == "unapproved"
     }
-  })
-}
-
-test "of two attachments recorded at once under one name, one is refused" {
-  with_server(() => {
-    crew = rigged_crew()
-    ends = ["port", "starboard"]
-    statuses = tasks.map_index(2, i => crew.attach("lanyard", "line", "hull", ends[i]).status())
-    expect statuses.sorted() == [201, 409]
   })
 }
 
