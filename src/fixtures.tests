@@ -157,6 +157,12 @@ pub fn approved_crew() -> Crew {
   crew
 }
 
+// Corrections for that plan. One sends the lists that it has, and the other a new order.
+pub const as_approved: Str =
+  `{"releases":["drop","latch","cutter","spare"],"sheds":[],"snagged":["camera","basket"]}`
+
+pub const four_releases: Str = `{"releases":["spare","drop","latch","cutter"]}`
+
 // The ballast and the foam never have a plan, though both fall.
 pub fn offers(crew: Crew, basket: Str, camera: Str) -> Bool {
   crew.scientist.get("/dives/d1/snags").body
