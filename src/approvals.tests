@@ -2,8 +2,8 @@
 import server/scenarios { Reply, kill, start, wait }
 import ./crews { Crew, add_person, approval_path, is_conflict, new_crew, race }
 import ./fixtures {
-  Change, all_releases, approved_crew, as_approved, basket_crew, four_releases, lamp_crew, make,
-  offers, ready_crew,
+  Change, all_releases, approved_crew, as_approved, basket_crew, far_lamp_crew, four_releases,
+  lamp_crew, make, offers, ready_crew,
 }
 import ./main { with_server }
 
@@ -127,6 +127,20 @@ test "moving an item sideways ends an approval, and moving it back doesn't resto
       expect crew.technician.patch("/dives/d1/items/starboard", body).status() == 200
       expect crew.status("up") == "lapsed"
     }
+  })
+}
+
+test "a change that's refused leaves the revision and the approval" {
+  with_server(() => {
+    crew = far_lamp_crew()
+    revision = crew.revision()
+    expect crew.approve("up").status() == 200
+    for body in [`{"grams":null}`, `{"name":"torch"}`, `{"forward_mm":-50001}`] {
+      expect crew.technician.patch("/dives/d1/items/lamp", body).status() == 400
+    }
+
+    expect crew.require_lift(100_000_001).status() == 400
+    expect crew.revision() == revision and crew.status("up") == "approved"
   })
 }
 

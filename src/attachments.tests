@@ -1,5 +1,5 @@
 import tasks
-import ./crews { Crew, is_in_use, new_crew }
+import ./crews { Crew, is_bad_field, is_in_use, new_crew }
 import ./fixtures { rigged_crew, tethered_crew }
 import ./main { with_server }
 import ./report { Report }
@@ -22,6 +22,15 @@ test "an attachment joins two items of its dive, and is never overwritten or los
     expect crew.technician.delete("/dives/d2/attachments/power").status() == 404
     expect crew.technician.delete("/dives/d1/attachments/power").status() == 204
     expect crew.technician.delete("/dives/d1/items/lamp").status() == 204
+  })
+}
+
+test "an attachment is one of the known kinds" {
+  with_server(() => {
+    crew = new_crew()
+    _ = crew.add_item("lamp", 900)
+    expect is_bad_field(crew.attach("tie", "rope", "hull", "lamp"), "kind")
+    expect crew.attach("tie", "line", "hull", "lamp").status() == 201
   })
 }
 

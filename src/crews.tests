@@ -165,6 +165,10 @@ pub fn is_conflict(reply: Reply, code: Str) -> Bool {
   reply.status() == 409 and reply.text_at("code") == code
 }
 
+pub fn is_bad_field(reply: Reply, field: Str) -> Bool {
+  reply.status() == 400 and reply.text_at("field") == field
+}
+
 pub fn is_in_use(reply: Reply, releases: Str) -> Bool {
   reply.status() == 409
     and reply.text_at("code") == "attachment_in_use"

@@ -186,3 +186,18 @@ pub fn lamp_crew() -> Crew {
   expect replies.all(reply => reply.status() == 201)
   crew
 }
+
+// The hull has 100 kg of lift, and needs 20. The lamp is as far forward and to port as it can be.
+// The plan called up fires nothing.
+pub fn far_lamp_crew() -> Crew {
+  crew = new_crew()
+  expect crew.technician.patch("/dives/d1/items/hull", `{"grams":-100000}`).status() == 200
+  expect crew.require_lift(20_000).status() == 200
+  replies = [
+    crew.add_item("lamp", 900, 50_000, -50_000),
+    crew.attach("tie", "line", "hull", "lamp"),
+    crew.add_plan("up", []),
+  ]
+  expect replies.all(reply => reply.status() == 201)
+  crew
+}

@@ -1,5 +1,5 @@
 import tasks
-import ./crews { is_conflict, new_crew }
+import ./crews { is_bad_field, is_conflict, new_crew }
 import ./fixtures { basket_crew }
 import ./main { with_server }
 
@@ -18,6 +18,15 @@ test "a technician adds, corrects and removes an item, on one dive only" {
     expect tess.delete("/dives/d2/items/ballast").status() == 404
     expect tess.delete("/dives/d1/items/ballast").status() == 204
     expect tess.get("/dives/d1/items").int_at("items.size") == 1
+  })
+}
+
+test "an item is at most 50 m from the reference point" {
+  with_server(() => {
+    crew = new_crew()
+    expect is_bad_field(crew.add_item("lamp", 900, 50_001, 0), "forward_mm")
+    expect is_bad_field(crew.add_item("lamp", 900, 0, -50_001), "starboard_mm")
+    expect crew.add_item("lamp", 900, 50_000, -50_000).status() == 201
   })
 }
 

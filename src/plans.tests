@@ -2,7 +2,7 @@ import tasks
 import server/scenarios { anonymous, kill, start }
 import ./crews { Crew, add_person, admin, approval_path, race }
 import ./fixtures {
-  all_releases, basket_crew, four_releases, freeing, lamp_crew, offers, rigged_crew,
+  all_releases, basket_crew, far_lamp_crew, four_releases, freeing, lamp_crew, offers, rigged_crew,
 }
 import ./main { with_server }
 
@@ -43,6 +43,21 @@ test "a plan names the dive's own items as snagged, each once, and is shown as i
       == shown
     expect crew.scientist.get("/dives/d1/plans/up").body == shown
     expect crew.scientist.get("/dives/d1/plans").json_at("items.0") == shown
+  })
+}
+
+test "plans come 100 at a time, by name" {
+  numbered = List.filled_by(99, n => "p{n.zero_pad(2)}")
+  with_server(() => {
+    crew = far_lamp_crew()
+    expect crew.add_plan("cut", []).status() == 201
+    for name in numbered { expect crew.add_plan(name, []).status() == 201 }
+
+    page = crew.scientist.get("/dives/d1/plans")
+    expect page.int_at("items.size") == 100 and page.text_at("items.0.name") == "cut"
+    for at, name in numbered { expect page.text_at("items.{at + 1}.name") == name }
+    expect crew.scientist.get("/dives/d1/plans?after={page.text_at("next")}").body
+      == `{"items":[{"name":"up","releases":[],"sheds":[],"snagged":[]}]}`
   })
 }
 

@@ -1,4 +1,5 @@
 import ./crews { is_in_use, new_crew, race }
+import ./fixtures { far_lamp_crew }
 import ./main { with_server }
 
 with main
@@ -24,6 +25,25 @@ test "a release opens recorded attachments, and goes on opening them" {
       == `[{"name":"burn","opens":["power"]},{"name":"cutter","opens":["mount","power"]}]`
     expect crew.technician.delete("/dives/d1/releases/cutter").status() == 204
     expect crew.technician.delete("/dives/d1/releases/cutter").status() == 404
+  })
+}
+
+test "a release opens at most 100 attachments, and any others are left to cut" {
+  lines = List.filled_by(101, n => "t{n.zero_pad(3)}")
+  with_server(() => {
+    crew = far_lamp_crew()
+    for line in lines {
+      expect crew.attach(line, "line", "hull", "lamp").status() == 201
+    }
+
+    expect crew.add_release("knife", lines.map(line => line[..])).status() == 400
+    expect crew.add_release("knife", lines[..100].map(line => line[..])).status() == 201
+
+    expect crew.add_plan("cut", ["knife"], snagged: ["lamp"]).status() == 201
+    report = crew.report("cut")
+    expect report.json_at("to_cut") == `["t100","tie"]`
+    expect report.json_at("after_cut.falls") == `["lamp"]`
+    expect report.int_at("after_cut.lift_grams") == 100_000
   })
 }
 

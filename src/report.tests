@@ -1,6 +1,6 @@
 import server/scenarios { Reply }
 import ./crews { new_crew }
-import ./fixtures { all_releases, basket_crew, mend_latch, rigged_crew }
+import ./fixtures { all_releases, basket_crew, far_lamp_crew, mend_latch, rigged_crew }
 import ./main { with_server }
 import ./rig { Attachment, Item, Release, hull }
 
@@ -116,6 +116,14 @@ test "a report names the release that the plan can't do without, and an item wit
       == `[{"code":"unattached","item":"lamp"},{"code":"too_little_lift"}]`
     expect none_fired.int_at("starting_grams") == 18_900
     expect none_fired.int_at("start.dropped_grams") == 900
+  })
+}
+
+test "a report has the moments of an item that's as far out as it can be" {
+  with_server(() => {
+    expect far_lamp_crew().report("up").json_at("start")
+      == `{"kept_grams":-99100,"dropped_grams":0,"lift_grams":99100,`
+        + `"pitch_gram_mm":45000000,"roll_gram_mm":-45000000}`
   })
 }
 

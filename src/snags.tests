@@ -1,6 +1,6 @@
 import server/scenarios { anonymous }
 import ./crews { admin, new_crew, race }
-import ./fixtures { basket_crew, freeing, offers }
+import ./fixtures { approved_crew, basket_crew, freeing, offers }
 import ./main { with_server }
 
 with main
@@ -120,5 +120,13 @@ test "what's caught has to be some of the dive's gear, in one list, each once" {
     expect crew.scientist.get("/dives/d1/snags?caught").status() == 400
     expect crew.scientist.get("/dives/nothing/snags?caught=basket").status() == 404
     expect anonymous().get("/dives/d1/snags?caught=basket").status() == 401
+  })
+}
+
+test "a misspelled caught is ignored, as if it had been left out" {
+  with_server(() => {
+    crew = approved_crew()
+    expect crew.scientist.get("/dives/d1/snags?cought=basket,foam").body
+      == crew.scientist.get("/dives/d1/snags").body
   })
 }

@@ -123,6 +123,15 @@ test "a withdrawal that names its revision means the approval's, and not the div
   })
 }
 
+test "a misspelled revision is ignored, as if it had been left out" {
+  with_server(() => {
+    crew = lamp_crew()
+    expect crew.approve("up").status() == 200
+    expect crew.supervisor.delete("{approval_path}?revison={crew.revision() - 1}").status() == 204
+    expect crew.status("up") == "withdrawn"
+  })
+}
+
 // ## Races and failures
 
 // Sue has approved the plan called up. Returns her request, and Sid's to withdraw that.
