@@ -7,7 +7,7 @@ import ./attachments { Attachment, Kind }
 import ./crews { Crew, is_conflict, is_in_use, new_crew, one_field }
 import ./items { Item }
 import ./main { with_server }
-import ./model { Action, Correction, Craft, Dive, Lists, World }
+import ./model { Action, Approval, Correction, Craft, Dive, Lists, PlanState, Withdrawal, World }
 import ./names { Name }
 import ./plans { Plan }
 import ./releases { Release }
@@ -57,17 +57,17 @@ fn of(seed: Seed) -> History {
     var actions: List<Action> = [action]
 
     // An approval is often sent again just after it's withdrawn, which chance would seldom do.
-    if action is :withdraw(name, _) and rng.below(2) == 0 {
-      actions.push(:approve(name, 0, world.dives[dive].version(name)))
+    if action is :withdraw(Withdrawal { plan: name, .. }) and rng.below(2) == 0 {
+      actions.push(:approve(Approval { plan: name, version: world.dives[dive].version(name) }))
     }
 
     // Likewise a plan is corrected just after it's approved, and may then be withdrawn. The
     // approval is sent again as it was, and then for the next version.
-    if action is :approve(name, _, version) and rng.below(4) == 0 {
+    if action is :approve(Approval { plan: name, version, .. }) and rng.below(4) == 0 {
       actions.push(correct_plan(edit rng, name, item_names[1..4]))
       if rng.below(2) == 0 { actions.push(withdraw(edit rng, name)) }
-      actions.push(:approve(name, 0, version))
-      actions.push(:approve(name, 0, world.dives[dive].version(name) + 1))
+      actions.push(:approve(Approval { plan: name, version }))
+      actions.push(:approve(Approval { plan: name, version: world.dives[dive].version(name) + 1 }))
     }
 
     // A new release may give two items each a way out, by a plan of its own.
@@ -75,12 +75,15 @@ fn of(seed: Seed) -> History {
       for at, item in some_of(edit rng, item_names[1..4], 2, 2) {
         name = plan_names[at]
         actions.push(:correct_plan(name, Lists { releases: release_names, snagged: [item] }))
-        actions.push(:approve(name, 0, world.dives[dive].version(name) + 1))
+        actions.push(:approve(Approval {
+          plan: name,
+          version: world.dives[dive].version(name) + 1,
+        }))
       }
     }
 
     // And the payload that both dives began with is reweighed while each has an approval.
-    if world.dives.all(each => each.plans.any(entry => entry.1 is :approved))
+    if world.dives.all(each => each.plans.any(state => state.status is :approved))
         and rng.below(8) == 0 {
       actions.push(:reweigh_payload(payload_names[0], grams(edit rng)))
     }
@@ -132,7 +135,10 @@ fn correct_plan(edit rng: Rng, name: Name, sheddable: [Name]) -> Action {
 }
 
 fn withdraw(edit rng: Rng, name: Name) -> Action {
-  :withdraw(name, if rng.below(3) == 0 { none } else { pick(edit rng, [0, 0, -1, 1]) })
+  :withdraw(Withdrawal {
+    plan: name,
+    revision_offset: if rng.below(3) == 0 { none } else { pick(edit rng, [0, 0, -1, 1]) },
+  })
 }
 
 // Rigs a new dive, with the first payload aboard. Each dive gets the same names, joined otherwise.
@@ -153,7 +159,7 @@ fn opening(edit rng: Rng) -> List<Action> {
 
   for name in plan_names[..2] {
     actions.push(:add_plan(plan(edit rng, name, item_names[1..4])))
-    actions.push(:approve(name, 0, none))
+    actions.push(:approve(Approval { plan: name }))
   }
 
   actions
@@ -208,7 +214,11 @@ fn draw(edit rng: Rng, dive: Dive, kind: ActionKind) -> Action {
     :correct_plan => correct_plan(edit rng, plan_name, item_names)
     :approve => {
       version = dive.version(plan_name) + usually_zero(edit rng)
-      :approve(plan_name, usually_zero(edit rng), if rng.below(3) == 0 { none } else { version })
+      :approve(Approval {
+        plan: plan_name,
+        revision_offset: usually_zero(edit rng),
+        version: if rng.below(3) == 0 { none } else { version },
+      })
     }
     :withdraw => withdraw(edit rng, plan_name)
   }
@@ -232,8 +242,20 @@ fn correction(edit rng: Rng, name: Str) -> Correction {
 fn events(before: World, after: World) -> List<Text> {
   var found = List<Text>()
   for at, dive in after.dives {
-    was = before.dives[at].plans
-    if was.any(((plan, status)) => status is :approved and dive.plans.has((plan, :lapsed))) {
+    var has_lapse = false
+    for now in dive.plans {
+      if dive.craft.fits(now.plan) { found += report_events(dive.craft.report(now.plan)) }
+      was = before.dives[at].state(now.plan.name) else continue
+      if was.plan == now.plan {
+        found += approval_events(was, now)
+        if was.status is :approved and now.status is :lapsed { has_lapse = true }
+      } else {
+        found.push("corrected while {was.status}")
+        if not dive.craft.fits(was.plan) { found.push("corrected while outdated") }
+      }
+    }
+
+    if has_lapse {
       found.push(if found.has("lapse") { "lapse on both dives" } else { "lapse" })
     }
 
@@ -244,48 +266,45 @@ fn events(before: World, after: World) -> List<Text> {
         found.push("several freed only apart")
       }
     }
-
-    for (plan, status) in dive.plans {
-      if not plan.snagged.is_empty() and was.has((plan, :approved)) {
-        found.push("snag plan {status}")
-      }
-
-      if status is :approved and was.has((plan, :lapsed)) { found.push("approved again") }
-      if status is :withdrawn and was.has((plan, :lapsed)) { found.push("withdrawn once lapsed") }
-      if status is :approved and was.has((plan, :withdrawn)) {
-        found.push("approved after a withdrawal")
-      }
-
-      for (earlier, had) in was {
-        if earlier.name != plan.name or earlier == plan { continue }
-        found.push("corrected while {had}")
-        if not dive.craft.fits(earlier) { found.push("corrected while outdated") }
-      }
-
-      if status is :withdrawn and was.has((plan, :lapsed)) and dive.barred.has(plan.name) {
-        found.push("withdrawn once corrected")
-      }
-
-      if status is :approved
-          and was.has((plan, :lapsed))
-          and before.dives[at].passed.has(plan.name) {
-        found.push("approved again once corrected")
-      }
-
-      if not dive.craft.fits(plan) { continue }
-      report = dive.craft.report(plan)
-      for objection in report.objections { found.push(objection.code) }
-      if report.to_cut.size > 1 { found.push("several to cut") }
-      if not report.after_cut.floats_lost.is_empty() { found.push("float cut") }
-      has_lift = not report.objections.any(objection => objection.code == "too_little_lift")
-      if has_lift != report.after_cut.enough_lift {
-        found.push(if has_lift { "lift lost by a cut" } else { "lift gained by a cut" })
-      }
-
-      if report.steps.any(step => not step.floats_lost.is_empty()) { found.push("float lost") }
-    }
   }
 
+  found
+}
+
+// These are for a plan whose lists the step left alone.
+fn approval_events(was: PlanState, now: PlanState) -> List<Text> {
+  var found = List<Text>()
+  if was.status is :approved and not now.plan.snagged.is_empty() {
+    found.push("snag plan {now.status}")
+  }
+
+  if was.status is :lapsed and now.status is :approved {
+    found.push("approved again")
+    if was.has_passed { found.push("approved again once corrected") }
+  }
+
+  if was.status is :lapsed and now.status is :withdrawn {
+    found.push("withdrawn once lapsed")
+    if now.is_barred { found.push("withdrawn once corrected") }
+  }
+
+  if was.status is :withdrawn and now.status is :approved {
+    found.push("approved after a withdrawal")
+  }
+
+  found
+}
+
+fn report_events(report: Report) -> List<Text> {
+  var found = report.objections.map(objection => objection.code)
+  if report.to_cut.size > 1 { found.push("several to cut") }
+  if not report.after_cut.floats_lost.is_empty() { found.push("float cut") }
+  has_lift = not report.objections.any(objection => objection.code == "too_little_lift")
+  if has_lift != report.after_cut.enough_lift {
+    found.push(if has_lift { "lift lost by a cut" } else { "lift gained by a cut" })
+  }
+
+  if report.steps.any(step => not step.floats_lost.is_empty()) { found.push("float lost") }
   found
 }
 
@@ -376,12 +395,13 @@ fn Crew.send(self, dive: Str, action: Action) -> Reply {
     :require_lift(grams) => @require_lift(grams, dive)
     :add_plan(new) => @supervisor.post("{path}/plans", json.encode(new))
     :correct_plan(name, lists) => @supervisor.patch("{path}/plans/{name}", json.encode(lists))
-    :approve(plan, offset, version) => @approve(plan, @revision(dive) + offset, version, dive)
-    :withdraw(plan, offset) => {
-      distance = offset else return @withdraw(plan, dive: dive)
+    :approve(Approval { plan, revision_offset, version }) =>
+      @approve(plan, @revision(dive) + revision_offset, version, dive)
+    :withdraw(Withdrawal { plan, revision_offset }) => {
+      offset = revision_offset else return @withdraw(plan, dive: dive)
       shown = @supervisor.get("{path}/plans/{plan}/approval")
       approved = if shown.contains("approved_by") { shown.int_at("approval.revision") } else { 1 }
-      @withdraw(plan, approved + distance, dive)
+      @withdraw(plan, approved + offset, dive)
     }
   }
 }
@@ -414,11 +434,12 @@ fn Crew.compare(self, dive: Dive) -> Int {
   expect @scientist.get("{path}/releases").json_at("items") == json.encode(craft.releases)
   expect @scientist.get("{path}/snags").json_at("items") == json.encode(dive.snags())
   expect @scientist.get("{path}/plans").json_at("items")
-    == json.encode(dive.plans.map(each => each.0).sorted_by(plan => plan.name[..]))
+    == json.encode(dive.plans.map(state => state.plan).sorted_by(plan => plan.name[..]))
 
   if dive.snags().any(snag => not snag.plans.is_empty()) { @compare_catches(dive) }
 
-  for (plan, status) in dive.plans {
+  for state in dive.plans {
+    (plan, status) = (state.plan, state.status)
     standing = @scientist.get("{path}/plans/{plan.name}/approval")
     expect standing.text_at("status") == status.name
     expect standing.contains("withdrawal") == (status is :withdrawn)
@@ -433,7 +454,7 @@ fn Crew.compare(self, dive: Dive) -> Int {
     expect shown.still_held.all(held => craft.is_chain(plan, held))
     for edit held in shown.still_held { held.chain.clear() }
     expect shown == craft.report(plan) and reply.int_at("revision") == revision
-    expect reply.int_at("plan_version") == dive.version(plan.name)
+    expect reply.int_at("plan_version") == state.version
 
     // The harm that must never happen: an approval stands for a plan that isn't safe.
     expect shown.can_be_approved or status is not :approved

@@ -178,6 +178,12 @@ fn Lists.put_in(self, take plan: Plan) -> Plan {
   plan
 }
 
+// The model has no revisions, so this has how far the one that's sent is from the current one.
+pub data Approval { plan: Text, revision_offset: Int = 0, version: Int? = none }
+
+// If a revision is sent, this has how far that is from the one that was last approved.
+pub data Withdrawal { plan: Text, revision_offset: Int? }
+
 pub type Action =
   | add_item(Item)
   | correct_item(Text, Correction)
@@ -190,33 +196,36 @@ pub type Action =
   | require_lift(Int)
   | add_plan(Plan)
   | correct_plan(Text, Lists)
-  // The first number is how far the revision that's sent is from the current one. The second is the
-  // plan's version, if one is sent.
-  | approve(Text, Int, Int?)
-  // If a revision is sent, the number is how far that is from the one that was last approved.
-  | withdraw(Text, Int?)
+  | approve(Approval)
+  | withdraw(Withdrawal)
 
 pub type Status = unapproved | approved | lapsed | withdrawn
 
-// `passed` has the plans that have been approved for the craft as it is now, with whatever lists.
-// `barred` has those for which that has been withdrawn. `corrected` has a plan once for each time
-// that its lists have changed.
-pub data Dive {
-  name: Text,
-  craft: Craft,
-  plans: List<(Plan, Status)> = [],
-  passed: List<Text> = [],
-  barred: List<Text> = [],
-  corrected: List<Text> = [],
+// A plan, and all that has happened to it.
+pub data PlanState {
+  plan: Plan,
+  version: Int = 1,
+  status: Status = :unapproved,
+  // It has been approved for the craft as it is now, with whatever lists.
+  has_passed: Bool = false,
+  // That has been withdrawn.
+  is_barred: Bool = false,
 }
+
+pub data Dive { name: Text, craft: Craft, plans: List<PlanState> = [] }
 
 pub data World { payloads: Map<Text, Int>, dives: List<Dive> }
 
 fn Craft.item(self, name: Str) -> Item? { @items.first_where(item => item.name == name) }
 fn Craft.has_attachment(self, name: Str) -> Bool { @attachments.any(link => link.name == name) }
 fn Craft.has_release(self, name: Str) -> Bool { @releases.any(release => release.name == name) }
-fn Dive.plan(self, name: Str) -> (Plan, Status)? { @plans.first_where(each => each.0.name == name) }
-pub fn Dive.version(self, plan: Str) -> Int { 1 + @corrected.count(name => name == plan) }
+
+pub fn Dive.state(self, plan: Str) -> edit PlanState? {
+  @plans.first_where(state => state.plan.name == plan)
+}
+
+// A plan that isn't there yet will start at 1.
+pub fn Dive.version(self, plan: Str) -> Int { @state(plan)?.version else 1 }
 
 fn Craft.takes(self, plan: Plan) -> Bool {
   not plan.sheds.has("hull") and not plan.snagged.has("hull") and @fits(plan)
@@ -234,8 +243,8 @@ pub fn Dive.snags(self) -> List<Snag> {
   @craft.items.filter(item => item.name != "hull").map(item => Snag {
     item: item.name,
     plans: @plans
-      .filter(((plan, status)) => status is :approved and plan.snagged.has(item.name))
-      .map(((plan, _)) => Text(plan.name))
+      .filter(state => state.status is :approved and state.plan.snagged.has(item.name))
+      .map(state => Text(state.plan.name))
       .sorted(),
   })
 }
@@ -256,8 +265,9 @@ pub fn Dive.snags_when(self, caught: [Name]) -> List<Snag> {
 
 // Whether the plan is approved, and frees all of that with lift to rise, whichever release fails.
 pub fn Dive.is_way_out(self, name: Str, caught: [Name]) -> Bool {
-  (plan, status) = @plan(name) else return false
-  status is :approved and @craft.report(Plan { ..plan, snagged: copy caught }).can_be_approved
+  state = @state(name) else return false
+  state.status is :approved
+    and @craft.report(Plan { ..state.plan, snagged: copy caught }).can_be_approved
 }
 
 // Returns the first reason to refuse the action, as an error's code or else its status.
@@ -294,24 +304,24 @@ pub fn Dive.refusal(self, action: Action) -> Text? {
     ]
     :remove_release(name) => [("404", not craft.has_release(name))]
     :reweigh_payload(_, _) | :require_lift(_) => []
-    :add_plan(new) => [("400", not craft.takes(new)), ("name_taken", @plan(new.name) is not none)]
+    :add_plan(new) => [("400", not craft.takes(new)), ("name_taken", @state(new.name) is not none)]
     :correct_plan(name, lists) => {
-      (plan, _) = @plan(name) else return "404"
-      [("400", not craft.takes(lists.put_in(plan)))]
+      state = @state(name) else return "404"
+      [("400", not craft.takes(lists.put_in(state.plan)))]
     }
-    :approve(name, offset, version) => {
-      (plan, _) = @plan(name) else return "404"
-      if not craft.fits(plan) { return "plan_outdated" }
+    :approve(sent) => {
+      state = @state(sent.plan) else return "404"
+      if not craft.fits(state.plan) { return "plan_outdated" }
       [
-        ("dive_changed", offset != 0),
-        ("plan_changed", (version else 1) != @version(name)),
-        ("plan_unsafe", not craft.report(plan).can_be_approved),
-        ("approval_withdrawn", @barred.has(name)),
+        ("dive_changed", sent.revision_offset != 0),
+        ("plan_changed", (sent.version else 1) != state.version),
+        ("plan_unsafe", not craft.report(state.plan).can_be_approved),
+        ("approval_withdrawn", state.is_barred),
       ]
     }
-    :withdraw(name, offset) => [
-      ("404", @plan(name) is none | some((_, :unapproved | :withdrawn))),
-      ("approval_changed", offset is some(sent) and sent != 0),
+    :withdraw(sent) => [
+      ("404", @state(sent.plan)?.status is none | some(:unapproved | :withdrawn)),
+      ("approval_changed", sent.revision_offset is some(offset) and offset != 0),
     ]
   }
 
@@ -333,10 +343,10 @@ pub fn World.act(edit self, dive: Size, action: Action) -> Text? {
     }
 
     if each.craft == before[at] { continue }
-    each.passed.clear()
-    each.barred.clear()
-    for edit plan in each.plans {
-      if plan.1 is :approved { plan.1 = :lapsed }
+    for edit state in each.plans {
+      state.has_passed = false
+      state.is_barred = false
+      if state.status is :approved { state.status = :lapsed }
     }
   }
 
@@ -360,32 +370,28 @@ fn Dive.apply(edit self, action: Action) {
     :remove_release(name) => @craft.releases.retain(release => release.name != name)
     :reweigh_payload(_, _) => {}
     :require_lift(grams) => @craft.required_lift_grams = grams
-    :add_plan(new) => @plans.push((new, :unapproved))
+    :add_plan(new) => @plans.push(PlanState { plan: new })
     :correct_plan(name, lists) => {
-      edit entry = @plans.first_where(each => each.0.name == name) else panic("refused")
-      corrected = lists.put_in(entry.0)
-      if corrected == entry.0 { return }
-      if entry.1 is :approved { entry.1 = :lapsed }
-      entry.0 = corrected
-      @corrected.push(name)
+      edit state = @state(name) else panic("refused")
+      corrected = lists.put_in(state.plan)
+      if corrected == state.plan { return }
+      if state.status is :approved { state.status = :lapsed }
+      state.plan = corrected
+      state.version += 1
     }
-    :approve(name, _, _) => {
-      @passed.push(name)
-      @set_status(name, :approved)
+    :approve(sent) => {
+      edit state = @state(sent.plan) else panic("refused")
+      state.has_passed = true
+      state.status = :approved
     }
-    :withdraw(name, _) => {
-      if @passed.has(name) { @barred.push(name) }
-      @set_status(name, :withdrawn)
+    :withdraw(sent) => {
+      edit state = @state(sent.plan) else panic("refused")
+      if state.has_passed { state.is_barred = true }
+      state.status = :withdrawn
     }
   }
 
   @craft.items.sort_by(item => (item.name != "hull", item.name[..]))
   @craft.attachments.sort_by(link => link.name[..])
   @craft.releases.sort_by(release => release.name[..])
-}
-
-fn Dive.set_status(edit self, name: Str, status: Status) {
-  for edit plan in @plans {
-    if plan.0.name == name { plan.1 = status }
-  }
 }
