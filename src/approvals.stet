@@ -71,12 +71,12 @@ fn show_approval(_: SignedIn<Bearer>, edit tx: Tx, dive: Name, plan: Name) -> St
   // Or that a plan is approved, when that was for lists which it no longer has.
   claim if succeeds and result.status is :approved {
     last latest(_, dive, plan) returned some(saved)
-      and last plans.version(_, dive, plan) returned version
+      and last plans.find_version(_, dive, plan) returned version
       and version == saved.plan_version
   }
 
   found = dives.find(edit tx, dive)
-  version = plans.version(edit tx, dive, plan)
+  version = plans.find_version(edit tx, dive, plan)
   saved = latest(edit tx, dive, plan) else return Standing { status: :unapproved }
   standing(found, version, saved, withdrawal_of(edit tx, dive, plan, saved.approval.revision))
 }
@@ -86,31 +86,34 @@ data Seen is Json { revision: Int, plan_version: Int = 1 }
 
 fn approve(supervisor: Supervisor, edit tx: Tx, dive: Name, plan: Name, seen: Seen) -> Standing {
   // It approves what was asked for, in the caller's name, and only for what they've seen.
-  claim before save(_, by, found, name, version, _) {
+  claim before save(_, by, found, stored, _) {
     by.name == supervisor.name
-      and name == plan
       and dives.find(_, dive) returned found
+      and plans.find(_, found.name, plan) returned stored
       and found.revision == seen.revision
-      and version == seen.plan_version
+      and stored.version == seen.plan_version
   }
 
-  claim every plans.proposal(_, found, _) returned proposal {
+  claim after plans.find(_, _, _) returned _ { plans.proposal called }
+
+  claim every plans.proposal(_, found, given) returned proposal {
     is_fit = proposal.is_safe()
       and found.revision == seen.revision
-      and last plans.version(_, found.name, plan) returned seen.plan_version
+      and last plans.find(_, found.name, plan) returned stored
+      and stored.version == seen.plan_version
     (withdrawal_of called) == is_fit
       and (save called)
-        == (is_fit and last withdrawal_of(_, found.name, plan, found.revision) returned none)
+        == (is_fit and last withdrawal_of(_, found.name, given.name, found.revision) returned none)
   }
 
   found = dives.find(edit tx, dive)
-  version = plans.version(edit tx, found.name, plan)
-  proposal = plans.proposal(edit tx, found, plan)
+  stored = plans.find(edit tx, found.name, plan)
+  proposal = plans.proposal(edit tx, found, stored.plan)
   if seen.revision != found.revision {
     fail error.conflict("The dive has changed. Read the report again.", code: "dive_changed")
   }
 
-  if seen.plan_version != version {
+  if seen.plan_version != stored.version {
     fail error.conflict("The plan has changed. Read the report again.", code: "plan_changed")
   }
 
@@ -118,11 +121,11 @@ fn approve(supervisor: Supervisor, edit tx: Tx, dive: Name, plan: Name, seen: Se
     fail error.conflict("The plan's report has objections.", code: "plan_unsafe")
   }
 
-  if withdrawal_of(edit tx, found.name, plan, found.revision) is not none {
+  if withdrawal_of(edit tx, found.name, stored.plan.name, found.revision) is not none {
     fail error.conflict("That revision's approval was withdrawn.", code: "approval_withdrawn")
   }
 
-  standing(found, version, save(edit tx, supervisor, found, plan, version, proposal), none)
+  standing(found, stored.version, save(edit tx, supervisor, found, stored, proposal), none)
 }
 
 // This is the only place where an approval is written.
@@ -130,8 +133,7 @@ fn save(
   edit tx: Tx,
   supervisor: Supervisor,
   dive: Dive,
-  plan: Name,
-  version: Int,
+  stored: plans.Stored,
   proposal: Proposal,
 ) -> Saved {
   proved require proposal.is_safe()
@@ -139,7 +141,8 @@ fn save(
   row.required(tx.execute_one<Saved>("""
     insert into {access.approvals_to_change(supervisor, dive.name)}
       (dive, plan, revision, plan_version, approved_by, approved_at)
-    values ({dive.name}, {plan}, {dive.revision}, {version}, {supervisor.name}, now())
+    values ({dive.name}, {stored.plan.name}, {dive.revision}, {stored.version},
+      {supervisor.name}, now())
     on conflict (dive, plan) do update
     set revision = excluded.revision, plan_version = excluded.plan_version,
       approved_by = excluded.approved_by, approved_at = excluded.approved_at

@@ -20,26 +20,21 @@ import ./plans
 import ./releases
 import ./snags
 
-// An approval is saved under the dive, the revision and the plan that its safe proposal was made
-// from, and those were read in the same transaction. This covers a route that's added later too.
-claim before approvals.save(_, _, dive, plan, _, proposal) inside db.change {
+// An approval is saved under the dive, the revision, the plan and the version that its safe
+// proposal was made from, and those were read in the same transaction. This covers a route that's
+// added later too.
+claim before approvals.save(_, _, dive, stored, proposal) inside db.change {
   any dives.find(_, _) returned found { found == dive }
-    and any plans.proposal(_, of, name) returned made {
-      of == dive and name == plan and made == proposal
+    and any plans.find(_, of, _) returned found { of == dive.name and found == stored }
+    and any plans.proposal(_, of, plan) returned made {
+      of == dive and plan == stored.plan and made == proposal
     }
 }
 
-// So was the version that it's saved under.
-claim before approvals.save(_, _, dive, plan, version, _) inside db.change {
-  any plans.version(_, of, name) returned found {
-    of == dive.name and name == plan and found == version
-  }
-}
-
 // Nor is it saved unless that transaction has looked for its withdrawal, and found none.
-claim before approvals.save(_, _, dive, plan, _, _) inside db.change {
+claim before approvals.save(_, _, dive, stored, _) inside db.change {
   any approvals.withdrawal_of(_, of, name, revision) returned found {
-    of == dive.name and name == plan and revision == dive.revision and found is none
+    of == dive.name and name == stored.plan.name and revision == dive.revision and found is none
   }
 }
 

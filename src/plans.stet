@@ -47,39 +47,28 @@ pub data Plan {
 pub Plan is Json
 pub Plan is Row { keyed_by = ["name"] }
 
+// The database raises `version` whenever the plan's lists change.
+pub data Stored { plan: Plan, version: Int }
+pub Stored is Row { keyed_by = ["name"] }
+
 // Fails with 404 if there's no such plan.
-pub fn find(edit tx: Tx, dive: Name, name: Name) -> Plan {
-  error.found(tx.find<Plan>(access.plans(dive), name))
+pub fn find(edit tx: Tx, dive: Name, name: Name) -> Stored {
+  error.found(tx.find<Stored>(access.plans(dive), name))
 }
 
-// The database raises this whenever the plan's lists change. Fails with 404 if there's no such
-// plan.
-pub fn version(edit tx: Tx, dive: Name, name: Name) -> Int {
+// Like `find`, for a caller that has no use for the lists, which can take 80 KB.
+pub fn find_version(edit tx: Tx, dive: Name, name: Name) -> Int {
   error.found(tx.one<Int>("select version from {access.plans(dive)} where name = {name}"))
 }
 
 // Returns the plan with the dive's rig as it is now.
-pub fn proposal(edit tx: Tx, dive: Dive, name: Name) -> Proposal {
-  claim before proposals.load(_, of, fired, sheds, snagged) {
-    of == dive
-      and last find(_, dive.name, name) returned plan
-      and fired == plan.releases
-      and sheds == plan.sheds
-      and snagged == plan.snagged
-  }
-
+pub fn proposal(edit tx: Tx, dive: Dive, plan: Plan) -> Proposal {
+  claim before proposals.load(_, of, given) { of == dive and given == plan }
+  claim proposals.load called
   claim if succeeds { last proposals.load returned loaded and loaded == result }
-  claim after find(_, _, _) returned _ { proposals.load called }
-  claim every proposals.load(_, _, _, _, _) returned _ { succeeds }
+  claim every proposals.load(_, _, _) returned _ { succeeds }
 
-  plan = find(edit tx, dive.name, name)
-  proposals.load(
-    edit tx,
-    dive,
-    plan.releases,
-    plan.sheds,
-    plan.snagged,
-  ) catch UnknownName { field } {
+  proposals.load(edit tx, dive, plan) catch UnknownName { field } {
     outdated =
       error.conflict("The plan names something that's been removed.", code: "plan_outdated")
     fail error.with_field(outdated, field)
@@ -97,7 +86,7 @@ fn list_plans(
 }
 
 fn show_plan(_: SignedIn<Bearer>, edit tx: Tx, dive: Name, name: Name) -> Plan {
-  find(edit tx, dive, name)
+  find(edit tx, dive, name).plan
 }
 
 // Fails with 400 unless the dive can have this plan. Objections don't count.
@@ -105,17 +94,11 @@ fn check_fit(edit tx: Tx, dive: Dive, plan: Plan) {
   claim succeeds
     == (not plan.sheds.has(names.hull)
       and not plan.snagged.has(names.hull)
-      and proposals.load(_, dive, plan.releases, plan.sheds, plan.snagged) returned _)
+      and proposals.load(_, dive, plan) returned _)
 
   error.check(not plan.sheds.has(names.hull), "The hull can't be shed.")
   error.check(not plan.snagged.has(names.hull), "The hull can't be snagged.")
-  _ = proposals.load(
-    edit tx,
-    dive,
-    plan.releases,
-    plan.sheds,
-    plan.snagged,
-  ) catch UnknownName { field } {
+  _ = proposals.load(edit tx, dive, plan) catch UnknownName { field } {
     fail error.with_field(error.bad_request("The dive has nothing of that name."), field)
   }
 }
@@ -146,10 +129,10 @@ fn correct_plan(
   claim before check_fit(_, of, whole) {
     last dives.find(_, dive) returned of
       and last find(_, dive, name) returned stored
-      and whole.name == stored.name
-      and whole.releases == (new.releases else stored.releases)
-      and whole.sheds == (new.sheds else stored.sheds)
-      and whole.snagged == (new.snagged else stored.snagged)
+      and whole.name == stored.plan.name
+      and whole.releases == (new.releases else stored.plan.releases)
+      and whole.sheds == (new.sheds else stored.plan.sheds)
+      and whole.snagged == (new.snagged else stored.plan.snagged)
   }
 
   // The harm that must never happen: lists are saved that were refused, or were never checked.
@@ -160,7 +143,7 @@ fn correct_plan(
   claim if succeeds { last save_lists(_, _, dive, result) returned _ }
 
   found = dives.find(edit tx, dive)
-  plan = find(edit tx, dive, name)
+  plan = find(edit tx, dive, name).plan
   corrected = Plan {
     name: plan.name,
     releases: new.releases else plan.releases,
@@ -190,16 +173,20 @@ fn show_report(_: SignedIn<Bearer>, edit tx: Tx, dive: Name, name: Name) -> Date
   claim if succeeds {
     last dives.find(_, dive) returned found
       and result.revision == found.revision
-      and last version(_, dive, name) returned result.plan_version
-      and last proposal(_, found, name) returned made
+      and last find(_, dive, name) returned stored
+      and result.plan_version == stored.version
+      and last proposal(_, found, stored.plan) returned made
       and last report.of(made) returned shown
       and result.report.value == shown
   }
 
+  claim after find(_, _, _) returned _ { proposal called }
+
   found = dives.find(edit tx, dive)
+  stored = find(edit tx, dive, name)
   DatedReport {
     revision: found.revision,
-    plan_version: version(edit tx, dive, name),
-    report: Flat(report.of(proposal(edit tx, found, name))),
+    plan_version: stored.version,
+    report: Flat(report.of(proposal(edit tx, found, stored.plan))),
   }
 }

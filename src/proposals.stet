@@ -4,6 +4,7 @@ import ./attachments
 import ./dives { Dive }
 import ./items
 import ./names { Name }
+import ./plans
 import ./releases
 import ./review { Plan, Proposal }
 import ./rig { Attachment, Item, Release, Rig, hull }
@@ -56,29 +57,37 @@ spec fn was_read_for(rig: Rig, dive: Name) -> Bool {
 // ## Reading it
 
 // Reads the rig as it is now. Fails with UnknownName if the plan doesn't fit it.
-pub fn load(edit tx: Tx, dive: Dive, fired: [Name], sheds: [Name], snagged: [Name]) -> Proposal {
+pub fn load(edit tx: Tx, dive: Dive, named: plans.Plan) -> Proposal {
   claim if succeeds {
     was_read_for(result.rig, dive.name)
-      and stand_for(result.plan.releases, fired, result.rig.releases.map(release => release.name))
-      and stand_for(result.plan.sheds, sheds, result.rig.items.map(item => item.name))
-      and stand_for(result.plan.snagged, snagged, result.rig.items.map(item => item.name))
+      and stand_for(
+        result.plan.releases,
+        named.releases,
+        result.rig.releases.map(release => release.name),
+      )
+      and stand_for(result.plan.sheds, named.sheds, result.rig.items.map(item => item.name))
+      and stand_for(result.plan.snagged, named.snagged, result.rig.items.map(item => item.name))
       and result.required_lift_grams == dive.required_lift_grams
   }
 
   // A plan whose names are all there is never turned away.
   claim every load_rig(_, _) returned rig {
     succeeds
-      == (every name in fired { rig.releases.any(release => release.name == name) }
-        and every name in sheds { rig.items.any(item => item.name == name) }
-        and every name in snagged { rig.items.any(item => item.name == name) })
+      == (every name in named.releases { rig.releases.any(release => release.name == name) }
+        and every name in named.sheds { rig.items.any(item => item.name == name) }
+        and every name in named.snagged { rig.items.any(item => item.name == name) })
   }
 
   rig = load_rig(edit tx, dive.name)
   item_numbers = number(rig.items.map(item => item.name))
   plan = Plan {
-    releases: look_up("releases", fired, number(rig.releases.map(release => release.name))),
-    sheds: look_up("sheds", sheds, item_numbers),
-    snagged: look_up("snagged", snagged, item_numbers),
+    releases: look_up(
+      "releases",
+      named.releases,
+      number(rig.releases.map(release => release.name)),
+    ),
+    sheds: look_up("sheds", named.sheds, item_numbers),
+    snagged: look_up("snagged", named.snagged, item_numbers),
   }
 
   // allow(slow-guard): it checks the numbering once for each request.
