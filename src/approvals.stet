@@ -25,7 +25,8 @@ pub fn add_routes(edit router: http.Router<Bearer>) {
 data Approval is Row { revision: Int, approved_by: Name, approved_at: Moment }
 data Withdrawal is Row { withdrawn_by: Name, withdrawn_at: Moment }
 
-// An approval is shown without its plan's version.
+// A plan's latest approval as it's stored: what's shown of it, and the version that it was given
+// for.
 data Saved is Row { approval: Approval, plan_version: Int }
 
 fn latest(edit tx: Tx, dive: Name, plan: Name) -> Saved? {
@@ -41,10 +42,14 @@ fn withdrawal_of(edit tx: Tx, dive: Name, plan: Name, revision: Int) -> Withdraw
 pub type Status = unapproved | approved | lapsed | withdrawn
 data Standing is Json { status: Status, approval: Approval? = none, withdrawal: Withdrawal? = none }
 
-// This is the status of a plan that was last approved for `revision`.
-pub fn status(dive: Dive, revision: Int, is_corrected: Bool, is_withdrawn: Bool) -> Status {
-  if is_withdrawn { return :withdrawn }
-  if revision == dive.revision and not is_corrected { :approved } else { :lapsed }
+// One revision of a dive's rig, with one version of a plan's lists. An approval is for just one.
+pub data Edition { revision: Int, plan_version: Int }
+pub Edition is Row
+
+// `withdrawn_at` is from the withdrawal of the revision that was approved, if there is one.
+pub fn status(approved: Edition, current: Edition, withdrawn_at: Moment?) -> Status {
+  if withdrawn_at is not none { return :withdrawn }
+  if approved == current { :approved } else { :lapsed }
 }
 
 fn standing(dive: Dive, version: Int, saved: Saved, take withdrawal: Withdrawal?) -> Standing {
@@ -53,9 +58,10 @@ fn standing(dive: Dive, version: Int, saved: Saved, take withdrawal: Withdrawal?
       and saved.plan_version == version
       and old withdrawal is none)
 
-  is_corrected = saved.plan_version != version
+  approved = Edition { revision: saved.approval.revision, plan_version: saved.plan_version }
+  current = Edition { revision: dive.revision, plan_version: version }
   Standing {
-    status: status(dive, saved.approval.revision, is_corrected, withdrawal is not none),
+    status: status(approved, current, withdrawal?.withdrawn_at),
     approval: saved.approval,
     withdrawal,
   }

@@ -7,7 +7,7 @@ import server/db { Tx }
 import server/http { SignedIn }
 import server/verbs { Verbs }
 import ./access { Bearer }
-import ./approvals
+import ./approvals { Edition }
 import ./dives { Dive }
 import ./items { Item }
 import ./names { Name }
@@ -17,21 +17,20 @@ pub fn add_routes(edit router: http.Router<Bearer>) {
   router.with(http.Options { cpu: 2s }, group => group.query("GET /dives/:dive/snags", list_snags))
 }
 
-// A plan, with the revision that it was last approved for, and what has happened to it since.
+// A plan, with what it was last approved for, and when that was withdrawn if it has been.
 data Candidate is Row {
   name: Name,
   snagged: List<Name>,
-  revision: Int,
-  is_corrected: Bool,
-  is_withdrawn: Bool,
+  version: Int,
+  approved: Edition,
+  withdrawn_at: Moment?,
 }
 
 // Plans that were approved for earlier revisions pile up, so they aren't read.
 fn candidates(edit tx: Tx, dive: Dive) -> List<Candidate> {
   tx.all<Candidate>("""
-    select plan.name, plan.snagged, approval.revision,
-      approval.plan_version <> plan.version as is_corrected,
-      withdrawal.plan is not null as is_withdrawn
+    select plan.name, plan.snagged, plan.version, approval.revision, approval.plan_version,
+      withdrawal.withdrawn_at
     from {access.plans(dive.name)}
     join {access.approvals(dive.name)} on approval.plan = plan.name
     left join {access.withdrawals(dive.name)}
@@ -49,9 +48,9 @@ spec fn offered(plans: [Candidate], dive: Dive, item: Name, caught: [Name]) -> [
     .filter(
       plan => plan.snagged.has(item)
         and every name in caught { plan.snagged.has(name) }
-        and plan.revision == dive.revision
-        and not plan.is_corrected
-        and not plan.is_withdrawn
+        and plan.approved.revision == dive.revision
+        and plan.approved.plan_version == plan.version
+        and plan.withdrawn_at is none
     )
     .map(plan => plan.name)
 }
@@ -112,9 +111,9 @@ fn snags(dive: Dive, aboard: [Item], plans: [Candidate], caught: [Name]) -> List
     every name in snag.plans {
       any plan in plans {
         plan.name == name
-          and plan.revision == dive.revision
-          and not plan.is_corrected
-          and not plan.is_withdrawn
+          and plan.approved.revision == dive.revision
+          and plan.approved.plan_version == plan.version
+          and plan.withdrawn_at is none
           and every item in caught { plan.snagged.has(item) }
       }
     }
@@ -124,7 +123,8 @@ fn snags(dive: Dive, aboard: [Item], plans: [Candidate], caught: [Name]) -> List
     .filter(item => item.name != names.hull and (caught.is_empty() or caught.has(item.name)))
     .map(item => Snag { item: item.name, plans: [] })
   for plan in plans {
-    if approvals.status(dive, plan.revision, plan.is_corrected, plan.is_withdrawn) is :approved {
+    current = Edition { revision: dive.revision, plan_version: plan.version }
+    if approvals.status(plan.approved, current, plan.withdrawn_at) is :approved {
       offer(edit listed, plan, caught)
     }
   }
