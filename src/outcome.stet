@@ -46,6 +46,9 @@ pub spec fn Outcome.follows_from(self, rig: Rig, fired: [Size]) -> Bool {
 pub fn after(rig: Rig, fired: [Size]) -> Outcome {
   require every release in fired { release < rig.releases.size }
   claim result.follows_from(rig, fired)
+
+  // The hull is kept, and an attachment that's shut has both of its ends kept or neither. From
+  // this, `cuts.left_by` proves that no chain holds what's dropped, without a long search.
   claim result.is_kept[hull] and every at, link in rig.attachments {
     rig.is_opened(fired, at) or result.is_kept[link.from] == result.is_kept[link.to]
   }

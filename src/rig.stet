@@ -54,11 +54,14 @@ pub spec fn Rig.is_joined(self, fired: [Size], item: Int) -> Bool {
 // none if it falls. The search is breadth first, so each chain is a shortest one.
 pub fn Rig.chains(self, fired: [Size]) -> List<Chain?> {
   require every release in fired { release < @releases.size }
-  claim result.size == @items.size and @is_closed(fired, result)
+  claim result.size == @items.size
   claim every item in 0..@items.size { (result[item] is not none) == @is_joined(fired, item) }
   claim every item in 0..@items.size {
     if result[item] is some(chain) { @is_chain_to(fired, chain, item) }
   }
+
+  // This follows from the claims above, but only by a long search. `outcome.after` passes it on.
+  claim @is_closed(fired, result)
 
   holding = @holding_attachments(fired)
   var chains = List<Chain?>.filled(@items.size, none), queue: List<Size> = [hull], done = 0
