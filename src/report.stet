@@ -60,12 +60,17 @@ pub data Failure {
 // ## What a report has to say
 // These go by `Rig.is_joined` alone, and call none of the code that makes a report.
 
+// This is the load when what's aboard has this weight and these moments.
+spec fn Load.is_for(self, rig: Rig, grams: Int, pitch: Int, roll: Int) -> Bool {
+  @kept_grams == grams
+    and @kept_grams + @dropped_grams == rig.items.sum(item => item.grams)
+    and @lift_grams == -grams
+    and @pitch_gram_mm == pitch
+    and @roll_gram_mm == roll
+}
+
 spec fn Load.is_right(self, rig: Rig, fired: [Size]) -> Bool {
-  @kept_grams + @dropped_grams == rig.items.sum(item => item.grams)
-    and @lift_grams == -@kept_grams
-    and @lift_grams == lift_after(rig, fired)
-    and @pitch_gram_mm == pitch_after(rig, fired)
-    and @roll_gram_mm == roll_after(rig, fired)
+  @is_for(rig, -lift_after(rig, fired), pitch_after(rig, fired), roll_after(rig, fired))
 }
 
 // The items that are still joined to the hull if `one` has been fired, but not if `other` has.
@@ -141,11 +146,12 @@ spec fn AfterCut.is_right(self, proposal: Proposal, cut: [Size]) -> Bool {
   @falls == fallen.map(item => rig.items[item].name)
     and @floats_lost == floats_among(rig, fallen)
     and @enough_lift == (shown.lift_grams >= proposal.required_lift_grams)
-    and shown.kept_grams + shown.dropped_grams == rig.items.sum(item => item.grams)
-    and shown.lift_grams == -shown.kept_grams
-    and shown.kept_grams == cuts.held_grams(rig, planned, cut)
-    and shown.pitch_gram_mm == cuts.held_pitch(rig, planned, cut)
-    and shown.roll_gram_mm == cuts.held_roll(rig, planned, cut)
+    and shown.is_for(
+      rig,
+      cuts.held_grams(rig, planned, cut),
+      cuts.held_pitch(rig, planned, cut),
+      cuts.held_roll(rig, planned, cut),
+    )
 }
 
 spec fn NamedObjection.stands_for(self, rig: Rig, objection: Objection) -> Bool {
