@@ -89,17 +89,19 @@ pub fn Proposal.review(self) -> Review {
     releases.map(stuck => outcome.after(@rig, releases.filter(release => release != stuck)))
 
   objections = @objections(stages[0], stages[releases.size], failures)
-    + @snag_objections(stages[releases.size], failures)
   Review { stages, failures, objections }
 }
 
+// They come in the order of `Objection`'s cases.
 fn Proposal.objections(self, start: Outcome, end: Outcome, failures: [Outcome]) -> List<Objection> {
   require failures.size == @plan.releases.size
   claim result.is_empty()
     == (every item in 0..@rig.items.size { start.keeps(item) }
       and every item in @plan.sheds { not end.keeps(item) }
       and @has_enough_lift(end)
-      and every failure in failures { @has_enough_lift(failure) })
+      and every failure in failures { @has_enough_lift(failure) }
+      and every item in @plan.snagged { not end.keeps(item) }
+      and every failure in failures { not @keeps_another_snag(failure, end) })
   claim every objection: Objection {
     result.has(objection) == match objection {
       :unattached(item) => item < @rig.items.size and not start.keeps(item)
@@ -108,55 +110,29 @@ fn Proposal.objections(self, start: Outcome, end: Outcome, failures: [Outcome]) 
       :too_little_lift_if_fails(stuck) => any at, release in @plan.releases {
         release == stuck and not @has_enough_lift(failures[at])
       }
-      :still_snagged(_) | :still_snagged_if_fails(_) => false
-    }
-  }
-
-  var objections = List<Objection>()
-  for item in 0..@rig.items.size {
-    if not start.keeps(item) { objections.push(:unattached(item)) }
-  }
-
-  for item in @plan.sheds {
-    if end.keeps(item) { objections.push(:not_shed(item)) }
-  }
-
-  if not @has_enough_lift(end) { objections.push(:too_little_lift) }
-  for at, stuck in @plan.releases {
-    if not @has_enough_lift(failures[at]) { objections.push(:too_little_lift_if_fails(stuck)) }
-  }
-
-  objections
-}
-
-fn Proposal.snag_objections(self, end: Outcome, failures: [Outcome]) -> List<Objection> {
-  require failures.size == @plan.releases.size
-  claim result.is_empty()
-    == (every item in @plan.snagged { not end.keeps(item) }
-      and every failure in failures { not @keeps_another_snag(failure, end) })
-  claim every objection: Objection {
-    result.has(objection) == match objection {
       :still_snagged(item) => @plan.snagged.has(item) and end.keeps(item)
       :still_snagged_if_fails(stuck) => any at, release in @plan.releases {
         release == stuck and @keeps_another_snag(failures[at], end)
       }
-      else => false
     }
   }
 
-  var objections = List<Objection>()
-  for item in @plan.snagged {
-    if end.keeps(item) { objections.push(:still_snagged(item)) }
-  }
+  planned = @plan.releases
+  (items, steps) = (positions(@rig.items.size), positions(planned.size))
+  sinking_steps = steps.filter(at => not @has_enough_lift(failures[at]))
+  snagging_steps =
+    steps.filter(at => @plan.snagged.any(item => failures[at].keeps(item) and not end.keeps(item)))
+  sinking: List<Objection> = if @has_enough_lift(end) { [] } else { [:too_little_lift] }
 
-  for at, stuck in @plan.releases {
-    if @plan.snagged.any(item => failures[at].keeps(item) and not end.keeps(item)) {
-      objections.push(:still_snagged_if_fails(stuck))
-    }
-  }
-
-  objections
+  items.filter(item => not start.keeps(item)).map(item => Objection.unattached(item))
+    + @plan.sheds.filter(item => end.keeps(item)).map(item => Objection.not_shed(item))
+    + sinking
+    + sinking_steps.map(at => Objection.too_little_lift_if_fails(planned[at]))
+    + @plan.snagged.filter(item => end.keeps(item)).map(item => Objection.still_snagged(item))
+    + snagging_steps.map(at => Objection.still_snagged_if_fails(planned[at]))
 }
+
+fn positions(size: Size) -> List<Size> { List.filled_by(size, at => Size(at)) }
 
 spec fn Proposal.keeps_another_snag(self, failure: Outcome, end: Outcome) -> Bool {
   any item in @plan.snagged {

@@ -94,6 +94,41 @@ fn model_lift(weights: [Weight; 5], lines: [Line], fired: [Switch]) -> Int {
   lift
 }
 
+// The plan sheds item 4, and needs 2 grams of lift.
+fn model_objections(
+  weights: [Weight; 5],
+  lines: [Line],
+  fired: [Switch],
+  snagged: [Gear],
+) -> List<Objection> {
+  at_end = model_kept(lines, fired)
+  var found = List<Objection>()
+  for item, is_kept in model_kept(lines, []) {
+    if not is_kept { found.push(:unattached(item)) }
+  }
+
+  if at_end[4] { found.push(:not_shed(4)) }
+  if model_lift(weights, lines, fired) < 2 { found.push(:too_little_lift) }
+  for stuck in fired {
+    if model_lift(weights, lines, fired.filter(switch => switch != stuck)) < 2 {
+      found.push(:too_little_lift_if_fails(stuck))
+    }
+  }
+
+  for item in snagged {
+    if at_end[item] { found.push(:still_snagged(item)) }
+  }
+
+  for stuck in fired {
+    kept = model_kept(lines, fired.filter(switch => switch != stuck))
+    if snagged.any(item => kept[item] and not at_end[item]) {
+      found.push(:still_snagged_if_fails(stuck))
+    }
+  }
+
+  found
+}
+
 test "objections match a plain model" (
   weights: [Weight; 5],
   lines: [Line],
@@ -111,34 +146,9 @@ test "objections match a plain model" (
     releases,
   }
 
-  var expected = List<Objection>()
-  for item, is_kept in model_kept(lines, []) {
-    if not is_kept { expected.push(:unattached(item)) }
-  }
-
-  if model_kept(lines, fired)[4] { expected.push(:not_shed(4)) }
-  if model_lift(weights, lines, fired) < 2 { expected.push(:too_little_lift) }
-  for stuck in fired {
-    if model_lift(weights, lines, fired.filter(switch => switch != stuck)) < 2 {
-      expected.push(:too_little_lift_if_fails(stuck))
-    }
-  }
-
   planned = fired.map(switch => Size(switch))
-  expect objections(rig, planned, 2, sheds: [4]) == expected
-
-  at_end = model_kept(lines, fired)
-  for item in snagged {
-    if at_end[item] { expected.push(:still_snagged(item)) }
+  for caught in [List<Gear>(), copy snagged] {
+    expect objections(rig, planned, 2, sheds: [4], snagged: caught.map(item => Size(item)))
+      == model_objections(weights, lines, fired, caught)
   }
-
-  for stuck in fired {
-    kept = model_kept(lines, fired.filter(switch => switch != stuck))
-    if snagged.any(item => kept[item] and not at_end[item]) {
-      expected.push(:still_snagged_if_fails(stuck))
-    }
-  }
-
-  expect objections(rig, planned, 2, sheds: [4], snagged: snagged.map(item => Size(item)))
-    == expected
 }
