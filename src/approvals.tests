@@ -172,7 +172,7 @@ test "reweighing a payload ends the approvals of every dive that carries it, and
   })
 }
 
-// The worst order needs a lock to be held, so that one is in test/largest.py.
+// The worst order needs a lock to be held, so that one is in test/races_and_repairs.py.
 test "a payload that's reweighed while it's mounted is never approved at its old weight" {
   set_time_limit(120s)
 
